@@ -1,0 +1,34 @@
+import ./job { Film, Span }
+
+test "films are laid end to end, with a cut at each shot" {
+  job = parse("# Two films\nfilm a\n  shots 2ms 10 5 # calm\n\n  shots 1s 1\r\nfilm b\nshots 1us 4")
+  expect job.films == [
+    Film { name: "a", span: Span { start: 0, end: 16 } },
+    Film { name: "b", span: Span { start: 16, end: 20 } },
+  ]
+  expect job.cuts == [0, 10, 15, 16] and job.work == 1s + 30ms + 4us
+}
+
+fn problem_in(text: Str) -> (Int, Problem)? {
+  _ = parse(text) catch e { return (e.line_number, e.problem) }
+  none
+}
+
+test problem_in {
+  ""                                       => (1, :no_films)
+  "reel a"                                 => (1, :unknown_line)
+  "film"                                   => (1, :bad_film)
+  "film a b"                               => (1, :bad_film)
+  "film a\u{1b}"                           => (1, :bad_film)
+  "shots 1ms 1"                            => (1, :shots_before_film)
+  "film a\nfilm b\nshots 1ms 1"            => (1, :empty_film)
+  "film a\nshots 1ms 1\nfilm a"            => (3, :repeated_film)
+  "film a\nshots 1ms"                      => (2, :bad_shots)
+  "film a\nshots 0ms 1"                    => (2, :bad_shots)
+  "film a\nshots -1ms 1"                   => (2, :bad_shots)
+  "film a\nshots fast 1"                   => (2, :bad_shots)
+  "film a\nshots 1ms 4 0"                  => (2, :bad_shots)
+  "film a\nshots 1ms -4"                   => (2, :bad_shots)
+  "film a\nshots 1ms 99999999999999999999" => (2, :bad_shots)
+  "film a\nshots 1000h 9999999999999999"   => (1, :too_much_work)
+}
