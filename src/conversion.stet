@@ -1,0 +1,49 @@
+// One attempt at a range of frames, as its worker sees it.
+import ./job { Job, Span }
+import ./ledger { Output }
+import ./messages { Progress }
+
+pub type Conversion {
+  attempt: Size,
+  setup: Duration,
+  pub readonly span: Span,
+  pub readonly frame: Size,  // the first frame that isn't converted yet
+  effort: Duration = 0s,
+  checksum: u64 = 0,
+} where span.start <= frame <= span.end
+
+pub fn Conversion.new(attempt: Size, span: Span, setup: Duration) -> Conversion {
+  Conversion { attempt, setup, span, frame: span.start }
+}
+
+pub fn Conversion.progress(self) -> Progress { Progress { frame: @frame, effort: @effort } }
+
+pub fn Conversion.output(self) -> Output? {
+  if @frame < @span.end { return none }
+  Output { attempt: @attempt, span: @span, checksum: @checksum }
+}
+
+pub fn Conversion.work_left(self, job: Job) -> Duration { @setup + job.work_in(@span) - @effort }
+
+// Does this much more work, or as much as is left.
+pub fn Conversion.advance(edit self, job: Job, work: Duration) {
+  @effort += min(work, @work_left(job))
+  if @effort <= @setup { return }
+
+  reached = job.frames_within(job.work_before(@span.start) + @effort - @setup)
+  @checksum = @checksum +% convert_frames(@frame, reached)
+  @frame = reached
+}
+
+// The synthetic work: hashes each frame's number. The hashes are added, so that a film's checksum
+// doesn't depend on where it was cut, but changes if a frame is missed or counted twice.
+pub simd fn convert_frames(start: Size, end: Size) -> u64 {
+  var checksum: u64 = 0
+  for frame in start..end {
+    var hash = (u64(frame) +% 1) *% 0x9e37_79b9_7f4a_7c15
+    hash = (hash ^ (hash >> 30)) *% 0xbf58_476d_1ce4_e5b9
+    checksum = checksum +% (hash ^ (hash >> 27))
+  }
+
+  checksum
+}

@@ -1,0 +1,12 @@
+// What the coordinator and the workers agree on before a run. Every time in a run is counted from
+// its start.
+
+// Each worker has a thread, the coordinator has another, and the runtime starts at most 256.
+pub type WorkerCount = Int where 1 <= it <= 255
+
+pub data Tuning {
+  workers: WorkerCount,
+  pieces_per_worker: Size = 4,
+  setup: Duration = 10ms,  // the work that every attempt does before its first frame
+  report_every: Duration = 10ms,
+} where pieces_per_worker > 0 and setup >= 0s and report_every > 0s

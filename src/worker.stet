@@ -1,0 +1,59 @@
+// A worker, which is given the time and its orders, and gives back reports. The same code runs on a
+// thread and in a simulation.
+import ./conversion { Conversion }
+import ./job { Job }
+import ./messages { News, Order, Report }
+import ./tuning { Tuning }
+
+pub type Worker {
+  id: Size,
+  tuning: Tuning,
+  clock: Duration = 0s,  // the time up to which it has worked
+  next_report: Duration = 0s,
+  inbox: Deque<Order> = Deque(),
+  conversion: Conversion? = none,
+}
+
+pub fn Worker.new(id: Size, tuning: Tuning) -> Worker { Worker { id, tuning } }
+
+pub fn Worker.deliver(edit self, order: Order) { @inbox.push_back(order) }
+
+// Does the work that's due by `now`, obeys the orders that have come, and adds its reports.
+pub fn Worker.step(edit self, job: Job, now: Duration, edit reports: List<Report>) {
+  require now >= @clock
+
+  if edit @conversion is some(conversion) { conversion.advance(job, now - @clock) }
+  @clock = now
+
+  if @finish() is some(news) { reports.push(@report(news)) }
+  while @inbox.pop_front() is some(order) { reports.push(@report(@obey(order))) }
+  if now >= @next_report {
+    reports.push(@report(@status()))
+    @next_report = now.round_down(@tuning.report_every) + @tuning.report_every
+  }
+}
+
+// Returns when the next step is due, unless an order comes first.
+pub fn Worker.next_step(self, job: Job) -> Duration {
+  conversion = @conversion else return @next_report
+  min(@next_report, @clock + conversion.work_left(job))
+}
+
+fn Worker.finish(edit self) -> News? {
+  conversion = try @conversion
+  news = News.finished(conversion.progress(), try conversion.output())
+  @conversion = none
+  news
+}
+
+fn Worker.obey(edit self, order: Order) -> News {
+  :start(attempt, span) = order
+  @conversion = Conversion.new(attempt, span, @tuning.setup)
+  @status()
+}
+
+fn Worker.status(self) -> News {
+  if @conversion is some(conversion) { :working(conversion.progress()) } else { :idle }
+}
+
+fn Worker.report(self, news: News) -> Report { Report { worker: @id, sent_at: @clock, news } }

@@ -1,0 +1,49 @@
+import ./conversion { convert_frames }
+import ./job { Span }
+import ./ledger { Output }
+import ./messages { Progress }
+import ./samples { even_job }
+
+const one_worker = Tuning { workers: 1, setup: 10ms, report_every: 50ms }
+
+fn Worker.news_at(edit self, now: Duration) -> List<News> {
+  var reports = List<Report>()
+  @step(even_job(10), now, edit reports)
+  reports.map(report => report.news)
+}
+
+// A worker that began frames 10 to 49 at time 0.
+fn busy_worker() -> Worker {
+  var worker = Worker.new(0, one_worker)
+  worker.deliver(:start(7, Span { start: 10, end: 50 }))
+  _ = worker.news_at(0s)
+  worker
+}
+
+fn finished_at(end: Size) -> News {
+  :finished(
+    Progress { frame: end, effort: 10ms + 10ms * (end - 10) },
+    Output { attempt: 7, span: Span { start: 10, end }, checksum: convert_frames(10, end) },
+  )
+}
+
+test "a worker reports its progress on time, and then its output" {
+  var worker = busy_worker()
+  expect worker.next_step(even_job(10)) == 50ms and worker.news_at(49ms) == []
+  expect worker.news_at(55ms) == [:working(Progress { frame: 14, effort: 55ms })]
+  expect worker.news_at(400ms) == [:working(Progress { frame: 49, effort: 400ms })]
+  expect worker.next_step(even_job(10)) == 410ms
+  expect worker.news_at(410ms) == [finished_at(50)]
+  expect worker.news_at(450ms) == [:idle]
+}
+
+test "a worker that's woken late doesn't go past its range" {
+  var worker = busy_worker()
+  expect worker.news_at(1h) == [finished_at(50), :idle]
+}
+
+test "a checksum doesn't depend on the cuts, and shows a missed frame" (a: u8, b: u8) {
+  (cut, end) = (Int(a), Int(a) + Int(b) + 1)
+  expect convert_frames(0, cut) +% convert_frames(cut, end) == convert_frames(0, end)
+  expect convert_frames(0, cut) +% convert_frames(cut + 1, end) != convert_frames(0, end)
+}
