@@ -1,16 +1,12 @@
-// rescue JOB
+// rescue [OPTIONS] JOB
 //
-// Reads a job of made-up films, and says what's in it.
+// Converts a job of made-up films, and prints who finished each range.
 import cli
 import io
 import ./job_file
-
-// Converts made-up films on unreliable workers, and rescues the ranges that lag.
-data Options {
-  job: cli.FileOrDash,  // the job file, or - for standard input
-}
-
-Options is cli.Cli { job as "JOB" }
+import ./options { Options }
+import ./simulation
+import ./summary
 
 fn main() -> u8 {
   options = cli.read<Options>("rescue") catch e { return cli.report(e) }
@@ -23,6 +19,10 @@ fn main() -> u8 {
     return io.report(2, "rescue: line {e.line_number}: {e.problem.message}")
   }
 
-  Console.print("{job.films.size} films, {job.frames} frames, {job.work} of work")
+  run = simulation.run(job, options.tuning(job), options.latency, (_, _) => {})
+  io.write_stdout(summary.describe(job, run)) catch e {
+    return io.report(3, "rescue: the output is incomplete: {e}")
+  }
+
   0
 }

@@ -16,10 +16,36 @@ fn refusal(message: Str) -> CommandResult {
   CommandResult { exit_code: 2, stderr: "rescue: {message}\n" }
 }
 
-test "a job comes from a file or from standard input" with scenarios {
+// The checksums were worked out by a separate program.
+const two_films_converted = """
+  FILM    FRAMES  CHECKSUM
+  harbor     160  48833286410f53e5
+  dunes       40  a0761aab2e9d5c2d
+  """
+
+test "a run prints who finished each range" with scenarios {
+  expected = """
+    FILM     FRAMES  WORKER  STARTED  FINISHED
+    harbor     0-59       2   0.000s    0.610s
+    harbor   60-119       2   0.610s    1.220s
+    harbor  120-159       1   0.810s    1.220s
+    dunes      0-39       1   0.000s    0.810s
+
+    {two_films_converted}
+
+    Finished 2.400s of work on 2 workers in 1.220s.
+
+    """
   with_tool(() => {
-    expect run_command("job").stdout == "2 films, 200 frames, 2.4s of work\n"
+    expect run_command("job -w 2 --pieces 2 --latency 0s") == CommandResult { stdout: expected }
     expect run_command("-", input: two_films) == run_command("job")
+  })
+}
+
+test "an option that's out of range is refused" with scenarios {
+  with_tool(() => {
+    option = each("-w 0", "-w 256", "--pieces 0", "--setup=-1s", "--report-every 0s")
+    expect run_command("job {option}").exit_code == 2
   })
 }
 

@@ -3,4 +3,4 @@
 set -e
 
 printf 'film a\nshots 1ms 10 20\n' > job
-"$PROGRAM" job | grep -q '30 frames'
+"$PROGRAM" job | grep -q '^Finished 0.030s of work'
