@@ -7,6 +7,7 @@ import ./job_file
 import ./options { Options }
 import ./simulation
 import ./summary
+import ./threads
 
 fn main() -> u8 {
   options = cli.read<Options>("rescue") catch e { return cli.report(e) }
@@ -19,7 +20,13 @@ fn main() -> u8 {
     return io.report(2, "rescue: line {e.line_number}: {e.problem.message}")
   }
 
-  run = simulation.run(job, options.tuning(job), options.latency, (_, _) => {})
+  tuning = options.tuning(job)
+  run = if options.simulate {
+    simulation.run(job, tuning, options.latency, (_, _) => {})
+  } else {
+    threads.run(job, tuning)
+  }
+
   io.write_stdout(summary.describe(job, run)) catch e {
     return io.report(3, "rescue: the output is incomplete: {e}")
   }

@@ -37,8 +37,16 @@ test "a run prints who finished each range" with scenarios {
 
     """
   with_tool(() => {
-    expect run_command("job -w 2 --pieces 2 --latency 0s") == CommandResult { stdout: expected }
-    expect run_command("-", input: two_films) == run_command("job")
+    expect run_command("job --simulate -w 2 --pieces 2 --latency 0s")
+      == CommandResult { stdout: expected }
+    expect run_command("- --simulate", input: two_films) == run_command("job --simulate")
+  })
+}
+
+test "a run on threads gives the same films" with scenarios {
+  with_tool(() => {
+    result = run_command("job -w 3")
+    expect result.exit_code == 0 and result.stdout.contains(two_films_converted)
   })
 }
 

@@ -14,6 +14,7 @@ pub data Options {
   pieces: PieceCount = 4,    // how many pieces to plan for each worker
   setup: Delay = 10ms,       // the work that each attempt does before its first frame
   report_every: Period?,     // how often workers report (default: 1/200 of a worker's share)
+  simulate: Bool,            // use a simulated clock and no threads, for a quick run that repeats
   latency: Delay = 100us,    // how long a simulated message takes
 }
 

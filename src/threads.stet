@@ -1,0 +1,104 @@
+// Runs a job in real time, with a thread for each worker and one for the coordinator.
+import cores
+import tasks
+import ./coordinator { Coordinator }
+import ./job { Job }
+import ./messages { Letter, Order, Report }
+import ./tuning { Tuning }
+import ./worker { Worker }
+
+// The only state that the threads share. Messages are passed in batches, so that each step of a
+// worker or the coordinator takes the lock just a few times.
+locked port Mail = Mailboxes {
+  send_orders,
+  has_orders,
+  take_orders,
+  send_reports,
+  has_reports,
+  take_reports,
+  close,
+  outcome,
+}
+
+type Mailboxes {
+  orders: List<List<Order>>,  // for each worker
+  reports: List<Report> = [],
+  outcome: Coordinator? = none,  // set when the run is over
+}
+
+fn Mailboxes.send_orders(edit self, letters: [Letter]) {
+  for letter in letters { @orders[letter.worker].push(letter.order) }
+}
+
+fn Mailboxes.has_orders(self, worker: Size) -> Bool {
+  @outcome is not none or not @orders[worker].is_empty()
+}
+
+// Returns none once the run is over.
+fn Mailboxes.take_orders(edit self, worker: Size) -> List<Order>? {
+  if @outcome is none { replace(edit @orders[worker], []) } else { none }
+}
+
+fn Mailboxes.send_reports(edit self, reports: [Report]) { @reports.extend(reports) }
+
+fn Mailboxes.has_reports(self) -> Bool { not @reports.is_empty() }
+
+fn Mailboxes.take_reports(edit self) -> List<Report> { replace(edit @reports, []) }
+
+fn Mailboxes.close(edit self, take coordinator: Coordinator) { @outcome = coordinator }
+
+fn Mailboxes.outcome(edit self) -> Coordinator? { @outcome.take() }
+
+// What every thread is given.
+data Shared { started: MonotonicTime, reported: tasks.Notify, ordered: List<tasks.Notify> }
+
+fn Shared.now(self) -> Duration { Clock.monotonic() - @started }
+
+// Returns the coordinator as it is at the end.
+pub fn run(job: Job, tuning: Tuning) -> Coordinator {
+  planned = Coordinator.new(job, tuning)
+  shared = Shared {
+    started: Clock.monotonic(),
+    reported: tasks.Notify.new(),
+    ordered: List.filled_by(tuning.workers, _ => tasks.Notify.new()),
+  }
+
+  with Mail = Mailboxes { orders: List.filled(tuning.workers, []) } {
+    cores.each(tuning.workers + 1, thread => {
+      if thread == 0 { coordinate(planned, shared) } else { work(job, tuning, thread - 1, shared) }
+    })
+
+    Mail.outcome() else panic("the coordinator closes the mail before its thread ends")
+  }
+}
+
+fn coordinate(take coordinator: Coordinator, shared: Shared) {
+  while not coordinator.is_done() {
+    if not shared.reported.wait_until(forever, () => Mail.has_reports()) { break }
+    reports = Mail.take_reports()
+    letters = coordinator.step(shared.now(), reports)
+    if not letters.is_empty() { Mail.send_orders(letters) }
+    for letter in letters { shared.ordered[letter.worker].wake_all() }
+  }
+
+  Mail.close(coordinator)
+  for ordered in shared.ordered { ordered.wake_all() }
+}
+
+fn work(job: Job, tuning: Tuning, id: Size, shared: Shared) {
+  var worker = Worker.new(id, tuning), reports = List<Report>()
+  while Mail.take_orders(id) is some(orders) {
+    for order in orders { worker.deliver(order) }
+    reports.clear()
+    worker.step(job, shared.now(), edit reports)
+    if not reports.is_empty() {
+      Mail.send_reports(reports)
+      shared.reported.wake_all()
+    }
+
+    _ = shared.ordered[id].wait_until(
+      worker.next_step(job) - shared.now(),
+      () => Mail.has_orders(id),
+    )
+  }
+}
