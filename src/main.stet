@@ -22,9 +22,9 @@ fn main() -> u8 {
 
   tuning = options.tuning(job)
   run = if options.simulate {
-    simulation.run(job, tuning, options.latency, (_, _) => {})
+    simulation.run(job, tuning, [], options.latency, (_, _) => {})
   } else {
-    threads.run(job, tuning)
+    threads.run(job, tuning, [])
   }
 
   io.write_stdout(summary.describe(job, run)) catch e {

@@ -3,6 +3,7 @@
 import ./coordinator { Coordinator }
 import ./job { Job }
 import ./messages { Letter, Report }
+import ./trouble { Health, Trouble }
 import ./tuning { Tuning }
 import ./worker { Worker }
 
@@ -24,12 +25,19 @@ fn Wire.receive(edit self, now: Duration) -> T? {
 // A message as it leaves its sender.
 pub type Sent = order(Letter) | report(Report)
 
-// Returns the coordinator as it is at the end. Every message takes `latency` to arrive, and is
-// shown to `watch` with the time that it was sent.
-pub fn run(job: Job, tuning: Tuning, latency: Duration, watch: fn(Duration, Sent)) -> Coordinator {
+// Returns the coordinator as it is when it's done, or when every worker is silent for good. Every
+// message takes `latency` to arrive, and is shown to `watch` with the time that it was sent.
+pub fn run(
+  job: Job,
+  tuning: Tuning,
+  troubles: [Trouble],
+  latency: Duration,
+  watch: fn(Duration, Sent),
+) -> Coordinator {
   var coordinator = Coordinator.new(job, tuning)
-  var workers = List.filled_by(tuning.workers, id => Worker.new(id, tuning))
-  var next_steps = List.filled(tuning.workers, 0s)
+  var workers =
+    List.filled_by(tuning.workers, id => Worker.new(id, tuning, Health.of(troubles, id)))
+  var next_steps = List<Duration?>.filled(tuning.workers, 0s)
   var to_workers = Wire<Letter> {}, to_coordinator = Wire<Report> {}
   var reports = List<Report>(), now = 0s
 
@@ -41,7 +49,7 @@ pub fn run(job: Job, tuning: Tuning, latency: Duration, watch: fn(Duration, Sent
 
     reports.clear()
     for id in 0..workers.size {
-      if next_steps[id] > now { continue }
+      if (next_steps[id] else continue) > now { continue }
       workers[id].step(job, now, edit reports)
       next_steps[id] = workers[id].next_step(job)
     }

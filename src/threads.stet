@@ -4,6 +4,7 @@ import tasks
 import ./coordinator { Coordinator }
 import ./job { Job }
 import ./messages { Letter, Order, Report }
+import ./trouble { Health, Trouble }
 import ./tuning { Tuning }
 import ./worker { Worker }
 
@@ -16,6 +17,7 @@ locked port Mail = Mailboxes {
   send_reports,
   has_reports,
   take_reports,
+  leave,
   close,
   outcome,
 }
@@ -23,6 +25,7 @@ locked port Mail = Mailboxes {
 type Mailboxes {
   orders: List<List<Order>>,  // for each worker
   reports: List<Report> = [],
+  present: Size,                 // how many workers may still report
   outcome: Coordinator? = none,  // set when the run is over
 }
 
@@ -41,9 +44,14 @@ fn Mailboxes.take_orders(edit self, worker: Size) -> List<Order>? {
 
 fn Mailboxes.send_reports(edit self, reports: [Report]) { @reports.extend(reports) }
 
-fn Mailboxes.has_reports(self) -> Bool { not @reports.is_empty() }
+fn Mailboxes.has_reports(self) -> Bool { @present == 0 or not @reports.is_empty() }
 
-fn Mailboxes.take_reports(edit self) -> List<Report> { replace(edit @reports, []) }
+// Returns none if no more can come.
+fn Mailboxes.take_reports(edit self) -> List<Report>? {
+  if @present == 0 and @reports.is_empty() { none } else { replace(edit @reports, []) }
+}
+
+fn Mailboxes.leave(edit self) { @present -= 1 }
 
 fn Mailboxes.close(edit self, take coordinator: Coordinator) { @outcome = coordinator }
 
@@ -54,18 +62,19 @@ data Shared { started: MonotonicTime, reported: tasks.Notify, ordered: List<task
 
 fn Shared.now(self) -> Duration { Clock.monotonic() - @started }
 
-// Returns the coordinator as it is at the end.
-pub fn run(job: Job, tuning: Tuning) -> Coordinator {
+// Returns the coordinator as it is when it's done, or when every worker is silent for good.
+pub fn run(job: Job, tuning: Tuning, troubles: [Trouble]) -> Coordinator {
   planned = Coordinator.new(job, tuning)
+  workers = List.filled_by(tuning.workers, id => Worker.new(id, tuning, Health.of(troubles, id)))
   shared = Shared {
     started: Clock.monotonic(),
     reported: tasks.Notify.new(),
     ordered: List.filled_by(tuning.workers, _ => tasks.Notify.new()),
   }
 
-  with Mail = Mailboxes { orders: List.filled(tuning.workers, []) } {
+  with Mail = Mailboxes { orders: List.filled(tuning.workers, []), present: tuning.workers } {
     cores.each(tuning.workers + 1, thread => {
-      if thread == 0 { coordinate(planned, shared) } else { work(job, tuning, thread - 1, shared) }
+      if thread == 0 { coordinate(planned, shared) } else { work(job, workers[thread - 1], shared) }
     })
 
     Mail.outcome() else panic("the coordinator closes the mail before its thread ends")
@@ -75,7 +84,7 @@ pub fn run(job: Job, tuning: Tuning) -> Coordinator {
 fn coordinate(take coordinator: Coordinator, shared: Shared) {
   while not coordinator.is_done() {
     if not shared.reported.wait_until(forever, () => Mail.has_reports()) { break }
-    reports = Mail.take_reports()
+    reports = Mail.take_reports() else break
     letters = coordinator.step(shared.now(), reports)
     if not letters.is_empty() { Mail.send_orders(letters) }
     for letter in letters { shared.ordered[letter.worker].wake_all() }
@@ -85,8 +94,9 @@ fn coordinate(take coordinator: Coordinator, shared: Shared) {
   for ordered in shared.ordered { ordered.wake_all() }
 }
 
-fn work(job: Job, tuning: Tuning, id: Size, shared: Shared) {
-  var worker = Worker.new(id, tuning), reports = List<Report>()
+fn work(job: Job, take worker: Worker, shared: Shared) {
+  id = worker.id
+  var reports = List<Report>()
   while Mail.take_orders(id) is some(orders) {
     for order in orders { worker.deliver(order) }
     reports.clear()
@@ -96,9 +106,10 @@ fn work(job: Job, tuning: Tuning, id: Size, shared: Shared) {
       shared.reported.wake_all()
     }
 
-    _ = shared.ordered[id].wait_until(
-      worker.next_step(job) - shared.now(),
-      () => Mail.has_orders(id),
-    )
+    next_step = worker.next_step(job) else break
+    _ = shared.ordered[id].wait_until(next_step - shared.now(), () => Mail.has_orders(id))
   }
+
+  Mail.leave()
+  shared.reported.wake_all()
 }

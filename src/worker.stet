@@ -3,18 +3,22 @@
 import ./conversion { Conversion }
 import ./job { Job }
 import ./messages { News, Order, Report }
+import ./trouble { Health }
 import ./tuning { Tuning }
 
 pub type Worker {
-  id: Size,
+  pub readonly id: Size,
   tuning: Tuning,
+  health: Health,
   clock: Duration = 0s,  // the time up to which it has worked
   next_report: Duration = 0s,
   inbox: Deque<Order> = Deque(),
   conversion: Conversion? = none,
 }
 
-pub fn Worker.new(id: Size, tuning: Tuning) -> Worker { Worker { id, tuning } }
+pub fn Worker.new(id: Size, tuning: Tuning, health: Health) -> Worker {
+  Worker { id, tuning, health }
+}
 
 pub fn Worker.deliver(edit self, order: Order) { @inbox.push_back(order) }
 
@@ -22,8 +26,12 @@ pub fn Worker.deliver(edit self, order: Order) { @inbox.push_back(order) }
 pub fn Worker.step(edit self, job: Job, now: Duration, edit reports: List<Report>) {
   require now >= @clock
 
-  if edit @conversion is some(conversion) { conversion.advance(job, now - @clock) }
+  if edit @conversion is some(conversion) {
+    conversion.advance(job, @health.work_between(@clock, now))
+  }
+
   @clock = now
+  if @health.is_silent(now) { return }
 
   if @finish() is some(news) { reports.push(@report(news)) }
   while @inbox.pop_front() is some(order) { reports.push(@report(@obey(order))) }
@@ -33,10 +41,15 @@ pub fn Worker.step(edit self, job: Job, now: Duration, edit reports: List<Report
   }
 }
 
-// Returns when the next step is due, unless an order comes first.
-pub fn Worker.next_step(self, job: Job) -> Duration {
-  conversion = @conversion else return @next_report
-  min(@next_report, @clock + conversion.work_left(job))
+// Returns when the next step is due, unless an order comes first, or none if the worker will never
+// be heard from again.
+pub fn Worker.next_step(self, job: Job) -> Duration? {
+  change = @health.next_change(@clock)
+  if @health.is_silent(@clock) { return change }
+
+  next = min(@next_report, change else @next_report)
+  conversion = @conversion else return next
+  min(next, @clock + @health.time_for(conversion.work_left(job), @clock))
 }
 
 fn Worker.finish(edit self) -> News? {

@@ -3,6 +3,7 @@ import ./job { Span }
 import ./ledger { Output }
 import ./messages { Progress }
 import ./samples { even_job }
+import ./trouble { Trouble }
 
 const one_worker = Tuning { workers: 1, setup: 10ms, report_every: 50ms }
 
@@ -13,8 +14,8 @@ fn Worker.news_at(edit self, now: Duration) -> List<News> {
 }
 
 // A worker that began frames 10 to 49 at time 0.
-fn busy_worker() -> Worker {
-  var worker = Worker.new(0, one_worker)
+fn busy_worker(troubles: [Trouble] = []) -> Worker {
+  var worker = Worker.new(0, one_worker, Health.of(troubles, 0))
   worker.deliver(:start(7, Span { start: 10, end: 50 }))
   _ = worker.news_at(0s)
   worker
@@ -40,6 +41,21 @@ test "a worker reports its progress on time, and then its output" {
 test "a worker that's woken late doesn't go past its range" {
   var worker = busy_worker()
   expect worker.news_at(1h) == [finished_at(50), :idle]
+}
+
+test "a slow worker keeps reporting" {
+  var worker = busy_worker([Trouble { worker: 0, ailment: :slow(10), start: 400ms, length: none }])
+  expect worker.news_at(460ms) == [:working(Progress { frame: 49, effort: 406ms })]
+  expect worker.news_at(500ms) == [finished_at(50), :idle]
+}
+
+test "a silent worker says nothing until it's back, and only a mute one has worked meanwhile" {
+  var mute = busy_worker([Trouble { worker: 0, ailment: :mute, start: 20ms, length: 1s }])
+  var frozen = busy_worker([Trouble { worker: 0, ailment: :frozen, start: 20ms, length: 1s }])
+  expect mute.news_at(1s) == [] and frozen.news_at(1s) == []
+  expect mute.next_step(even_job(10)) == 1020ms
+  expect mute.news_at(1020ms) == [finished_at(50), :idle]
+  expect frozen.news_at(1020ms) == [:working(Progress { frame: 11, effort: 20ms })]
 }
 
 test "a checksum doesn't depend on the cuts, and shows a missed frame" (a: u8, b: u8) {
