@@ -4,7 +4,9 @@
 import ./job { Span }
 import ./ledger { Output }
 
-pub type Order = start(attempt: Size, span: Span)
+pub type Order =
+  | start(attempt: Size, span: Span)
+  | stop  // the attempt's output is no longer wanted
 
 pub data Letter { worker: Size, order: Order }
 
@@ -13,6 +15,10 @@ pub data Progress {
   effort: Duration,  // the work done so far, with the setup and any part of a frame
 }
 
-pub type News = idle | working(Progress) | finished(Progress, Output)
+pub type News =
+  | idle  // there's no attempt in hand
+  | working(Progress)
+  | finished(Progress, Output)
+  | stopped(Progress)
 
 pub data Report { worker: Size, sent_at: Duration, news: News }

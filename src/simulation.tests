@@ -1,5 +1,9 @@
+import random
+import ./audit
 import ./conversion { convert_frames }
+import ./job { Shot }
 import ./samples { even_job }
+import ./trouble { Ailment }
 
 test "four healthy workers each convert a quarter" {
   job = even_job(16)
@@ -27,4 +31,34 @@ test "a run ends unfinished when every worker is silent for good" {
   ]
   done = run(even_job(4), Tuning { workers: 2 }, troubles, 0s, (_, _) => {})
   expect not done.ledger.is_complete() and done.ledger.outputs().size == 1
+}
+
+// A small run in which everything is drawn: some workers die, and messages may take longer than a
+// shot, so that many of them cross.
+fn draw_case(edit rng: random.Rng) -> audit.Case {
+  films = List.filled_by(rng.between(1, 3), _ => List.filled_by(rng.between(1, 20), _ => {
+    Shot { frames: rng.between(1, 8), frame_cost: 1ms * rng.between(1, 9) }
+  }))
+
+  tuning = Tuning {
+    workers: rng.between(1, 7),
+    pieces_per_worker: rng.between(1, 3),
+    setup: 2ms * rng.below(4),
+    report_every: 1ms * rng.between(3, 12),
+    give_up_after: 30ms * rng.below(15),
+  }
+
+  troubles = List.filled_by(rng.below(10), _ => Trouble {
+    worker: rng.below(tuning.workers),
+    ailment: [Ailment.frozen, :mute, :slow(3), :slow(12)][rng.below(4)],
+    start: 1ms * rng.below(300),
+    length: if rng.chance(0.2) { none } else { 1ms * rng.between(1, 300) },
+  })
+
+  audit.Case { films, tuning, troubles, latency: [0ms, 1ms, 7ms, 30ms][rng.below(4)] }
+}
+
+test "the rules hold in any run" (seed: Int) {
+  var rng = random.new(seed)
+  for _ in 0..5 { audit.check_run(draw_case(edit rng)) }
 }

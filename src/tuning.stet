@@ -9,4 +9,8 @@ pub data Tuning {
   pieces_per_worker: Size = 4,
   setup: Duration = 10ms,  // the work that every attempt does before its first frame
   report_every: Duration = 10ms,
+  give_up_after: Duration = 1s,  // the silence after which an attempt is abandoned
 } where pieces_per_worker > 0 and setup >= 0s and report_every > 0s
+
+// How long a worker can go unheard before it counts as silent.
+pub fn Tuning.patience(self) -> Duration { @report_every * 3 }

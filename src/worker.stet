@@ -34,7 +34,10 @@ pub fn Worker.step(edit self, job: Job, now: Duration, edit reports: List<Report
   if @health.is_silent(now) { return }
 
   if @finish() is some(news) { reports.push(@report(news)) }
-  while @inbox.pop_front() is some(order) { reports.push(@report(@obey(order))) }
+  while @inbox.pop_front() is some(order) {
+    if @obey(order) is some(news) { reports.push(@report(news)) }
+  }
+
   if now >= @next_report {
     reports.push(@report(@status()))
     @next_report = now.round_down(@tuning.report_every) + @tuning.report_every
@@ -59,10 +62,15 @@ fn Worker.finish(edit self) -> News? {
   news
 }
 
-fn Worker.obey(edit self, order: Order) -> News {
-  :start(attempt, span) = order
-  @conversion = Conversion.new(attempt, span, @tuning.setup)
-  @status()
+// An order about an attempt that has already finished needs no answer.
+fn Worker.obey(edit self, order: Order) -> News? {
+  match order {
+    :start(attempt, span) => {
+      @conversion = Conversion.new(attempt, span, @tuning.setup)
+      @status()
+    }
+    :stop => News.stopped((try @conversion.take()).progress())
+  }
 }
 
 fn Worker.status(self) -> News {

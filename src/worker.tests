@@ -43,6 +43,14 @@ test "a worker that's woken late doesn't go past its range" {
   expect worker.news_at(1h) == [finished_at(50), :idle]
 }
 
+test "a worker stops when it's told to, unless it has finished" {
+  var early = busy_worker(), late = busy_worker()
+  early.deliver(:stop)
+  late.deliver(:stop)
+  expect early.news_at(30ms) == [:stopped(Progress { frame: 12, effort: 30ms })]
+  expect late.news_at(410ms) == [finished_at(50), :idle]
+}
+
 test "a slow worker keeps reporting" {
   var worker = busy_worker([Trouble { worker: 0, ailment: :slow(10), start: 400ms, length: none }])
   expect worker.news_at(460ms) == [:working(Progress { frame: 49, effort: 406ms })]

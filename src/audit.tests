@@ -1,0 +1,79 @@
+// Checks the rules in NOTES.md against the messages of a run. It works from a plain list of frames,
+// and trusts nothing that the coordinator has recorded but the outputs that it accepted.
+import ./conversion { convert_frames }
+import ./job { Job, Shot, Span }
+import ./ledger { Output }
+import ./simulation { Sent }
+import ./trouble { Trouble }
+import ./tuning { Tuning }
+
+pub data Case {
+  films: List<List<Shot>>,
+  tuning: Tuning,
+  troubles: List<Trouble>,
+  latency: Duration,
+}
+
+// An attempt, as its messages show it.
+data Seen { span: Span, was_told_to_stop: Bool = false, output: Output? = none }
+
+type Audit {
+  frame_costs: List<Duration> = [],
+  cuts: Set<Int> = Set(),
+  attempts: List<Seen> = [],
+  latest_attempts: Map<Int, Int> = Map(),  // by worker
+}
+
+pub fn check_run(case: Case) {
+  var job = Job.new(), audit = Audit {}
+  for index, shots in case.films {
+    job.add_film("film {index}", shots)
+    for shot in shots {
+      audit.cuts.add(audit.frame_costs.size)
+      audit.frame_costs.grow_by(shot.frames, shot.frame_cost)
+    }
+  }
+
+  done = simulation.run(job, case.tuning, case.troubles, case.latency, (_, sent) => audit.see(sent))
+  if has_a_survivor(case) { expect done.ledger.is_complete() }
+  audit.check_outputs(done.ledger.outputs(), done.ledger.is_complete())
+}
+
+fn has_a_survivor(case: Case) -> Bool {
+  var doomed = Set<Int>()
+  for trouble in case.troubles {
+    if trouble.length is none and trouble.ailment is not :slow(_) { doomed.add(trouble.worker) }
+  }
+
+  doomed.size < case.tuning.workers
+}
+
+fn Audit.latest(self, worker: Int) -> edit Seen { @attempts[@latest_attempts[worker]] }
+
+fn Audit.see(edit self, sent: Sent) {
+  match sent {
+    :order(letter) => match letter.order {
+      :start(attempt, span) => {
+        expect attempt == @attempts.size and @cuts.has(span.start)
+        @latest_attempts[letter.worker] = attempt
+        @attempts.push(Seen { span })
+      }
+      :stop => @latest(letter.worker).was_told_to_stop = true
+    }
+    :report(report) => if report.news is :finished(_, output) {
+      @latest(report.worker).output = output
+    }
+  }
+}
+
+fn Audit.check_outputs(self, outputs: [Output], is_complete: Bool) {
+  var uses = List.filled(@frame_costs.size, 0)
+  for output in outputs {
+    seen = @attempts[output.attempt]
+    expect seen.output == output and seen.span == output.span and not seen.was_told_to_stop
+    expect output.checksum == convert_frames(output.span.start, output.span.end)
+    for frame in output.span.start..output.span.end { uses[frame] += 1 }
+  }
+
+  expect uses.all(count => count <= 1) and uses.all(count => count == 1) == is_complete
+}

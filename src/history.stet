@@ -1,0 +1,28 @@
+// What the coordinator records about a run.
+import ./job { Span }
+import ./messages { Progress }
+
+// Why an attempt was started.
+pub type Origin = plan | retry
+
+pub type Fate =
+  | running  // it's still in the race for its piece
+  | won(at: Duration)
+  | abandoned  // its worker was silent for too long, and its piece was queued again
+
+pub data Attempt {
+  worker: Size,
+  piece: Size,
+  span: Span,
+  origin: Origin,
+  started_at: Duration,
+  progress: Progress,  // as it was last reported
+  fate: Fate = :running,
+  is_settled: Bool = false,  // whether the worker has reported its end, so `progress` is final
+}
+
+pub type Action =
+  | retry  // the laggard was abandoned
+
+// What was done about a lagging attempt, which had the frames in `span` at the time.
+pub data Decision { at: Duration, laggard: Size, span: Span, action: Action }
