@@ -29,7 +29,7 @@ pub fn Coordinator.new(job: Job, tuning: Tuning) -> Coordinator {
   }
 
   // The largest pieces go first, so that the tail is made of small ones.
-  var queue = List.filled_by(ledger.pieces.size, piece => Waiting { piece, origin: :plan })
+  var queue = List.filled_by(ledger.pieces.size, piece => Waiting { piece, origin: :planned })
   queue.sort_by(waiting => -job.work_in(ledger.pieces[waiting.piece].span))
   crew = List.filled(tuning.workers, Member {})
   Coordinator { tuning, ledger, crew, queue: Deque.of(queue) }

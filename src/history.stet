@@ -3,7 +3,7 @@ import ./job { Span }
 import ./messages { Progress }
 
 // Why an attempt was started.
-pub type Origin = plan | retry
+pub type Origin = planned | retry
 
 pub type Fate =
   | running  // it's still in the race for its piece

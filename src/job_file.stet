@@ -1,9 +1,10 @@
 // Reads a job file. README.md describes the format.
 import time
 import ./job { Job, Shot, ten_years }
+import ./trouble { Ailment, Slowdown, Trouble }
 
 pub table Problem   | message: LogLine {
-  unknown_line      | "expected a line that begins with film or shots"
+  unknown_line      | "expected a line that begins with film, shots, slow, freeze or mute"
   bad_film          | "expected film NAME"
   repeated_film     | "there's already a film with this name"
   empty_film        | "this film has no shots"
@@ -11,16 +12,26 @@ pub table Problem   | message: LogLine {
   bad_shots         | "expected shots COST FRAMES..., all above zero, as in: shots 2ms 48 120"
   shots_before_film | "shots have to come after a film line"
   too_much_work     | "this film takes the job past ten years of work"
+  bad_slowdown      | "expected slow WORKER by 2..1000 at TIME [for TIME]"
+  bad_silence       | "expected freeze or mute, and then WORKER at TIME [for TIME]"
+  no_such_worker    | "workers are numbered from 1 up to --workers"
 }
 
 pub data InvalidLine { line_number: Int, problem: Problem }
 
+pub data JobFile { job: Job, troubles: List<Trouble> }
+
 data FilmDraft { line_number: Int, shots: List<Shot> = [] }
 
-type Draft { films: Map<Text, FilmDraft> = Map(), current_film: Text? = none }
+type Draft {
+  workers: Size,
+  films: Map<Text, FilmDraft> = Map(),
+  current_film: Text? = none,
+  troubles: List<Trouble> = [],
+}
 
-pub fn parse(text: Str) -> Job {
-  var draft = Draft {}
+pub fn parse(text: Str, workers: Size) -> JobFile {
+  var draft = Draft { workers }
   for index, line in text.lines() {
     line_number = index + 1
     (content, _) = line.cut('#')
@@ -29,7 +40,7 @@ pub fn parse(text: Str) -> Job {
     }
   }
 
-  draft.job()
+  JobFile { job: draft.job(), troubles: draft.troubles }
 }
 
 fn Draft.add_line(edit self, words: [Str], line_number: Int) {
@@ -46,8 +57,25 @@ fn Draft.add_line(edit self, words: [Str], line_number: Int) {
       name = @current_film else fail Problem.shots_before_film
       @films[name].shots.append(parse_shots(words[1..]) else fail Problem.bad_shots)
     }
+    ["slow", worker, "by", factor, ..] => {
+      slowdown =
+        Slowdown.of(factor.to_int() else fail Problem.bad_slowdown) else fail Problem.bad_slowdown
+      @add_trouble(worker, :slow(slowdown), parse_when(words[4..]) else fail Problem.bad_slowdown)
+    }
+    ["slow", ..] => fail Problem.bad_slowdown
+    ["freeze" | "mute", worker, ..] => {
+      ailment: Ailment = if words[0] == "freeze" { :frozen } else { :mute }
+      @add_trouble(worker, ailment, parse_when(words[2..]) else fail Problem.bad_silence)
+    }
+    ["freeze" | "mute"] => fail Problem.bad_silence
     else => fail Problem.unknown_line
   }
+}
+
+fn Draft.add_trouble(edit self, worker: Str, ailment: Ailment, when: When) {
+  number = worker.to_int() else fail Problem.no_such_worker
+  if not 1 <= number <= @workers { fail Problem.no_such_worker }
+  @troubles.push(Trouble { worker: number - 1, ailment, start: when.start, length: when.length })
 }
 
 fn Draft.job(self) -> Job {
@@ -77,6 +105,19 @@ fn parse_shots(words: [Str]) -> List<Shot>? {
   }
 
   shots
+}
+
+data When { start: Duration, length: Duration? }
+
+fn parse_when(words: [Str]) -> When? {
+  match words {
+    ["at", start] => When { start: try parse_time(start), length: none }
+    ["at", start, "for", lasting] => {
+      length = try parse_time(lasting)
+      if length > 0s { When { start: try parse_time(start), length } } else { none }
+    }
+    else => none
+  }
 }
 
 fn parse_time(word: Str) -> Duration? {

@@ -1,7 +1,8 @@
 import ./job { Film, Span }
 
 test "films are laid end to end, with a cut at each shot" {
-  job = parse("# Two films\nfilm a\n  shots 2ms 10 5 # calm\n\n  shots 1s 1\r\nfilm b\nshots 1us 4")
+  text = "# Two films\nfilm a\n  shots 2ms 10 5 # calm\n\n  shots 1s 1\r\nfilm b\nshots 1us 4"
+  job = parse(text, 1).job
   expect job.films == [
     Film { name: "a", span: Span { start: 0, end: 16 } },
     Film { name: "b", span: Span { start: 16, end: 20 } },
@@ -9,8 +10,17 @@ test "films are laid end to end, with a cut at each shot" {
   expect job.cuts == [0, 10, 15, 16] and job.work == 1s + 30ms + 4us
 }
 
+test "troubles can be scripted" {
+  text = "slow 1 by 8 at 1s for 2s\nfilm a\nshots 1s 1\nfreeze 3 at 0s\nmute 2 at 5ms for 1m"
+  expect parse(text, 3).troubles == [
+    Trouble { worker: 0, ailment: :slow(8), start: 1s, length: 2s },
+    Trouble { worker: 2, ailment: :frozen, start: 0s, length: none },
+    Trouble { worker: 1, ailment: :mute, start: 5ms, length: 1m },
+  ]
+}
+
 fn problem_in(text: Str) -> (Int, Problem)? {
-  _ = parse(text) catch e { return (e.line_number, e.problem) }
+  _ = parse(text, 3) catch e { return (e.line_number, e.problem) }
   none
 }
 
@@ -31,4 +41,14 @@ test problem_in {
   "film a\nshots 1ms -4"                   => (2, :bad_shots)
   "film a\nshots 1ms 99999999999999999999" => (2, :bad_shots)
   "film a\nshots 1000h 9999999999999999"   => (1, :too_much_work)
+  "slow 1 at 1s"                           => (1, :bad_slowdown)
+  "slow 1 by 1 at 1s"                      => (1, :bad_slowdown)
+  "slow 1 by 1001 at 1s"                   => (1, :bad_slowdown)
+  "slow 1 by 2"                            => (1, :bad_slowdown)
+  "mute"                                   => (1, :bad_silence)
+  "mute 1 at -1s"                          => (1, :bad_silence)
+  "mute 1 at 11y"                          => (1, :bad_silence)
+  "freeze 1 at 1s for 0s"                  => (1, :bad_silence)
+  "freeze 0 at 1s"                         => (1, :no_such_worker)
+  "freeze 4 at 1s"                         => (1, :no_such_worker)
 }

@@ -16,18 +16,24 @@ fn main() -> u8 {
   }
 
   text = bytes.utf8() else return io.report(2, "rescue: the job isn't UTF-8 text")
-  job = job_file.parse(text) catch e {
+  file = job_file.parse(text, options.workers) catch e {
     return io.report(2, "rescue: line {e.line_number}: {e.problem.message}")
   }
 
+  job = file.job
   tuning = options.tuning(job)
+  troubles = options.all_troubles(file)
   run = if options.simulate {
-    simulation.run(job, tuning, [], options.latency, (_, _) => {})
+    simulation.run(job, tuning, troubles, options.latency, (_, _) => {})
   } else {
-    threads.run(job, tuning, [])
+    threads.run(job, tuning, troubles)
   }
 
-  io.write_stdout(summary.describe(job, run)) catch e {
+  if not run.ledger.is_complete() {
+    return io.report(1, "rescue: every worker went silent for good before the job was done")
+  }
+
+  io.write_stdout(summary.describe(job, troubles, run)) catch e {
     return io.report(3, "rescue: the output is incomplete: {e}")
   }
 

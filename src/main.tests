@@ -25,11 +25,11 @@ const two_films_converted = """
 
 test "a run prints who finished each range" with scenarios {
   expected = """
-    FILM     FRAMES  WORKER  STARTED  FINISHED
-    harbor     0-59       2   0.000s    0.610s
-    harbor   60-119       2   0.610s    1.220s
-    harbor  120-159       1   0.810s    1.220s
-    dunes      0-39       1   0.000s    0.810s
+    FILM     FRAMES  WORKER  STARTED  FINISHED  AS
+    harbor     0-59       2   0.000s    0.610s  planned
+    harbor   60-119       2   0.610s    1.220s  planned
+    harbor  120-159       1   0.810s    1.220s  planned
+    dunes      0-39       1   0.000s    0.810s  planned
 
     {two_films_converted}
 
@@ -37,9 +37,47 @@ test "a run prints who finished each range" with scenarios {
 
     """
   with_tool(() => {
-    expect run_command("job --simulate -w 2 --pieces 2 --latency 0s")
+    expect run_command("job --simulate -w 2 --pieces 2 --latency 0s --troubles 0")
       == CommandResult { stdout: expected }
     expect run_command("- --simulate", input: two_films) == run_command("job --simulate")
+  })
+}
+
+test "a run prints its troubles, and what each retry cost" with scenarios {
+  job = "film a\nshots 10ms 10 10 10\nmute 1 at 52ms\nfreeze 2 at 32ms for 1050ms"
+  expected = """
+        AT  WORKER     FOR  TROUBLE
+    0.032s       2  1.050s  freezes
+    0.052s       1    good  goes mute, but works on
+
+    FILM  FRAMES  WORKER  STARTED  FINISHED  AS
+    a        0-9       2   1.082s    1.192s  retry
+    a      10-19       3   1.030s    1.140s  retry
+    a      20-29       3   0.000s    0.110s  planned
+
+        AT  WORKER  FILM  FRAMES      COST  DECISION
+    1.030s       2  a      10-19    0.032s  retry: silent for too long
+    1.050s       1  a        0-9  <=0.110s  retry: silent for too long
+
+    FILM  FRAMES  CHECKSUM
+    a         30  75ce6a6f0329e12c
+
+    Finished 0.300s of work on 3 workers in 1.192s.
+
+    """
+  with_tool(() => {
+    expect run_command("- --simulate -w 3 --latency 0s --give-up-after 1s", input: job).stdout
+      == expected
+  })
+}
+
+test "a job fails if no worker is left" with scenarios {
+  with_tool(() => {
+    mode = each("", "--simulate")
+    expect run_command("- -w 1 {mode}", input: "{two_films}\nfreeze 1 at 1s") == CommandResult {
+      exit_code: 1,
+      stderr: "rescue: every worker went silent for good before the job was done\n",
+    }
   })
 }
 

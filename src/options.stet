@@ -1,11 +1,14 @@
 // The command line.
 import cli
 import ./job { Job }
+import ./job_file { JobFile }
+import ./trouble { Trouble }
 import ./tuning { Tuning, WorkerCount }
 
 type Delay = Duration where 0s <= it <= 1m, "has to be from 0s to 1m"
 type Period = Duration where 1ms <= it <= 24h, "has to be from 1ms to 24h"
 type PieceCount = Int where 1 <= it <= 1_000_000
+type TroubleCount = Int where 0 <= it <= 1_000_000
 
 // Converts made-up films on unreliable workers, and rescues the ranges that lag.
 pub data Options {
@@ -14,19 +17,30 @@ pub data Options {
   pieces: PieceCount = 4,    // how many pieces to plan for each worker
   setup: Delay = 10ms,       // the work that each attempt does before its first frame
   report_every: Period?,     // how often workers report (default: 1/200 of a worker's share)
+  give_up_after: Period?,    // the silence that ends an attempt (default: a worker's share)
+  troubles: TroubleCount?,   // random troubles (default: half of --workers, if the job has none)
+  seed: Int = 1,             // chooses the random troubles
   simulate: Bool,            // use a simulated clock and no threads, for a quick run that repeats
   latency: Delay = 100us,    // how long a simulated message takes
 }
 
 pub Options is cli.Cli { job as "JOB", workers as "-w --workers" }
 
+// Returns about how long healthy workers would take. Defaults follow it, so that a job of seconds
+// and one of hours behave alike.
+fn Options.share(self, job: Job) -> Duration { (job.work + @setup * job.films.size) / @workers }
+
 pub fn Options.tuning(self, job: Job) -> Tuning {
-  // Defaults follow the size of the job, so that one of seconds and one of hours behave alike.
-  share = (job.work + @setup * job.films.size) / @workers
   Tuning {
     workers: @workers,
     pieces_per_worker: @pieces,
     setup: @setup,
-    report_every: @report_every else max(share / 200, 5ms),
+    report_every: @report_every else max(@share(job) / 200, 5ms),
+    give_up_after: @give_up_after else max(@share(job), 100ms),
   }
+}
+
+pub fn Options.all_troubles(self, file: JobFile) -> List<Trouble> {
+  count = @troubles else if file.troubles.is_empty() { @workers.ceil_div(2) } else { 0 }
+  file.troubles + trouble.draw(@seed, count, @workers, @share(file.job))
 }

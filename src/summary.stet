@@ -1,16 +1,40 @@
 // Describes a finished run. Workers are numbered from 1 here, and each film's frames from 0.
 import unicode
 import ./coordinator { Coordinator }
+import ./history { Attempt, Decision }
 import ./job { Film, Job, Span }
+import ./trouble { Trouble }
 
-pub fn describe(job: Job, run: Coordinator) -> Text {
+pub fn describe(job: Job, troubles: [Trouble], run: Coordinator) -> Text {
   require run.ledger.is_complete()
 
-  [ranges(job, run), films(job, run), totals(job, run)].join("\n")
+  var sections = List<Text>()
+  if not troubles.is_empty() { sections.push(trouble_table(troubles)) }
+  sections.push(range_table(job, run))
+  if not run.decisions.is_empty() { sections.push(decision_table(job, run)) }
+  sections.push(film_table(job, run))
+  sections.push(totals(job, run))
+  sections.join("\n")
 }
 
-fn ranges(job: Job, run: Coordinator) -> Text {
-  var rows: List<List<Text>> = [["FILM", "FRAMES", "WORKER", "STARTED", "FINISHED"]]
+fn trouble_table(troubles: [Trouble]) -> Text {
+  var rows: List<List<Text>> = [["AT", "WORKER", "FOR", "TROUBLE"]]
+  for trouble in troubles.sorted_by(each => each.start) {
+    length = if trouble.length is some(time) { seconds(time) } else { "good" }
+    what = match trouble.ailment {
+      :slow(slowdown) => "slows down {slowdown} times"
+      :frozen => "freezes"
+      :mute => "goes mute, but works on"
+    }
+
+    rows.push([seconds(trouble.start), "{trouble.worker + 1}", length, what])
+  }
+
+  unicode.format_table(rows, [:right, :right, :right, :left])
+}
+
+fn range_table(job: Job, run: Coordinator) -> Text {
+  var rows: List<List<Text>> = [["FILM", "FRAMES", "WORKER", "STARTED", "FINISHED", "AS"]]
   for output in run.ledger.outputs() {
     attempt = run.attempts[output.attempt]
     :won(at) = attempt.fate else panic("accepted output is a winner's")
@@ -21,13 +45,46 @@ fn ranges(job: Job, run: Coordinator) -> Text {
       "{attempt.worker + 1}",
       seconds(attempt.started_at),
       seconds(at),
+      attempt.origin.name,
     ])
   }
 
-  unicode.format_table(rows, [:left, :right, :right, :right, :right])
+  unicode.format_table(rows, [:left, :right, :right, :right, :right, :left])
 }
 
-fn films(job: Job, run: Coordinator) -> Text {
+fn decision_table(job: Job, run: Coordinator) -> Text {
+  var rows: List<List<Text>> = [["AT", "WORKER", "FILM", "FRAMES", "COST", "DECISION"]]
+  for decision in run.decisions {
+    film = film_of(job, decision.span)
+    (cost, what) = explain(job, run, decision)
+    worker = run.attempts[decision.laggard].worker
+    rows.push([
+      seconds(decision.at),
+      "{worker + 1}",
+      film.name,
+      frames(film, decision.span),
+      cost,
+      what,
+    ])
+  }
+
+  unicode.format_table(rows, [:right, :right, :left, :right, :right, :left])
+}
+
+// Returns what a decision cost, and what it was.
+fn explain(job: Job, run: Coordinator, decision: Decision) -> (Text, Text) {
+  match decision.action {
+    :retry => (spent_by(job, run, run.attempts[decision.laggard]), "retry: silent for too long")
+  }
+}
+
+// A worker that never answered may have done all of its range.
+fn spent_by(job: Job, run: Coordinator, attempt: Attempt) -> Text {
+  if attempt.is_settled { return seconds(attempt.progress.effort) }
+  "<={seconds(run.tuning.setup + job.work_in(attempt.span))}"
+}
+
+fn film_table(job: Job, run: Coordinator) -> Text {
   var checksums = List.filled(job.films.size, u64(0))
   for output in run.ledger.outputs() {
     edit checksum = checksums[film_index(job, output.span)]
