@@ -73,3 +73,9 @@ pub fn Job.cut_between(self, after: Int, before: Int) -> Size? {
   next = try @cuts.get(@cuts.partition_point(cut => cut <= after))
   if next < before { next } else { none }
 }
+
+// Returns all the allowed cuts that are after the frame `after` and before `before`.
+pub fn Job.cuts_between(self, after: Int, before: Int) -> [Size] {
+  later = @cuts[@cuts.partition_point(cut => cut <= after)..]
+  later[..later.partition_point(cut => cut < before)]
+}

@@ -16,6 +16,7 @@ test "a job agrees with a plain list of frames" (shots: SmallShots) {
     if frame > 0 { expect job.frames_within(work - 1us) == frame - 1 }
     for end in frame..=costs.size {
       expect job.cut_between(frame, end) == cuts.first_where(cut => frame < cut < end)
+      expect job.cuts_between(frame, end) == cuts.filter(cut => frame < cut < end)
     }
   }
 }

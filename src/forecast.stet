@@ -1,0 +1,50 @@
+// Estimates speeds and finishing times from progress reports.
+import ./job { Job, Span }
+import ./messages { Progress }
+import ./trouble { max_slowdown }
+
+// Work done for each unit of time, so a healthy worker's is 1.
+pub type Speed { pub readonly ratio: F64 = 1.0 }
+
+pub fn Speed.healthy() -> Speed { Speed {} }
+
+// Moves the estimate toward what was just measured: halfway, if that took as long as `memory`.
+pub fn Speed.observe(edit self, work: Duration, elapsed: Duration, memory: Duration) {
+  require work >= 0s, elapsed >= 0s, memory > 0s
+
+  remembered = @ratio * memory.float_seconds()
+  blended = (remembered + work.float_seconds()) / (memory + elapsed).float_seconds()
+
+  // A worker that's waiting at a cut measures as stopped, and would seem never to finish.
+  @ratio = max(blended, 1.0 / F64(max_slowdown))
+}
+
+pub fn Speed.time_for(self, work: Duration) -> Duration {
+  Duration.from_float_seconds(work.float_seconds() / @ratio)
+    else panic("the slowest worker's time for the largest job fits in a Duration")
+}
+
+// What's expected of an attempt: that from `since` on, it goes on from `progress` at `speed`.
+pub data Outlook {
+  span: Span,
+  progress: Progress,
+  since: Duration,
+  speed: Speed,
+  is_silent: Bool = false,
+}
+
+// Nothing says when a silence will end, so it's expected to last as long again. That leaves a short
+// one alone, and makes a long one look worse and worse.
+pub fn Outlook.after_silence(self, now: Duration, silence: Duration) -> Outlook {
+  Outlook { ..self, since: now + silence, is_silent: true }
+}
+
+// Returns when the attempt should have converted the frames before `end`.
+pub fn Outlook.reaches(self, job: Job, setup: Duration, end: Size) -> Duration {
+  work = setup + job.work_before(end) - job.work_before(@span.start)
+  @since + @speed.time_for(work - @progress.effort)
+}
+
+pub fn Outlook.finish(self, job: Job, setup: Duration) -> Duration {
+  @reaches(job, setup, @span.end)
+}

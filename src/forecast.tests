@@ -1,0 +1,29 @@
+import ./samples { even_job }
+
+test "an estimate follows a change of speed within a few reports" {
+  var speed = Speed.healthy()
+  speed.observe(2ms, 10ms, 10ms)
+  expect speed.time_for(600ms) == 1s
+  for _ in 0..9 { speed.observe(2ms, 10ms, 10ms) }
+  expect 4.9s < speed.time_for(1s) < 5s
+  for _ in 0..10 { speed.observe(10ms, 10ms, 10ms) }
+  expect 1s < speed.time_for(1s) < 1.001s
+}
+
+test "two reports at the same moment change nothing, and no worker is expected to take forever" {
+  var speed = Speed.healthy()
+  speed.observe(0s, 0s, 10ms)
+  expect speed.time_for(1s) == 1s
+  for _ in 0..2000 { speed.observe(0s, 1h, 1ms) }
+  expect speed.time_for(1s) == 1000s
+}
+
+test "a finishing time counts the setup, the work left and any silence" {
+  var half = Speed.healthy()
+  half.observe(0s, 10ms, 10ms)
+  progress = Progress { frame: 24, effort: 50ms }
+  outlook = Outlook { span: Span { start: 20, end: 50 }, progress, since: 1s, speed: half }
+  expect outlook.reaches(even_job(5), 10ms, 30) == 1s + 60ms * 2
+  expect outlook.finish(even_job(5), 10ms) == 1s + 260ms * 2
+  expect outlook.after_silence(3s, 2s).finish(even_job(5), 10ms) == 5s + 260ms * 2
+}

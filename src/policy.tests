@@ -1,0 +1,65 @@
+import ./job { Shot, Span }
+import ./messages { Progress }
+import ./samples { even_job }
+
+const usual = Tuning { workers: 2, setup: 10ms, report_every: 10ms }
+
+fn slowed(slowdown: Int) -> Speed {
+  var speed = Speed.healthy()
+  speed.observe(0s, 1s * (slowdown - 1), 1s)
+  speed
+}
+
+// An attempt at frames 0 to 99 of an even job, which got to `frame` at time 0.
+fn attempt_at(frame: Size, slowdown: Int) -> Outlook {
+  progress = Progress { frame, effort: 10ms + 10ms * frame }
+  Outlook { span: Span { start: 0, end: 100 }, progress, since: 0s, speed: slowed(slowdown) }
+}
+
+fn best_cut(frame: Size, slowdown: Int, helper_slowdown: Int, now: Duration) -> Size {
+  job = even_job(10)
+  situation = Situation { job, tuning: usual, now, helper: slowed(helper_slowdown) }
+  situation.best_split(attempt_at(frame, slowdown)).cut
+}
+
+test "a split shares the frames that are left by speed" {
+  expect best_cut(20, 1, 1, 0s) == 60
+  expect best_cut(20, 3, 1, 0s) == 40
+  expect best_cut(20, 1, 3, 0s) == 80
+}
+
+test "a split is beyond the owner's progress, and beyond what it has done since it reported" {
+  expect best_cut(20, 100, 1, 0s) == 30
+  expect best_cut(20, 100, 1, 10s) == 40
+}
+
+test "a range isn't split in its last shot, or for a helper that's too slow" {
+  expect best_cut(90, 100, 1, 0s) fails :no_cut_left
+  expect best_cut(20, 1, 10, 0s) fails :too_little_gain
+}
+
+type Small = Int where 1 <= it <= 9
+type ShotSizes = List<Small> where 1 <= it.size <= 12
+
+test "the search finds what trying every cut finds" (
+  sizes: ShotSizes,
+  owner: Small,
+  helper: Small,
+) {
+  var job = Job.new()
+  job.add_film("a", sizes.map(frames => Shot { frames, frame_cost: 10ms }))
+  situation = Situation { job, tuning: usual, now: 0s, helper: slowed(helper) }
+  outlook = Outlook { ..attempt_at(0, owner), span: Span { start: 0, end: job.frames } }
+
+  alone = 10ms * job.frames * owner
+  var soonest = alone
+  for cut in job.cuts[1..] {
+    soonest = min(soonest, max(10ms * cut * owner, (10ms + 10ms * (job.frames - cut)) * helper))
+  }
+
+  if alone - soonest > 10ms {
+    expect situation.best_split(outlook).prediction == Prediction { alone, helped: soonest }
+  } else {
+    expect situation.best_split(outlook) fails _
+  }
+}
