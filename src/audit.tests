@@ -3,6 +3,7 @@
 import ./conversion { convert_frames }
 import ./job { Job, Shot, Span }
 import ./ledger { Output }
+import ./messages { News }
 import ./simulation { Sent }
 import ./trouble { Trouble }
 import ./tuning { Tuning }
@@ -15,7 +16,12 @@ pub data Case {
 }
 
 // An attempt, as its messages show it.
-data Seen { span: Span, was_told_to_stop: Bool = false, output: Output? = none }
+data Seen {
+  span: Span,
+  promised_cut: Size? = none,
+  was_told_to_stop: Bool = false,
+  output: Output? = none,
+}
 
 type Audit {
   frame_costs: List<Duration> = [],
@@ -58,12 +64,27 @@ fn Audit.see(edit self, sent: Sent) {
         @latest_attempts[letter.worker] = attempt
         @attempts.push(Seen { span })
       }
+      :offer(_) => {}
+      :confirm => {
+        edit seen = @latest(letter.worker)
+        cut = seen.promised_cut.take() else panic("a split is only confirmed after a promise")
+        seen.span = Span { start: seen.span.start, end: cut }
+      }
+      :withdraw => @latest(letter.worker).promised_cut = none
       :stop => @latest(letter.worker).was_told_to_stop = true
     }
-    :report(report) => if report.news is :finished(_, output) {
-      @latest(report.worker).output = output
-    }
+    :report(report) => @see_news(report.worker, report.news)
   }
+}
+
+fn Audit.see_news(edit self, worker: Int, news: News) {
+  progress = news.progress() else return
+  if news is :promised(_, cut) { expect @cuts.has(cut) and progress.frame < cut }
+
+  edit seen = @latest(worker)
+  expect progress.frame <= (seen.promised_cut else seen.span.end)
+  if news is :promised(_, cut) { seen.promised_cut = cut }
+  if news is :finished(_, output) { seen.output = output }
 }
 
 fn Audit.check_outputs(self, outputs: [Output], is_complete: Bool) {

@@ -8,12 +8,15 @@ pub type Conversion {
   setup: Duration,
   pub readonly span: Span,
   pub readonly frame: Size,  // the first frame that isn't converted yet
+  // The worker doesn't convert this frame or any later one. It's the end of the span, except while
+  // a split is being negotiated.
+  pub readonly limit: Size,
   effort: Duration = 0s,
   checksum: u64 = 0,
-} where span.start <= frame <= span.end
+} where span.start <= frame <= limit <= span.end
 
 pub fn Conversion.new(attempt: Size, span: Span, setup: Duration) -> Conversion {
-  Conversion { attempt, setup, span, frame: span.start }
+  Conversion { attempt, setup, span, frame: span.start, limit: span.end }
 }
 
 pub fn Conversion.progress(self) -> Progress { Progress { frame: @frame, effort: @effort } }
@@ -23,9 +26,36 @@ pub fn Conversion.output(self) -> Output? {
   Output { attempt: @attempt, span: @span, checksum: @checksum }
 }
 
-pub fn Conversion.work_left(self, job: Job) -> Duration { @setup + job.work_in(@span) - @effort }
+// Returns the work that's left before the limit.
+pub fn Conversion.work_left(self, job: Job) -> Duration {
+  @setup + job.work_before(@limit) - job.work_before(@span.start) - @effort
+}
 
-// Does this much more work, or as much as is left.
+pub fn Conversion.is_negotiating(self) -> Bool { @limit < @span.end }
+
+// Promises not to pass the first allowed cut from `offered` on that hasn't been reached, and
+// returns that cut.
+pub fn Conversion.promise(edit self, job: Job, offered: Size) -> Size? {
+  claim if result is some(cut) {
+    job.cuts.has(cut) and @frame < cut < @span.end and cut >= offered and @limit == cut
+  }
+
+  claim @frame == old @frame and @span == old @span
+
+  cut = try job.cut_between(max(@frame, offered - 1), @span.end)
+  @limit = cut
+  cut
+}
+
+pub fn Conversion.confirm(edit self) {
+  claim @span.start == old @span.start and @span.end == old @limit and @frame == old @frame
+
+  @span = Span { start: @span.start, end: @limit }
+}
+
+pub fn Conversion.withdraw(edit self) { @limit = @span.end }
+
+// Does this much more work, or as much as is left before the limit.
 pub fn Conversion.advance(edit self, job: Job, work: Duration) {
   @effort += min(work, @work_left(job))
   if @effort <= @setup { return }

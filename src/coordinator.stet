@@ -1,13 +1,24 @@
 // The coordinator, which is given the workers' reports and the time, and gives back orders.
+import ./forecast { Outlook, Speed }
 import ./history { Action, Attempt, Decision, Origin }
 import ./job { Job }
 import ./ledger { Ledger, Output }
 import ./messages { Letter, Order, Progress, Report }
 import ./plan
+import ./policy { Situation, Split }
 import ./tuning { Tuning }
 
+part rescuing, splitting
+
 // What the coordinator knows of a worker.
-data Member { attempt: Size? = none, heard_at: Duration = 0s }
+data Member {
+  attempt: Size? = none,
+  speed: Speed = Speed.healthy(),
+  heard_at: Duration = 0s,        // when its last report arrived
+  reported_at: Duration? = none,  // when it sent the latest progress of its attempt
+  offer: Offer? = none,
+  reserved_until: Duration = 0s,  // it's kept idle for a split that's being negotiated
+}
 
 data Waiting { piece: Size, origin: Origin }
 
@@ -37,11 +48,12 @@ pub fn Coordinator.new(job: Job, tuning: Tuning) -> Coordinator {
 
 // Takes in the reports that have arrived, and returns the orders to send. It needs no timer, since
 // there's nothing to decide unless some worker is answering, and such a worker reports regularly.
-pub fn Coordinator.step(edit self, now: Duration, reports: [Report]) -> List<Letter> {
+pub fn Coordinator.step(edit self, job: Job, now: Duration, reports: [Report]) -> List<Letter> {
   @now = now
-  for report in reports { @hear(report) }
+  for report in reports { @hear(job, report) }
   @abandon_the_long_silent()
   @hand_out_queue()
+  @rescue(job)
   replace(edit @outbox, [])
 }
 
@@ -54,18 +66,49 @@ fn Coordinator.is_silent(self, member: Member) -> Bool {
   @now - member.heard_at > @tuning.patience()
 }
 
-fn Coordinator.hear(edit self, report: Report) {
+fn Coordinator.is_idle(self, worker: Size) -> Bool {
+  @crew[worker].attempt is none and not @is_silent(@crew[worker])
+}
+
+// Returns the workers that can be given something to do, with the best choice last.
+fn Coordinator.free_workers(self) -> List<Size> {
+  var free = List<Size>()
+  for worker, member in reverse @crew {
+    if @is_idle(worker) and member.reserved_until <= @now { free.push(worker) }
+  }
+
+  free.sort_by(worker => @crew[worker].speed.ratio)
+  free
+}
+
+fn Coordinator.hear(edit self, job: Job, report: Report) {
   worker = report.worker
   @crew[worker].heard_at = @now
+  if report.news.progress() is some(progress) { @note_progress(worker, report.sent_at, progress) }
   match report.news {
-    :idle => {}
-    :working(progress) => @attempts[@attempt_of(worker)].progress = progress
-    :stopped(progress) => @settle(worker, progress)
-    :finished(progress, output) => {
+    :idle | :working(_) => {}
+    :promised(_, cut) => @hear_promise(job, worker, cut)
+    :refused(_) => @hear_refusal(worker)
+    :stopped(_) => @settle(worker)
+    :finished(_, output) => {
       @consider_output(output)
-      @settle(worker, progress)
+      @settle(worker)
     }
   }
+}
+
+fn Coordinator.note_progress(edit self, worker: Size, sent_at: Duration, progress: Progress) {
+  edit attempt = @attempts[@attempt_of(worker)]
+  edit member = @crew[worker]
+
+  // What a worker did during a silence says nothing about its speed now.
+  if member.reported_at is some(before) and sent_at - before <= @tuning.patience() {
+    work = progress.effort - attempt.progress.effort
+    member.speed.observe(work, sent_at - before, @tuning.report_every)
+  }
+
+  member.reported_at = sent_at
+  attempt.progress = progress
 }
 
 fn Coordinator.attempt_of(self, worker: Size) -> Size {
@@ -81,12 +124,10 @@ fn Coordinator.consider_output(edit self, output: Output) {
   }
 }
 
-// Records what a worker's attempt spent in the end, and frees the worker.
-fn Coordinator.settle(edit self, worker: Size, progress: Progress) {
-  edit attempt = @attempts[@attempt_of(worker)]
-  attempt.progress = progress
-  attempt.is_settled = true
-  @crew[worker].attempt = none
+// Frees a worker that has reported the end of its attempt.
+fn Coordinator.settle(edit self, worker: Size) {
+  @attempts[@attempt_of(worker)].is_settled = true
+  @crew[worker] = Member { speed: @crew[worker].speed, heard_at: @now }
 }
 
 fn Coordinator.abandon_the_long_silent(edit self) {
@@ -106,20 +147,22 @@ fn Coordinator.abandon_the_long_silent(edit self) {
 }
 
 fn Coordinator.hand_out_queue(edit self) {
-  for worker in 0..@crew.size {
-    if @crew[worker].attempt is not none or @is_silent(@crew[worker]) { continue }
+  for worker in reverse @free_workers() {
     waiting = @queue.pop_front() else return
-    @start(worker, waiting.piece, waiting.origin)
+    _ = @start(worker, waiting.piece, waiting.origin)
   }
 }
 
-fn Coordinator.start(edit self, worker: Size, piece: Size, origin: Origin) {
+// Returns the new attempt's number.
+fn Coordinator.start(edit self, worker: Size, piece: Size, origin: Origin) -> Size {
   span = @ledger.pieces[piece].span
   id = @ledger.enter(piece)
   progress = Progress { frame: span.start, effort: 0s }
   @attempts.push(Attempt { worker, piece, span, origin, started_at: @now, progress })
   @crew[worker].attempt = id
+  @crew[worker].reserved_until = @now
   @send(worker, :start(id, span))
+  id
 }
 
 fn Coordinator.send(edit self, worker: Size, order: Order) {

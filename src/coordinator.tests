@@ -37,3 +37,40 @@ test "a worker that comes back in time keeps its range" {
   done = run(2, pair, [trouble(0, :frozen, 55ms, 900ms)])
   expect done.winners() == [(0, 0, :planned), (10, 1, :planned)]
 }
+
+fn Coordinator.actions(self) -> List<Action> { @decisions.map(decision => decision.action) }
+
+test "healthy workers with equal shares are left to it" { expect run(20, pair, []).decisions == [] }
+
+test "a slow worker gives up most of what it has left" {
+  // At 1010ms worker 0 is in frame 24, and it reaches frame 40 as worker 1 does the other 60.
+  done = run(20, pair, [trouble(0, :slow(4), 0s)])
+  expect done.winners() == [(0, 0, :planned), (40, 1, :split), (100, 1, :planned)]
+  expect done.attempts[0].fate == :won(1640ms) and done.attempts[2].fate == :won(1620ms)
+
+  unsplit = run(20, Tuning { ..pair, allows_splits: false }, [trouble(0, :slow(4), 0s)])
+  expect unsplit.decisions == [] and unsplit.attempts[0].fate == :won(4040ms)
+}
+
+// Worker 0 is slow, and goes mute at full speed just before an offer to split at frame 40.
+fn offer_answered_after(silence: Duration) -> Coordinator {
+  run(20, pair, [trouble(0, :slow(4), 0s), trouble(0, :mute, 1005ms, silence)])
+}
+
+test "an owner that has passed the offered cut promises a later one" {
+  done = offer_answered_after(200ms)
+  expect done.actions()[0] is :split(_, 40, _) and done.attempts[2].span.start == 50
+}
+
+test "an owner that's in its last shot refuses, and keeps its range" {
+  done = offer_answered_after(700ms)
+  expect done.actions() == [:split_refused(40)]
+  expect done.winners() == [(0, 0, :planned), (100, 1, :planned)]
+}
+
+test "a split is withdrawn if its helper has gone silent by the time of the promise" {
+  troubles = [trouble(0, :slow(4), 0s), trouble(0, :mute, 1005ms, 100ms), trouble(1, :mute, 1015ms)]
+  done = run(20, pair, troubles)
+  expect done.actions() == [:split_withdrawn(40)]
+  expect done.winners() == [(0, 0, :planned), (100, 1, :planned)]
+}

@@ -1,9 +1,10 @@
 // What the coordinator records about a run.
 import ./job { Span }
 import ./messages { Progress }
+import ./policy { Prediction }
 
 // Why an attempt was started.
-pub type Origin = planned | retry
+pub type Origin = planned | split | retry
 
 pub type Fate =
   | running  // it's still in the race for its piece
@@ -22,6 +23,9 @@ pub data Attempt {
 }
 
 pub type Action =
+  | split(helper_attempt: Size, offered_cut: Size, Prediction)
+  | split_refused(offered_cut: Size)
+  | split_withdrawn(promised_cut: Size)
   | retry  // the laggard was abandoned
 
 // What was done about a lagging attempt, which had the frames in `span` at the time.

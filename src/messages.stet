@@ -6,7 +6,10 @@ import ./ledger { Output }
 
 pub type Order =
   | start(attempt: Size, span: Span)
-  | stop  // the attempt's output is no longer wanted
+  | offer(cut: Size)  // asks for a promise not to pass this cut
+  | confirm           // the range now ends at the promised cut
+  | withdraw          // the promise is void
+  | stop              // the attempt's output is no longer wanted
 
 pub data Letter { worker: Size, order: Order }
 
@@ -18,7 +21,17 @@ pub data Progress {
 pub type News =
   | idle  // there's no attempt in hand
   | working(Progress)
+  | promised(Progress, cut: Size)  // the offered cut, or the next one if that's been reached
+  | refused(Progress)              // there's no cut left to promise
   | finished(Progress, Output)
   | stopped(Progress)
+
+pub fn News.progress(self) -> Progress? {
+  match self {
+    :idle => none
+    :working(progress) | :promised(progress, _) | :refused(progress) => progress
+    :finished(progress, _) | :stopped(progress) => progress
+  }
+}
 
 pub data Report { worker: Size, sent_at: Duration, news: News }

@@ -18,6 +18,7 @@ pub data Options {
   setup: Delay = 10ms,       // the work that each attempt does before its first frame
   report_every: Period?,     // how often workers report (default: 1/200 of a worker's share)
   give_up_after: Period?,    // the silence that ends an attempt (default: a worker's share)
+  no_splits: Bool,           // never split a range
   troubles: TroubleCount?,   // random troubles (default: half of --workers, if the job has none)
   seed: Int = 1,             // chooses the random troubles
   simulate: Bool,            // use a simulated clock and no threads, for a quick run that repeats
@@ -37,6 +38,7 @@ pub fn Options.tuning(self, job: Job) -> Tuning {
     setup: @setup,
     report_every: @report_every else max(@share(job) / 200, 5ms),
     give_up_after: @give_up_after else max(@share(job), 100ms),
+    allows_splits: not @no_splits,
   }
 }
 

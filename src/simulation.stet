@@ -62,7 +62,7 @@ pub fn run(
     reports.clear()
     while to_coordinator.receive(now) is some(report) { reports.push(report) }
     if not reports.is_empty() {
-      for letter in coordinator.step(now, reports) {
+      for letter in coordinator.step(job, now, reports) {
         watch(now, :order(letter))
         to_workers.send(now + latency, letter)
       }

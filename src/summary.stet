@@ -3,6 +3,7 @@ import unicode
 import ./coordinator { Coordinator }
 import ./history { Attempt, Decision }
 import ./job { Film, Job, Span }
+import ./policy { Prediction }
 import ./trouble { Trouble }
 
 pub fn describe(job: Job, troubles: [Trouble], run: Coordinator) -> Text {
@@ -73,9 +74,23 @@ fn decision_table(job: Job, run: Coordinator) -> Text {
 
 // Returns what a decision cost, and what it was.
 fn explain(job: Job, run: Coordinator, decision: Decision) -> (Text, Text) {
+  film_start = film_of(job, decision.span).span.start
   match decision.action {
+    :split(helper_attempt, offered, prediction) => {
+      helper = run.attempts[helper_attempt]
+      cut = helper.span.start
+      moved = if cut == offered { "" } else { " (moved from {offered - film_start})" }
+      what = "split at {cut - film_start}{moved} with worker {helper.worker + 1}"
+      (seconds(run.tuning.setup), "{what}, {predicted(prediction)}")
+    }
+    :split_refused(cut) => (seconds(0s), "split at {cut - film_start} refused: no cut is left")
+    :split_withdrawn(cut) => (seconds(0s), "split at {cut - film_start} withdrawn")
     :retry => (spent_by(job, run, run.attempts[decision.laggard]), "retry: silent for too long")
   }
+}
+
+fn predicted(prediction: Prediction) -> Text {
+  "to finish at {seconds(prediction.helped)} and not {seconds(prediction.alone)}"
 }
 
 // A worker that never answered may have done all of its range.

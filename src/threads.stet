@@ -74,18 +74,22 @@ pub fn run(job: Job, tuning: Tuning, troubles: [Trouble]) -> Coordinator {
 
   with Mail = Mailboxes { orders: List.filled(tuning.workers, []), present: tuning.workers } {
     cores.each(tuning.workers + 1, thread => {
-      if thread == 0 { coordinate(planned, shared) } else { work(job, workers[thread - 1], shared) }
+      if thread == 0 {
+        coordinate(job, planned, shared)
+      } else {
+        work(job, workers[thread - 1], shared)
+      }
     })
 
     Mail.outcome() else panic("the coordinator closes the mail before its thread ends")
   }
 }
 
-fn coordinate(take coordinator: Coordinator, shared: Shared) {
+fn coordinate(job: Job, take coordinator: Coordinator, shared: Shared) {
   while not coordinator.is_done() {
     if not shared.reported.wait_until(forever, () => Mail.has_reports()) { break }
     reports = Mail.take_reports() else break
-    letters = coordinator.step(shared.now(), reports)
+    letters = coordinator.step(job, shared.now(), reports)
     if not letters.is_empty() { Mail.send_orders(letters) }
     for letter in letters { shared.ordered[letter.worker].wake_all() }
   }

@@ -10,6 +10,7 @@ pub data Tuning {
   setup: Duration = 10ms,  // the work that every attempt does before its first frame
   report_every: Duration = 10ms,
   give_up_after: Duration = 1s,  // the silence after which an attempt is abandoned
+  allows_splits: Bool = true,
 } where pieces_per_worker > 0 and setup >= 0s and report_every > 0s
 
 // How long a worker can go unheard before it counts as silent.

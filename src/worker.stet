@@ -35,7 +35,7 @@ pub fn Worker.step(edit self, job: Job, now: Duration, edit reports: List<Report
 
   if @finish() is some(news) { reports.push(@report(news)) }
   while @inbox.pop_front() is some(order) {
-    if @obey(order) is some(news) { reports.push(@report(news)) }
+    if @obey(job, order) is some(news) { reports.push(@report(news)) }
   }
 
   if now >= @next_report {
@@ -52,6 +52,7 @@ pub fn Worker.next_step(self, job: Job) -> Duration? {
 
   next = min(@next_report, change else @next_report)
   conversion = @conversion else return next
+  if conversion.is_negotiating() { return next }
   min(next, @clock + @health.time_for(conversion.work_left(job), @clock))
 }
 
@@ -63,14 +64,26 @@ fn Worker.finish(edit self) -> News? {
 }
 
 // An order about an attempt that has already finished needs no answer.
-fn Worker.obey(edit self, order: Order) -> News? {
+fn Worker.obey(edit self, job: Job, order: Order) -> News? {
+  if order is :start(attempt, span) { @conversion = Conversion.new(attempt, span, @tuning.setup) }
+
+  edit conversion = @conversion else return none
+  progress = conversion.progress()
   match order {
-    :start(attempt, span) => {
-      @conversion = Conversion.new(attempt, span, @tuning.setup)
-      @status()
+    :start(_, _) => return :working(progress)
+    :offer(offered) => {
+      cut = conversion.promise(job, offered) else return :refused(progress)
+      return :promised(progress, cut)
     }
-    :stop => News.stopped((try @conversion.take()).progress())
+    :confirm => conversion.confirm()
+    :withdraw => conversion.withdraw()
+    :stop => {
+      @conversion = none
+      return :stopped(progress)
+    }
   }
+
+  none
 }
 
 fn Worker.status(self) -> News {

@@ -51,6 +51,39 @@ test "a worker stops when it's told to, unless it has finished" {
   expect late.news_at(410ms) == [finished_at(50), :idle]
 }
 
+fn answer_to(offered: Size, now: Duration) -> Size? {
+  var worker = busy_worker()
+  worker.deliver(:offer(offered))
+  match worker.news_at(now)[0] {
+    :promised(_, cut) => cut
+    :refused(_) => none
+    else => panic("an offer is answered")
+  }
+}
+
+test answer_to {
+  30, 0s    => 30
+  30, 209ms => 30
+  30, 210ms => 40  // It has just reached frame 30.
+  21, 0s    => 30
+  10, 0s    => 20
+  30, 310ms => none
+  50, 0s    => none
+}
+
+test "a worker waits at a promised cut until the split is confirmed or withdrawn" {
+  var worker = busy_worker()
+  worker.deliver(:offer(30))
+  _ = worker.news_at(0s)
+  expect worker.news_at(1s) == [:working(Progress { frame: 30, effort: 210ms })]
+  expect worker.next_step(even_job(10)) == 1050ms
+
+  is_confirmed = each(true, false)
+  worker.deliver(if is_confirmed { :confirm } else { :withdraw })
+  _ = worker.news_at(1s)
+  expect worker.news_at(2s)[0] == finished_at(if is_confirmed { 30 } else { 50 })
+}
+
 test "a slow worker keeps reporting" {
   var worker = busy_worker([Trouble { worker: 0, ailment: :slow(10), start: 400ms, length: none }])
   expect worker.news_at(460ms) == [:working(Progress { frame: 49, effort: 406ms })]

@@ -1,0 +1,45 @@
+// Negotiates splits. The coordinator offers a cut, and the owner promises not to pass that cut or a
+// later one. Only then does the coordinator choose, so an answer that's late can do no harm: until
+// a split is confirmed, the owner's attempt is still for the whole range.
+part of coordinator
+
+// An offer that its worker hasn't answered.
+data Offer { cut: Size, helper: Size }
+
+fn Coordinator.offer_split(edit self, id: Size, helper: Size, cut: Size) {
+  owner = @attempts[id].worker
+  @crew[owner].offer = Offer { cut, helper }
+  @crew[helper].reserved_until = @now + @tuning.patience()
+  @send(owner, :offer(cut))
+}
+
+fn Coordinator.take_offer(edit self, worker: Size) -> Offer {
+  @crew[worker].offer.take() else panic("a worker only answers an offer that it was made")
+}
+
+fn Coordinator.hear_refusal(edit self, worker: Size) {
+  offer = @take_offer(worker)
+  @record(@attempt_of(worker), :split_refused(offer.cut))
+}
+
+// The cut may not be the one that was offered, and time has passed, so the split is judged again.
+fn Coordinator.hear_promise(edit self, job: Job, worker: Size, cut: Size) {
+  offer = @take_offer(worker)
+  id = @attempt_of(worker)
+  split = @situation(job, offer.helper).split_at(@outlook(id), cut)
+  if @attempts[id].fate is :running and @is_idle(offer.helper) and split is some(agreed) {
+    @confirm_split(id, offer, agreed)
+  } else {
+    @send(worker, :withdraw)
+    @record(id, :split_withdrawn(cut))
+  }
+}
+
+fn Coordinator.confirm_split(edit self, id: Size, offer: Offer, split: Split) {
+  attempt = @attempts[id]
+  @send(attempt.worker, :confirm)
+  rest = @ledger.split(attempt.piece, split.cut)
+  helper_attempt = @start(offer.helper, rest, :split)
+  @record(id, :split(helper_attempt, offer.cut, split.prediction))
+  @attempts[id].span = @ledger.pieces[attempt.piece].span
+}
