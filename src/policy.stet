@@ -1,7 +1,7 @@
 // Decides what an idle worker could do for a range that's under way. These functions only predict
 // and compare, and the coordinator acts on their answers.
 import ./forecast { Outlook, Speed }
-import ./job { Job }
+import ./job { Job, Span }
 import ./tuning { Tuning }
 
 // The moment of a decision, and the speed of the worker that could help.
@@ -10,8 +10,11 @@ pub data Situation { job: read Job, tuning: Tuning, now: Duration, helper: Speed
 // When a range is predicted to be done if it's left alone, and when if it gets help.
 pub data Prediction { alone: Duration, helped: Duration }
 
-// Why a range gets no help.
-pub type Reason = no_cut_left | too_little_gain
+// Why a range isn't split.
+pub type NoSplit = turned_off | silent | racing | no_cut_left | too_little_gain
+
+// Why a range gets no backup.
+pub type NoBackup = not_first | too_little_gain | over_budget
 
 pub data Split { cut: Size, prediction: Prediction }
 
@@ -39,7 +42,7 @@ pub fn Situation.split_at(self, owner: Outlook, cut: Size) -> Split? {
 
 // Returns the split that gets the range done soonest, of those at cuts that the owner shouldn't
 // have reached yet.
-pub fn Situation.best_split(self, owner: Outlook) -> Split fails Reason {
+pub fn Situation.best_split(self, owner: Outlook) -> Split fails NoSplit {
   (setup, end) = (@tuning.setup, owner.span.end)
   inside = @job.cuts_between(owner.progress.frame, end)
   cuts = inside[inside.partition_point(cut => owner.reaches(@job, setup, cut) <= @now)..]
@@ -48,6 +51,24 @@ pub fn Situation.best_split(self, owner: Outlook) -> Split fails Reason {
   // or the other of where their times cross.
   crossing = cuts.partition_point(cut => owner.reaches(@job, setup, cut) < @helper_finish(cut, end))
   nearest = cuts[max(crossing - 1, 0)..min(crossing + 1, cuts.size)]
-  best = nearest.min_by(cut => @predict_split(owner, cut).helped) else fail Reason.no_cut_left
-  @split_at(owner, best) else fail Reason.too_little_gain
+  best = nearest.min_by(cut => @predict_split(owner, cut).helped) else fail NoSplit.no_cut_left
+  @split_at(owner, best) else fail NoSplit.too_little_gain
+}
+
+// Returns the prediction for a backup, which would do the whole range again, if it's worthwhile.
+pub fn Situation.backup(self, span: Span, rivals: [Outlook]) -> Prediction fails NoBackup {
+  require rivals.size > 0
+
+  // A backup is predicted to finish before every attempt that it races.
+  claim if succeeds {
+    result.helped == @helper_finish(span.start, span.end)
+      and every rival in rivals { result.helped < rival.finish(@job, @tuning.setup) }
+  }
+
+  var alone = rivals[0].finish(@job, @tuning.setup)
+  for rival in rivals[1..] { alone = min(alone, rival.finish(@job, @tuning.setup)) }
+  prediction = Prediction { alone, helped: @helper_finish(span.start, span.end) }
+  if prediction.helped >= alone { fail NoBackup.not_first }
+  if not @is_worthwhile(prediction) { fail NoBackup.too_little_gain }
+  prediction
 }

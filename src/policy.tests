@@ -1,4 +1,4 @@
-import ./job { Shot, Span }
+import ./job { Shot }
 import ./messages { Progress }
 import ./samples { even_job }
 
@@ -36,6 +36,25 @@ test "a split is beyond the owner's progress, and beyond what it has done since 
 test "a range isn't split in its last shot, or for a helper that's too slow" {
   expect best_cut(90, 100, 1, 0s) fails :no_cut_left
   expect best_cut(20, 1, 10, 0s) fails :too_little_gain
+}
+
+// A backup that starts at time 0 takes 1010ms.
+fn backup_against(rivals: [Outlook]) -> Prediction {
+  job = even_job(10)
+  Situation { job, tuning: usual, now: 0s, helper: slowed(1) }.backup(rivals[0].span, rivals)
+}
+
+fn finishing_at(time: Duration) -> Outlook { Outlook { ..attempt_at(0, 1), since: time - 1s } }
+
+test "a backup has to be clearly first, so a tie isn't enough" {
+  expect backup_against([finishing_at(1010ms)]) fails :not_first
+  expect backup_against([finishing_at(1020ms)]) fails :too_little_gain
+  expect backup_against([finishing_at(1021ms)]) == Prediction { alone: 1021ms, helped: 1010ms }
+}
+
+test "a backup has to beat every rival, and to make up the frames that they've done" {
+  expect backup_against([attempt_at(50, 9), attempt_at(0, 3)]).alone == 3s
+  expect backup_against([attempt_at(50, 9), attempt_at(90, 9)]) fails :not_first
 }
 
 type Small = Int where 1 <= it <= 9
