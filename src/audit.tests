@@ -19,7 +19,9 @@ pub data Case {
 data Seen {
   span: Span,
   promised_cut: Size? = none,
+  final_effort: Duration? = none,
   was_told_to_stop: Bool = false,
+  has_lost: Bool = false,  // whether it had a rival when it was told
   output: Output? = none,
 }
 
@@ -43,6 +45,7 @@ pub fn check_run(case: Case) {
   done = simulation.run(job, case.tuning, case.troubles, case.latency, (_, sent) => audit.see(sent))
   if has_a_survivor(case) { expect done.ledger.is_complete() }
   audit.check_outputs(done.ledger.outputs(), done.ledger.is_complete())
+  expect audit.most_waste(case.tuning.setup) <= case.tuning.budget
 }
 
 fn has_a_survivor(case: Case) -> Bool {
@@ -71,7 +74,12 @@ fn Audit.see(edit self, sent: Sent) {
         seen.span = Span { start: seen.span.start, end: cut }
       }
       :withdraw => @latest(letter.worker).promised_cut = none
-      :stop => @latest(letter.worker).was_told_to_stop = true
+      :stop => {
+        start = @latest(letter.worker).span.start
+        racers = @attempts.count(seen => seen.span.start == start and not seen.was_told_to_stop)
+        @latest(letter.worker).was_told_to_stop = true
+        @latest(letter.worker).has_lost = racers > 1
+      }
     }
     :report(report) => @see_news(report.worker, report.news)
   }
@@ -84,6 +92,7 @@ fn Audit.see_news(edit self, worker: Int, news: News) {
   edit seen = @latest(worker)
   expect progress.frame <= (seen.promised_cut else seen.span.end)
   if news is :promised(_, cut) { seen.promised_cut = cut }
+  if news is :finished(_, _) | :stopped(_) { seen.final_effort = progress.effort }
   if news is :finished(_, output) { seen.output = output }
 }
 
@@ -97,4 +106,17 @@ fn Audit.check_outputs(self, outputs: [Output], is_complete: Bool) {
   }
 
   expect uses.all(count => count <= 1) and uses.all(count => count == 1) == is_complete
+}
+
+// A loser that never reported its end may have done all of its range.
+fn Audit.most_waste(self, setup: Duration) -> Duration {
+  var waste = 0s
+  for seen in @attempts {
+    if not seen.has_lost { continue }
+    var whole = setup
+    for cost in @frame_costs[seen.span.start..seen.span.end] { whole += cost }
+    waste += seen.final_effort else whole
+  }
+
+  waste
 }

@@ -1,14 +1,15 @@
 // The coordinator, which is given the workers' reports and the time, and gives back orders.
+import ./budget { Budget }
 import ./forecast { Outlook, Speed }
-import ./history { Action, Attempt, Decision, Origin }
+import ./history { Action, Attempt, Decision, Fate, Origin }
 import ./job { Job }
 import ./ledger { Ledger, Output }
 import ./messages { Letter, Order, Progress, Report }
 import ./plan
-import ./policy { Situation, Split }
+import ./policy { NoBackup, NoSplit, Situation, Split }
 import ./tuning { Tuning }
 
-part rescuing, splitting
+part racing, rescuing, splitting
 
 // What the coordinator knows of a worker.
 data Member {
@@ -25,6 +26,7 @@ data Waiting { piece: Size, origin: Origin }
 pub type Coordinator {
   pub readonly tuning: Tuning,
   pub readonly ledger: Ledger,
+  pub readonly budget: Budget,
   pub readonly attempts: List<Attempt> = [],
   pub readonly decisions: List<Decision> = [],
   crew: List<Member>,
@@ -43,7 +45,7 @@ pub fn Coordinator.new(job: Job, tuning: Tuning) -> Coordinator {
   var queue = List.filled_by(ledger.pieces.size, piece => Waiting { piece, origin: :planned })
   queue.sort_by(waiting => -job.work_in(ledger.pieces[waiting.piece].span))
   crew = List.filled(tuning.workers, Member {})
-  Coordinator { tuning, ledger, crew, queue: Deque.of(queue) }
+  Coordinator { tuning, ledger, budget: Budget.new(tuning.budget), crew, queue: Deque.of(queue) }
 }
 
 // Takes in the reports that have arrived, and returns the orders to send. It needs no timer, since
@@ -89,10 +91,10 @@ fn Coordinator.hear(edit self, job: Job, report: Report) {
     :idle | :working(_) => {}
     :promised(_, cut) => @hear_promise(job, worker, cut)
     :refused(_) => @hear_refusal(worker)
-    :stopped(_) => @settle(worker)
+    :stopped(_) => @settle(job, worker)
     :finished(_, output) => {
       @consider_output(output)
-      @settle(worker)
+      @settle(job, worker)
     }
   }
 }
@@ -116,17 +118,20 @@ fn Coordinator.attempt_of(self, worker: Size) -> Size {
 }
 
 fn Coordinator.consider_output(edit self, output: Output) {
-  edit attempt = @attempts[output.attempt]
-  if @ledger.accept(attempt.piece, output) {
-    attempt.fate = :won(@now)
-  } else if attempt.fate is :running {
+  id = output.attempt
+  if @ledger.accept(@attempts[id].piece, output) {
+    @attempts[id].fate = :won(@now)
+    @stop_rivals(id)
+  } else if @attempts[id].fate is :running {
     panic("a racer converts exactly its piece")
   }
 }
 
 // Frees a worker that has reported the end of its attempt.
-fn Coordinator.settle(edit self, worker: Size) {
-  @attempts[@attempt_of(worker)].is_settled = true
+fn Coordinator.settle(edit self, job: Job, worker: Size) {
+  id = @attempt_of(worker)
+  @attempts[id].is_settled = true
+  if @attempts[id].fate is :lost { @pay_for(job, id) }
   @crew[worker] = Member { speed: @crew[worker].speed, heard_at: @now }
 }
 
@@ -137,13 +142,20 @@ fn Coordinator.abandon_the_long_silent(edit self) {
     if not @is_silent(member) or @now - member.heard_at < @tuning.give_up_after { continue }
     if @attempts[id].fate is not :running { continue }
 
-    piece = @attempts[id].piece
-    @ledger.disqualify(piece, id)
-    @attempts[id].fate = :abandoned
-    @send(worker, :stop)
-    @queue.push_front(Waiting { piece, origin: :retry })
-    @record(id, :retry)
+    if @is_raced(id) {
+      @lose(id)
+    } else {
+      @disqualify(id, :abandoned)
+      @queue.push_front(Waiting { piece: @attempts[id].piece, origin: :retry })
+      @record(id, :retry)
+    }
   }
+}
+
+fn Coordinator.disqualify(edit self, id: Size, fate: Fate) {
+  @ledger.disqualify(@attempts[id].piece, id)
+  @attempts[id].fate = fate
+  @send(@attempts[id].worker, :stop)
 }
 
 fn Coordinator.hand_out_queue(edit self) {

@@ -74,3 +74,50 @@ test "a split is withdrawn if its helper has gone silent by the time of the prom
   expect done.actions() == [:split_withdrawn(40)]
   expect done.winners() == [(0, 0, :planned), (100, 1, :planned)]
 }
+
+// With two shots, each worker has one, so nothing can be split. A backup's stake is 110ms.
+const racing_pair = Tuning { ..pair, budget: 110ms }
+
+test "a backup beats a slow worker, and the budget pays for what the loser did" {
+  done = run(2, racing_pair, [trouble(0, :slow(10), 0s)])
+  expect done.winners() == [(0, 1, :backup), (10, 1, :planned)]
+  expect done.attempts[2].fate == :won(220ms) and done.attempts[0].fate == :lost
+  expect done.budget.committed == 22ms
+}
+
+test "a backup loses if the laggard recovers" {
+  done = run(2, racing_pair, [trouble(0, :slow(10), 0s, 120ms)])
+  expect done.winners() == [(0, 0, :planned), (10, 1, :planned)]
+  expect done.attempts[2].fate == :lost and done.budget.committed == 108ms
+}
+
+test "no backup starts if the budget can't pay for its worst case" {
+  done = run(2, Tuning { ..racing_pair, budget: 110ms - 1us }, [trouble(0, :slow(10), 0s)])
+  expect done.attempts.size == 2
+}
+
+test "no backup starts for a laggard that will still be first" {
+  expect run(2, racing_pair, [trouble(0, :slow(10), 100ms)]).attempts.size == 2
+}
+
+test "a loser that's never heard from keeps its whole stake" {
+  done = run(2, racing_pair, [trouble(0, :mute, 15ms)])
+  expect done.winners() == [(0, 1, :backup), (10, 1, :planned)]
+  expect done.budget.committed == 110ms
+}
+
+test "a backup that goes silent gets a backup of its own" {
+  trio = Tuning { ..pair, workers: 3, budget: 220ms }
+  done = run(3, trio, [trouble(0, :frozen, 15ms), trouble(1, :frozen, 125ms)])
+  expect done.attempts.map(attempt => attempt.worker) == [0, 1, 2, 1, 2]
+  expect done.winners()[0] == (0, 2, :backup) and done.budget.committed == 220ms
+}
+
+test "a loser's output is refused when it comes after the winner's" {
+  done = run(4, Tuning { ..pair, workers: 4, budget: 110ms }, [
+    trouble(0, :mute, 15ms, 300ms),
+    trouble(3, :frozen, 105ms, 400ms),  // This keeps the run going until worker 0 is back.
+  ])
+  expect done.attempts[0].is_settled and done.attempts[0].progress.frame == 10
+  expect done.winners()[0] == (0, 1, :backup)
+}

@@ -4,11 +4,12 @@ import ./messages { Progress }
 import ./policy { Prediction }
 
 // Why an attempt was started.
-pub type Origin = planned | split | retry
+pub type Origin = planned | split | backup | retry
 
 pub type Fate =
   | running  // it's still in the race for its piece
   | won(at: Duration)
+  | lost       // it was stopped in favor of another attempt at its piece
   | abandoned  // its worker was silent for too long, and its piece was queued again
 
 pub data Attempt {
@@ -19,6 +20,7 @@ pub data Attempt {
   started_at: Duration,
   progress: Progress,  // as it was last reported
   fate: Fate = :running,
+  stake: Size? = none,       // the backup whose reservation pays for this attempt if it loses
   is_settled: Bool = false,  // whether the worker has reported its end, so `progress` is final
 }
 
@@ -26,6 +28,7 @@ pub type Action =
   | split(helper_attempt: Size, offered_cut: Size, Prediction)
   | split_refused(offered_cut: Size)
   | split_withdrawn(promised_cut: Size)
+  | backup(backup_attempt: Size, Prediction)
   | retry  // the laggard was abandoned
 
 // What was done about a lagging attempt, which had the frames in `span` at the time.

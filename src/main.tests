@@ -34,6 +34,7 @@ test "a run prints who finished each range" with scenarios {
     {two_films_converted}
 
     Finished 2.400s of work on 2 workers in 1.220s.
+    Backups wasted 0.000s of a budget of 0.240s.
 
     """
   with_tool(() => {
@@ -63,6 +64,7 @@ test "a run prints its troubles, and what each retry cost" with scenarios {
     a         30  75ce6a6f0329e12c
 
     Finished 0.300s of work on 3 workers in 1.192s.
+    Backups wasted 0.000s of a budget of 0.030s.
 
     """
   with_tool(() => {

@@ -7,6 +7,7 @@ import ./tuning { Tuning, WorkerCount }
 
 type Delay = Duration where 0s <= it <= 1m, "has to be from 0s to 1m"
 type Period = Duration where 1ms <= it <= 24h, "has to be from 1ms to 24h"
+type Percent = Int where 0 <= it <= 1000
 type PieceCount = Int where 1 <= it <= 1_000_000
 type TroubleCount = Int where 0 <= it <= 1_000_000
 
@@ -18,6 +19,7 @@ pub data Options {
   setup: Delay = 10ms,       // the work that each attempt does before its first frame
   report_every: Period?,     // how often workers report (default: 1/200 of a worker's share)
   give_up_after: Period?,    // the silence that ends an attempt (default: a worker's share)
+  budget: Percent = 10,      // the most that backups may waste, as a percentage of the work
   no_splits: Bool,           // never split a range
   troubles: TroubleCount?,   // random troubles (default: half of --workers, if the job has none)
   seed: Int = 1,             // chooses the random troubles
@@ -39,6 +41,7 @@ pub fn Options.tuning(self, job: Job) -> Tuning {
     report_every: @report_every else max(@share(job) / 200, 5ms),
     give_up_after: @give_up_after else max(@share(job), 100ms),
     allows_splits: not @no_splits,
+    budget: job.work * @budget / 100,
   }
 }
 

@@ -12,27 +12,38 @@ fn Coordinator.rescue(edit self, job: Job) {
   }
 }
 
+// Returns the attempt that's predicted to win each range, with the latest to finish first.
 fn Coordinator.latest_first(self, job: Job) -> List<Size> {
-  var finishes = List<(Duration, Size)>()
+  var leaders = List<Size>()
   for member in @crew {
-    if member.attempt is some(id) and @attempts[id].fate is :running {
-      finishes.push((-@outlook(id).finish(job, @tuning.setup), id))
-    }
+    id = member.attempt else continue
+    if @attempts[id].fate is not :running { continue }
+    if not @is_raced(id) or @leader(job, @attempts[id].piece) == id { leaders.push(id) }
   }
 
-  finishes.sort()
-  finishes.map(((_, id)) => id)
+  leaders.sort_by_int(id => -@predicted_finish(job, id).micros())
+  leaders
 }
 
-// Returns whether the helper was used.
-fn Coordinator.help(edit self, job: Job, id: Size, helper: Size) -> Bool {
-  outlook = @outlook(id)
-  is_negotiating = @crew[@attempts[id].worker].offer is not none
-  if not @tuning.allows_splits or outlook.is_silent or is_negotiating { return false }
+fn Coordinator.leader(self, job: Job, piece: Size) -> Size? {
+  @ledger.pieces[piece].racers.min_by(id => @predicted_finish(job, id))
+}
 
-  split = @situation(job, helper).best_split(outlook) catch _ { return false }
-  @offer_split(id, helper, split.cut)
+// Returns whether the helper was used. A split comes first, since it wastes nothing, and what the
+// owner keeps can still get a backup, for a smaller stake.
+fn Coordinator.help(edit self, job: Job, id: Size, helper: Size) -> Bool {
+  owner = @crew[@attempts[id].worker]
+  if owner.offer is not none and not @is_silent(owner) { return false }
+
+  @offer_split(job, id, helper) catch _ {
+    @back_up(job, id, helper) catch _ { return false }
+  }
+
   true
+}
+
+fn Coordinator.predicted_finish(self, job: Job, id: Size) -> Duration {
+  @outlook(id).finish(job, @tuning.setup)
 }
 
 fn Coordinator.outlook(self, id: Size) -> Outlook {

@@ -46,6 +46,8 @@ fn draw_case(edit rng: random.Rng) -> audit.Case {
     setup: 2ms * rng.below(4),
     report_every: 1ms * rng.between(3, 12),
     give_up_after: 30ms * rng.below(15),
+    allows_splits: rng.chance(0.8),
+    budget: [0ms, 50ms, 200ms, 1h][rng.below(4)],
   }
 
   troubles = List.filled_by(rng.below(10), _ => Trouble {

@@ -6,7 +6,13 @@ part of coordinator
 // An offer that its worker hasn't answered.
 data Offer { cut: Size, helper: Size }
 
-fn Coordinator.offer_split(edit self, id: Size, helper: Size, cut: Size) {
+fn Coordinator.offer_split(edit self, job: Job, id: Size, helper: Size) fails NoSplit {
+  outlook = @outlook(id)
+  if not @tuning.allows_splits { fail NoSplit.turned_off }
+  if outlook.is_silent { fail NoSplit.silent }
+  if @is_raced(id) { fail NoSplit.racing }
+
+  cut = @situation(job, helper).best_split(outlook).cut
   owner = @attempts[id].worker
   @crew[owner].offer = Offer { cut, helper }
   @crew[helper].reserved_until = @now + @tuning.patience()
@@ -27,7 +33,8 @@ fn Coordinator.hear_promise(edit self, job: Job, worker: Size, cut: Size) {
   offer = @take_offer(worker)
   id = @attempt_of(worker)
   split = @situation(job, offer.helper).split_at(@outlook(id), cut)
-  if @attempts[id].fate is :running and @is_idle(offer.helper) and split is some(agreed) {
+  is_sole_racer = @attempts[id].fate is :running and not @is_raced(id)
+  if is_sole_racer and @is_idle(offer.helper) and split is some(agreed) {
     @confirm_split(id, offer, agreed)
   } else {
     @send(worker, :withdraw)

@@ -54,10 +54,15 @@ fn range_table(job: Job, run: Coordinator) -> Text {
 }
 
 fn decision_table(job: Job, run: Coordinator) -> Text {
+  var paid_for = Map<Size, Attempt>()  // the loser that each backup's stake paid for
+  for attempt in run.attempts {
+    if attempt.stake is some(backup) { paid_for[backup] = attempt }
+  }
+
   var rows: List<List<Text>> = [["AT", "WORKER", "FILM", "FRAMES", "COST", "DECISION"]]
   for decision in run.decisions {
     film = film_of(job, decision.span)
-    (cost, what) = explain(job, run, decision)
+    (cost, what) = explain(job, run, paid_for, decision)
     worker = run.attempts[decision.laggard].worker
     rows.push([
       seconds(decision.at),
@@ -73,7 +78,12 @@ fn decision_table(job: Job, run: Coordinator) -> Text {
 }
 
 // Returns what a decision cost, and what it was.
-fn explain(job: Job, run: Coordinator, decision: Decision) -> (Text, Text) {
+fn explain(
+  job: Job,
+  run: Coordinator,
+  paid_for: Map<Size, Attempt>,
+  decision: Decision,
+) -> (Text, Text) {
   film_start = film_of(job, decision.span).span.start
   match decision.action {
     :split(helper_attempt, offered, prediction) => {
@@ -85,6 +95,17 @@ fn explain(job: Job, run: Coordinator, decision: Decision) -> (Text, Text) {
     }
     :split_refused(cut) => (seconds(0s), "split at {cut - film_start} refused: no cut is left")
     :split_withdrawn(cut) => (seconds(0s), "split at {cut - film_start} withdrawn")
+    :backup(id, prediction) => {
+      backup = run.attempts[id]
+      what = "backup on worker {backup.worker + 1}, {predicted(prediction)}"
+      ending = match backup.fate {
+        :won(_) => "it won"
+        :lost => "it lost"
+        :running | :abandoned => "it was abandoned"
+      }
+
+      (spent_by(job, run, paid_for[id]), "{what}: {ending}")
+    }
     :retry => (spent_by(job, run, run.attempts[decision.laggard]), "retry: silent for too long")
   }
 }
@@ -121,7 +142,13 @@ fn totals(job: Job, run: Coordinator) -> Text {
   }
 
   workers = run.tuning.workers.with_noun("worker", "workers")
-  "Finished {seconds(job.work)} of work on {workers} in {seconds(end)}.\n"
+  is_exact = run.attempts.all(attempt => attempt.is_settled or attempt.fate is not :lost)
+  waste = "{if is_exact { "" } else { "at most " }}{seconds(run.budget.committed)}"
+  """
+    Finished {seconds(job.work)} of work on {workers} in {seconds(end)}.
+    Backups wasted {waste} of a budget of {seconds(run.budget.limit)}.
+
+    """
 }
 
 fn film_index(job: Job, span: Span) -> Int {

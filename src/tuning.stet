@@ -11,6 +11,7 @@ pub data Tuning {
   report_every: Duration = 10ms,
   give_up_after: Duration = 1s,  // the silence after which an attempt is abandoned
   allows_splits: Bool = true,
+  budget: Duration = 0s,  // the most work that races may waste
 } where pieces_per_worker > 0 and setup >= 0s and report_every > 0s
 
 // How long a worker can go unheard before it counts as silent.

@@ -1,0 +1,45 @@
+// Runs the races between attempts at one piece, and pays for them.
+//
+// Each backup puts up a *stake*, which is a reservation in the budget for all of the piece's work.
+// So a race has one stake for each attempt that will lose, and a loser always leaves with one.
+part of coordinator
+
+fn Coordinator.price(self, job: Job, id: Size) -> Duration {
+  @tuning.setup + job.work_in(@attempts[id].span)
+}
+
+fn Coordinator.back_up(edit self, job: Job, id: Size, helper: Size) fails NoBackup {
+  piece = @attempts[id].piece
+  rivals = @ledger.pieces[piece].racers.map(racer => @outlook(racer))
+  prediction = @situation(job, helper).backup(@ledger.pieces[piece].span, rivals)
+  if not @budget.reserve(@price(job, id)) { fail NoBackup.over_budget }
+
+  backup = @start(helper, piece, :backup)
+  @attempts[backup].stake = backup
+  @record(id, :backup(backup, prediction))
+}
+
+fn Coordinator.is_raced(self, id: Size) -> Bool {
+  @ledger.pieces[@attempts[id].piece].racers.size > 1
+}
+
+// Ends the race, with this attempt as the only one left.
+fn Coordinator.stop_rivals(edit self, id: Size) {
+  for rival in copy @ledger.pieces[@attempts[id].piece].racers {
+    if rival != id { @lose(rival) }
+  }
+}
+
+fn Coordinator.lose(edit self, id: Size) {
+  @disqualify(id, :lost)
+  if @attempts[id].stake is none {
+    racers = @ledger.pieces[@attempts[id].piece].racers
+    backup = racers.first() else panic("an attempt only loses to another")
+    @attempts[id].stake = @attempts[backup].stake.take()
+  }
+}
+
+// A loser has reported what it spent.
+fn Coordinator.pay_for(edit self, job: Job, loser: Size) {
+  @budget.settle(@price(job, loser), @attempts[loser].progress.effort)
+}
