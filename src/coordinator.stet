@@ -18,7 +18,8 @@ data Member {
   heard_at: Duration = 0s,        // when its last report arrived
   reported_at: Duration? = none,  // when it sent the latest progress of its attempt
   offer: Offer? = none,
-  reserved_until: Duration = 0s,  // it's kept idle for a split that's being negotiated
+  reserved_until: Duration = 0s,        // it's kept idle for a split that's being negotiated
+  left_alone_for: List<NoBackup> = [],  // the reasons that are already recorded for its attempt
 }
 
 data Waiting { piece: Size, origin: Origin }
@@ -29,6 +30,7 @@ pub type Coordinator {
   pub readonly budget: Budget,
   pub readonly attempts: List<Attempt> = [],
   pub readonly decisions: List<Decision> = [],
+  pub readonly tail_start: Duration? = none,  // when a worker first had nothing to do
   crew: List<Member>,
   queue: Deque<Waiting>,
   outbox: List<Letter> = [],

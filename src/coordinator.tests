@@ -24,7 +24,7 @@ const pair = Tuning { workers: 2, pieces_per_worker: 1 }
 test "a range is retried once its worker has been silent for too long" {
   done = run(2, pair, [trouble(0, :frozen, 55ms)])
   expect done.winners() == [(0, 1, :retry), (10, 1, :planned)]
-  expect done.decisions.map(decision => (decision.at, decision.action)) == [(1050ms, :retry)]
+  expect done.interventions() == [:retry] and done.attempts[2].started_at == 1050ms
 }
 
 test "an abandoned attempt's output is refused, though it comes before the retry's" {
@@ -40,6 +40,10 @@ test "a worker that comes back in time keeps its range" {
 
 fn Coordinator.actions(self) -> List<Action> { @decisions.map(decision => decision.action) }
 
+fn Coordinator.interventions(self) -> List<Action> {
+  @actions().filter(action => action is not :left_alone(_, _))
+}
+
 test "healthy workers with equal shares are left to it" { expect run(20, pair, []).decisions == [] }
 
 test "a slow worker gives up most of what it has left" {
@@ -49,7 +53,7 @@ test "a slow worker gives up most of what it has left" {
   expect done.attempts[0].fate == :won(1640ms) and done.attempts[2].fate == :won(1620ms)
 
   unsplit = run(20, Tuning { ..pair, allows_splits: false }, [trouble(0, :slow(4), 0s)])
-  expect unsplit.decisions == [] and unsplit.attempts[0].fate == :won(4040ms)
+  expect unsplit.interventions() == [] and unsplit.attempts[0].fate == :won(4040ms)
 }
 
 // Worker 0 is slow, and goes mute at full speed just before an offer to split at frame 40.
@@ -59,19 +63,19 @@ fn offer_answered_after(silence: Duration) -> Coordinator {
 
 test "an owner that has passed the offered cut promises a later one" {
   done = offer_answered_after(200ms)
-  expect done.actions()[0] is :split(_, 40, _) and done.attempts[2].span.start == 50
+  expect done.interventions()[0] is :split(_, 40, _) and done.attempts[2].span.start == 50
 }
 
 test "an owner that's in its last shot refuses, and keeps its range" {
   done = offer_answered_after(700ms)
-  expect done.actions() == [:split_refused(40)]
+  expect done.interventions() == [:split_refused(40)]
   expect done.winners() == [(0, 0, :planned), (100, 1, :planned)]
 }
 
 test "a split is withdrawn if its helper has gone silent by the time of the promise" {
   troubles = [trouble(0, :slow(4), 0s), trouble(0, :mute, 1005ms, 100ms), trouble(1, :mute, 1015ms)]
   done = run(20, pair, troubles)
-  expect done.actions() == [:split_withdrawn(40)]
+  expect done.interventions() == [:split_withdrawn(40)]
   expect done.winners() == [(0, 0, :planned), (100, 1, :planned)]
 }
 
@@ -93,11 +97,18 @@ test "a backup loses if the laggard recovers" {
 
 test "no backup starts if the budget can't pay for its worst case" {
   done = run(2, Tuning { ..racing_pair, budget: 110ms - 1us }, [trouble(0, :slow(10), 0s)])
-  expect done.attempts.size == 2
+
+  // The reason changes as the laggard nears its end, and each is recorded once.
+  expect done.actions() == [
+    :left_alone(:no_cut_left, :over_budget),
+    :left_alone(:no_cut_left, :too_little_gain),
+    :left_alone(:no_cut_left, :not_first),
+  ]
 }
 
 test "no backup starts for a laggard that will still be first" {
-  expect run(2, racing_pair, [trouble(0, :slow(10), 100ms)]).attempts.size == 2
+  done = run(2, racing_pair, [trouble(0, :slow(10), 100ms)])
+  expect done.actions() == [:left_alone(:no_cut_left, :not_first)]
 }
 
 test "a loser that's never heard from keeps its whole stake" {

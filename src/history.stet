@@ -1,7 +1,7 @@
 // What the coordinator records about a run.
 import ./job { Span }
 import ./messages { Progress }
-import ./policy { Prediction }
+import ./policy { NoBackup, NoSplit, Prediction }
 
 // Why an attempt was started.
 pub type Origin = planned | split | backup | retry
@@ -29,6 +29,7 @@ pub type Action =
   | split_refused(offered_cut: Size)
   | split_withdrawn(promised_cut: Size)
   | backup(backup_attempt: Size, Prediction)
+  | left_alone(NoSplit, NoBackup)
   | retry  // the laggard was abandoned
 
 // What was done about a lagging attempt, which had the frames in `span` at the time.

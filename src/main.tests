@@ -33,7 +33,7 @@ test "a run prints who finished each range" with scenarios {
 
     {two_films_converted}
 
-    Finished 2.400s of work on 2 workers in 1.220s.
+    Finished 2.400s of work on 2 workers in 1.220s, with a tail of 0.000s.
     Backups wasted 0.000s of a budget of 0.240s.
 
     """
@@ -57,19 +57,43 @@ test "a run prints its troubles, and what each retry cost" with scenarios {
     a      20-29       3   0.000s    0.110s  planned
 
         AT  WORKER  FILM  FRAMES      COST  DECISION
+    0.110s       2  a      10-19    0.000s  left alone: it's silent, and a backup is over the budget
+    0.110s       1  a        0-9    0.000s  left alone: it's silent, and a backup would gain too little
+    0.115s       1  a        0-9    0.000s  left alone: it's silent, and a backup is over the budget
     1.030s       2  a      10-19    0.032s  retry: silent for too long
     1.050s       1  a        0-9  <=0.110s  retry: silent for too long
 
     FILM  FRAMES  CHECKSUM
     a         30  75ce6a6f0329e12c
 
-    Finished 0.300s of work on 3 workers in 1.192s.
+    Finished 0.300s of work on 3 workers in 1.192s, with a tail of 1.082s.
     Backups wasted 0.000s of a budget of 0.030s.
 
     """
   with_tool(() => {
     expect run_command("- --simulate -w 3 --latency 0s --give-up-after 1s", input: job).stdout
       == expected
+  })
+}
+
+test "a run prints each split and backup, with its prediction and its cost" with scenarios {
+  job = "film intro\nshots 10ms 40\nfilm a\nshots 10ms 20 20\nslow 2 by 10 at 0s"
+  expected = """
+    FILM   FRAMES  WORKER  STARTED  FINISHED  AS
+    intro    0-39       1   0.000s    0.410s  planned
+    a        0-19       1   0.620s    0.830s  backup
+    a       20-39       1   0.410s    0.620s  split
+
+        AT  WORKER  FILM  FRAMES    COST  DECISION
+    0.410s       2  a       0-39  0.010s  split at 20 with worker 1, to finish at 2.100s and not 4.100s
+    0.620s       2  a       0-19  0.083s  backup on worker 1, to finish at 0.830s and not 2.100s: it won
+
+    """
+  with_tool(() => {
+    printed =
+      run_command("- --simulate -w 2 --pieces 1 --latency 0s --budget 30", input: job).stdout
+    expect printed.contains(expected)
+    expect printed.ends_with("Backups wasted 0.083s of a budget of 0.240s.\n")
   })
 }
 

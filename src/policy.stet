@@ -11,10 +11,20 @@ pub data Situation { job: read Job, tuning: Tuning, now: Duration, helper: Speed
 pub data Prediction { alone: Duration, helped: Duration }
 
 // Why a range isn't split.
-pub type NoSplit = turned_off | silent | racing | no_cut_left | too_little_gain
+pub table NoSplit | text: Str {
+  turned_off      | "splits are off"
+  silent          | "it's silent"
+  racing          | "it's in a race"
+  no_cut_left     | "no cut is left"
+  too_little_gain | "a split would gain too little"
+}
 
 // Why a range gets no backup.
-pub type NoBackup = not_first | too_little_gain | over_budget
+pub table NoBackup | text: Str {
+  not_first        | "a backup wouldn't be first"
+  too_little_gain  | "a backup would gain too little"
+  over_budget      | "a backup is over the budget"
+}
 
 pub data Split { cut: Size, prediction: Prediction }
 

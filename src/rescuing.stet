@@ -5,6 +5,7 @@ part of coordinator
 fn Coordinator.rescue(edit self, job: Job) {
   var helpers = @free_workers()
   if helpers.is_empty() { return }
+  if @tail_start is none { @tail_start = @now }
 
   for id in @latest_first(job) {
     helper = helpers.last() else return
@@ -35,11 +36,23 @@ fn Coordinator.help(edit self, job: Job, id: Size, helper: Size) -> Bool {
   owner = @crew[@attempts[id].worker]
   if owner.offer is not none and not @is_silent(owner) { return false }
 
-  @offer_split(job, id, helper) catch _ {
-    @back_up(job, id, helper) catch _ { return false }
+  @offer_split(job, id, helper) catch no_split {
+    @back_up(job, id, helper) catch no_backup {
+      @leave_alone(id, no_split, no_backup)
+      return false
+    }
   }
 
   true
+}
+
+// This is decided again at every report, so it's only recorded for a laggard, and a new reason.
+fn Coordinator.leave_alone(edit self, id: Size, no_split: NoSplit, no_backup: NoBackup) {
+  if not @outlook(id).is_lagging() { return }
+  edit reasons = @crew[@attempts[id].worker].left_alone_for
+  if reasons.has(no_backup) { return }
+  reasons.push(no_backup)
+  @record(id, :left_alone(no_split, no_backup))
 }
 
 fn Coordinator.predicted_finish(self, job: Job, id: Size) -> Duration {

@@ -106,6 +106,8 @@ fn explain(
 
       (spent_by(job, run, paid_for[id]), "{what}: {ending}")
     }
+    :left_alone(no_split, no_backup) =>
+      (seconds(0s), "left alone: {no_split.text}, and {no_backup.text}")
     :retry => (spent_by(job, run, run.attempts[decision.laggard]), "retry: silent for too long")
   }
 }
@@ -142,10 +144,11 @@ fn totals(job: Job, run: Coordinator) -> Text {
   }
 
   workers = run.tuning.workers.with_noun("worker", "workers")
+  tail = end - min(end, run.tail_start else end)
   is_exact = run.attempts.all(attempt => attempt.is_settled or attempt.fate is not :lost)
   waste = "{if is_exact { "" } else { "at most " }}{seconds(run.budget.committed)}"
   """
-    Finished {seconds(job.work)} of work on {workers} in {seconds(end)}.
+    Finished {seconds(job.work)} of work on {workers} in {seconds(end)}, with a tail of {seconds(tail)}.
     Backups wasted {waste} of a budget of {seconds(run.budget.limit)}.
 
     """
