@@ -67,7 +67,7 @@ pub fn Conversion.advance(edit self, job: Job, work: Duration) {
 
 // The synthetic work: hashes each frame's number. The hashes are added, so that a film's checksum
 // doesn't depend on where it was cut, but changes if a frame is missed or counted twice.
-pub simd fn convert_frames(start: Size, end: Size) -> u64 {
+pub fn convert_frames(start: Size, end: Size) -> u64 {
   var checksum: u64 = 0
   for frame in start..end {
     var hash = (u64(frame) +% 1) *% 0x9e37_79b9_7f4a_7c15

@@ -64,3 +64,40 @@ test "the rules hold in any run" (seed: Int) {
   var rng = random.new(seed)
   for _ in 0..5 { audit.check_run(draw_case(edit rng)) }
 }
+
+// With speeds that never change, predictions should come true. This judges the decisions by what
+// happens, and not by the forecasts that they were made from.
+test "with steady speeds, a backup beats its rivals, and help never makes a job later" (seed: Int) {
+  var rng = random.new(seed), job = Job.new()
+  workers = rng.between(2, 5)
+  for film in 0..workers {
+    job.add_film("film {film}", List.filled_by(rng.between(1, 5), _ => {
+      Shot { frames: rng.between(10, 20), frame_cost: 10ms }
+    }))
+  }
+
+  troubles = List.filled_by(workers - 1, worker => {
+    Trouble { worker, ailment: :slow(rng.between(2, 6)), start: 0s, length: none }
+  })
+
+  plain = Tuning { workers, pieces_per_worker: 1, report_every: 5ms, allows_splits: false }
+  alone = run(job, plain, troubles, 0s, (_, _) => {})
+  helped = run(job, Tuning { ..plain, allows_splits: true, budget: 1h }, troubles, 0s, (_, _) => {})
+
+  // A backup may still lose to a later one, on a faster worker that wasn't free at the time.
+  for id, attempt in helped.attempts {
+    winner = helped.ledger.pieces[attempt.piece].accepted else panic("the job is complete")
+    if attempt.origin is :backup { expect winner.attempt >= id }
+  }
+
+  expect last_win(helped) <= last_win(alone)
+}
+
+fn last_win(done: Coordinator) -> Duration {
+  var last = 0s
+  for attempt in done.attempts {
+    if attempt.fate is :won(at) { last = max(last, at) }
+  }
+
+  last
+}

@@ -1,16 +1,20 @@
 import ./conversion { convert_frames }
 import ./samples { even_job }
 
-test "in whatever order the threads run, every frame is converted once" {
-  job = even_job(6)
-  done = simulate(only: [], () => run(job, Tuning { workers: 3, report_every: 50ms }, []))
+fn expect_every_frame_once(done: Coordinator, frame_count: Size) {
   var frame = 0
   for output in done.ledger.outputs() {
     expect output.span.start == frame and output.checksum == convert_frames(frame, output.span.end)
+    expect done.attempts[output.attempt].fate is :won(_)
     frame = output.span.end
   }
 
-  expect frame == 60
+  expect frame == frame_count
+}
+
+test "in whatever order the threads run, every frame is converted once" {
+  tuning = Tuning { workers: 3, report_every: 50ms }
+  expect_every_frame_once(simulate(only: [], () => run(even_job(6), tuning, [])), 60)
 }
 
 test "the threads end when every worker is silent for good" {
@@ -18,4 +22,23 @@ test "the threads end when every worker is silent for good" {
     List.filled_by(2, worker => Trouble { worker, ailment: :mute, start: 50ms, length: none })
   done = simulate(only: [], () => run(even_job(4), Tuning { workers: 2 }, troubles))
   expect not done.ledger.is_complete()
+}
+
+test "in whatever order the threads run, splits, backups and retries give the same frames" {
+  troubles = [
+    Trouble { worker: 0, ailment: :slow(8), start: 0s, length: none },
+    Trouble { worker: 1, ailment: :mute, start: 60ms, length: 700ms },
+    Trouble { worker: 2, ailment: :frozen, start: 60ms, length: none },
+  ]
+  tuning = Tuning {
+    workers: 5,
+    pieces_per_worker: 1,
+    report_every: 40ms,
+    give_up_after: 600ms,
+    budget: 320ms,
+  }
+
+  done = simulate(only: [], () => run(even_job(15), tuning, troubles))
+  expect_every_frame_once(done, 150)
+  expect done.budget.committed <= 320ms
 }
