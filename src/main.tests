@@ -97,6 +97,18 @@ test "a run prints each split and backup, with its prediction and its cost" with
   })
 }
 
+test "the defaults suit the longest job, and one that's nearly all setup" with scenarios {
+  with_tool(() => {
+    longest = run_command("- --simulate -w 1 --troubles 9", input: "film a\nshots 1y 5 5")
+    expect longest.stdout.contains("Finished 315360000.000s of work")
+
+    shots = " 1".repeat(1000)
+    options = "--simulate -w 1 --pieces 1000 --setup 1m --latency 0s --troubles 0"
+    tiny = run_command("- {options}", input: "film a\nshots 1us{shots}")
+    expect tiny.stdout.contains("Finished 0.001s of work on 1 worker in 60000.001s")
+  })
+}
+
 test "a job fails if no worker is left" with scenarios {
   with_tool(() => {
     mode = each("", "--simulate")

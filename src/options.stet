@@ -31,7 +31,10 @@ pub Options is cli.Cli { job as "JOB", workers as "-w --workers" }
 
 // Returns about how long healthy workers would take. Defaults follow it, so that a job of seconds
 // and one of hours behave alike.
-fn Options.share(self, job: Job) -> Duration { (job.work + @setup * job.films.size) / @workers }
+fn Options.share(self, job: Job) -> Duration {
+  piece_count = min(job.cuts.size, max(job.films.size, @workers * @pieces))
+  (job.work + @setup * piece_count) / @workers
+}
 
 pub fn Options.tuning(self, job: Job) -> Tuning {
   Tuning {

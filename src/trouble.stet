@@ -26,8 +26,8 @@ pub fn draw(seed: Int, count: Size, workers: Size, share: Duration) -> List<Trou
       else => :slow(rng.between(3, 12))
     }
 
-    start = share * rng.below(1000) / 1000
-    length = share * rng.between(200, 3000) / 1000 + 1ms
+    start = share / 1000 * rng.below(1000)
+    length = share / 1000 * rng.between(200, 3000) + 1ms
     Trouble { worker: rng.below(workers), ailment, start, length }
   })
 }
