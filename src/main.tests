@@ -1,5 +1,5 @@
 // These tests run the real main on a simulated machine.
-import server/scenarios { CommandResult, run_command }
+import server/scenarios { CommandResult, run_command, start_command }
 
 const two_films = """
   film harbor
@@ -138,5 +138,13 @@ test "a job that can't be read is refused" with scenarios {
     expect run_command("x") == refusal("\"x\": no such file or folder")
     expect run_command("-", input: "\nfilm a") == refusal("line 2: this film has no shots")
     expect run_command("-", input: [255]) == refusal("the job isn't UTF-8 text")
+  })
+}
+
+test "output that can't be written is an error" with scenarios {
+  with_tool(() => {
+    process = start_command("job --simulate")
+    process.close_output()
+    expect process.wait_for_exit(1m) == 3
   })
 }
