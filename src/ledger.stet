@@ -111,6 +111,8 @@ pub fn Ledger.outputs(self) -> List<Output> {
     every frame in 0..@frames { result.count(output => output.span.has(frame)) == 1 }
   }
 
+  claim every output in result { @pieces.any(piece => piece.accepted == output) }
+
   var outputs = List<Output>()
   for id, piece in @pieces {
     invariant if @is_complete() {

@@ -9,6 +9,11 @@ fn Coordinator.price(self, job: Job, id: Size) -> Duration {
 }
 
 fn Coordinator.back_up(edit self, job: Job, id: Size, helper: Size) fails NoBackup {
+  // A backup only starts once it's predicted to be first, and its stake is reserved.
+  claim before Coordinator.start(_, _, _, _) {
+    Situation.backup returned _ and Budget.reserve returned true
+  }
+
   piece = @attempts[id].piece
   rivals = @ledger.pieces[piece].racers.map(racer => @outlook(racer))
   prediction = @situation(job, helper).backup(@ledger.pieces[piece].span, rivals)
