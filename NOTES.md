@@ -6,11 +6,31 @@
   retry and not a race: what it loses is printed, but isn't charged to the waste budget.
 - **What is waste?** It's taken to be the work, setup included, of the attempts that lose a race,
   measured at a healthy worker's speed. A split's extra setup is printed, but isn't waste.
+- **Is the budget a hard limit?** It's taken to be. A backup has to reserve its whole range, so a
+  range that's larger than the budget never gets one, even if little would really be wasted.
 
 ## Rules that must always hold
 1. Every frame of every film is in exactly one accepted piece.
 2. The output of an attempt that lost, or was abandoned, is never used, however late it arrives.
-3. A range is only split at an allowed cut that its worker hasn't reached.
+3. A range is only split at an allowed cut that its worker hadn't reached when it agreed to it.
 4. A backup only starts if it's predicted to finish before every attempt that it races.
 5. Races never waste more than the budget, even if a loser works on unheard.
 6. The job finishes as long as one worker keeps answering.
+
+## Other rules
+- Queued pieces go first, largest first, to the fastest idle workers. Help starts once none is left,
+  with the range that's predicted to finish last. A healthy worker's range may be split too.
+- Help has to gain more than both `--setup` and `--report-every`.
+- A range that's being raced isn't split, but it may get another backup.
+- A worker is silent after three report periods with no word. A silence is predicted to last as long
+  again. A racer that's silent for `--give-up-after` loses.
+- A worker is taken to be healthy until it's measured, and keeps its last speed while it's idle.
+- "Left alone" is only printed for a worker that's silent or below 70% of full speed, while another
+  is free to help, and once for each reason that it got no backup.
+- A worker's *share* is the job's work and planned setups, divided by the workers. By default
+  reports are at least 5ms apart, and no attempt is given up in under 100ms.
+- A worker has one trouble at a time: a later one ends the one before. Random troubles start within
+  the first share, and always pass.
+- So that times fit in their numbers, a job has at most ten years of work, and names no longer time.
+  There are at most 255 workers, since the runtime starts at most 256 threads.
+- Workers are numbered from 1, and each film's frames from 0. A printed range includes both ends.
