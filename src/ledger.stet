@@ -27,6 +27,10 @@ pub type Ledger {
   }
   // Accepted output is never replaced, and an attempt that has left a race never gets back in.
   claim every method { is_later_ledger(old self, self) }
+  // There's no other way for output to be accepted.
+  claim every method except [accept] {
+    every id in 0..@pieces.size { @pieces[id].accepted == (old @pieces).get(id)?.accepted }
+  }
 
 spec fn is_later_ledger(was: Ledger, now: Ledger) -> Bool {
   now.frames == was.frames
@@ -46,7 +50,7 @@ spec fn is_later_ledger(was: Ledger, now: Ledger) -> Bool {
 // Starts with one piece, whose id is 0, and which has all the frames.
 pub fn Ledger.new(frames: Size) -> Ledger {
   require frames > 0
-  claim result.frames == frames
+  claim result.frames == frames and result.pieces.all(piece => piece.accepted is none)
 
   whole = Piece { span: Span { start: 0, end: frames } }
   Ledger { frames, pieces: [whole], open_count: 1, attempt_count: 0 }
