@@ -66,8 +66,9 @@ million frames on 255 workers takes under a second and 50 MB.
 **Checked as it runs:** a worker never passes a cut that it has promised, and a loser never reports
 more work than was reserved for it.
 
-**Only tested:** that the coordinator splits at the promised cut, compares a backup with all of its
-rivals, and reserves enough for every race; the estimates themselves; that the job ends while one
-worker answers; the threads; and reading the job and printing the result. Generated runs with deaths
-and slow, crossing messages are audited from their messages alone (src/audit.tests), and the scripts
-in test/ run the built program on real threads and at the size above.
+**Only tested:** that splits and backups happen when they should; that the coordinator splits at the
+promised cut, compares a backup with all of its rivals, and reserves enough for every race; the
+estimates themselves; that the job ends while one worker answers; the threads; and reading the job
+and printing the result. Generated runs with deaths and slow, crossing messages are audited from
+their messages alone (src/audit.tests), and the scripts in test/ run the built program on real
+threads and at the size above.
