@@ -4,6 +4,7 @@ import ./conversion { convert_frames }
 import ./job { Job, Shot, Span }
 import ./ledger { Output }
 import ./messages { News }
+import ./replay { Replay }
 import ./simulation { Sent }
 import ./trouble { Trouble }
 import ./tuning { Tuning }
@@ -42,7 +43,12 @@ pub fn check_run(case: Case) {
     }
   }
 
-  done = simulation.run(job, case.tuning, case.troubles, case.latency, (_, sent) => audit.see(sent))
+  var replay = Replay.new(case.tuning, case.latency, audit.frame_costs)
+  done = simulation.run(job, case.tuning, case.troubles, case.latency, (now, sent) => {
+    audit.see(sent)
+    replay.see(now, sent)
+  })
+
   if has_a_survivor(case) { expect done.ledger.is_complete() }
   audit.check_outputs(done.ledger.outputs(), done.ledger.is_complete())
   expect audit.most_waste(case.tuning.setup) <= case.tuning.budget
