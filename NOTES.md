@@ -22,6 +22,8 @@
   with the range that's predicted to finish last. A healthy worker's range may be split too.
 - Help has to gain more than both `--setup` and `--report-every`.
 - A range that's being raced isn't split, but it may get another backup.
+- Each loser's work is printed as the cost of one backup: its own, or if it was the oldest attempt
+  still in the race, the next oldest's. So the backups' costs add up to the waste.
 - A worker is silent after three report periods with no word. A silence is predicted to last as long
   again. A racer that's silent for `--give-up-after` loses.
 - A worker is taken to be healthy until it's measured, and keeps its last speed while it's idle.

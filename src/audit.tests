@@ -5,7 +5,9 @@ import ./job { Job, Shot, Span }
 import ./ledger { Output }
 import ./messages { News }
 import ./replay { Replay }
+import ./report_audit
 import ./simulation { Sent }
+import ./summary
 import ./trouble { Trouble }
 import ./tuning { Tuning }
 
@@ -33,10 +35,11 @@ type Audit {
   latest_attempts: Map<Int, Int> = Map(),  // by worker
 }
 
-pub fn check_run(case: Case) {
+// Returns the report that the run prints, if it finishes.
+pub fn check_run(case: Case) -> Text? {
   var job = Job.new(), audit = Audit {}
   for index, shots in case.films {
-    job.add_film("film {index}", shots)
+    job.add_film("film{index}", shots)
     for shot in shots {
       audit.cuts.add(audit.frame_costs.size)
       audit.frame_costs.grow_by(shot.frames, shot.frame_cost)
@@ -52,6 +55,12 @@ pub fn check_run(case: Case) {
   if has_a_survivor(case) { expect done.ledger.is_complete() }
   audit.check_outputs(done.ledger.outputs(), done.ledger.is_complete())
   expect audit.most_waste(case.tuning.setup) <= case.tuning.budget
+  if not done.ledger.is_complete() { return none }
+
+  replay.finish()
+  printed = summary.describe(job, [], done)
+  report_audit.check(printed, job.films, replay)
+  printed
 }
 
 fn has_a_survivor(case: Case) -> Bool {

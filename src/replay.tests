@@ -3,6 +3,7 @@
 import ./history { Fate, Origin }
 import ./job { Span }
 import ./messages { Letter, Progress, Report }
+import ./policy { Prediction }
 import ./simulation { Sent }
 import ./tuning { Tuning }
 
@@ -15,9 +16,24 @@ pub data Heard {
   effort: Duration = 0s,
   reported_at: Duration? = none,
   has_ended: Bool = false,  // whether `effort` is final
-  promised_cut: Size? = none,
+  offered_cut: Size? = none,
+  promise: Promise? = none,
   fate: Fate = :running,
+  charged_loser: Size? = none,  // for a backup, the attempt whose loss is its cost
 }
+
+// A promised cut, and when its worker was then predicted to reach it and the end of its range.
+pub data Promise { cut: Size, reaches_cut: Duration, reaches_end: Duration }
+
+// The decisions that show in the messages.
+pub type Move =
+  | split(helper_attempt: Size, offered_cut: Size, Prediction)
+  | refusal(offered_cut: Size)
+  | withdrawal(promised_cut: Size)
+  | backup(backup_attempt: Size, Prediction)
+  | retry
+
+pub data Event { at: Duration, laggard: Size, span: Span, move: Move }
 
 pub data Contact { latest_attempt: Size? = none, speed: F64 = 1.0, heard_at: Duration = 0s }
 
@@ -28,7 +44,9 @@ pub data Replay {
   workers: List<Contact>,
   attempts: List<Heard> = [],
   on_the_way: Deque<Report> = Deque(),
-  confirmed_rest: Span? = none,  // the frames that a split has just freed
+  events: List<Event> = [],
+  confirmed: Size? = none,  // the attempt that the next start takes frames from
+  tail_start: Duration? = none,
   now: Duration = 0s,
 }
 
@@ -46,11 +64,32 @@ pub fn Replay.see(edit self, now: Duration, sent: Sent) {
   }
 }
 
+// Hears the reports that arrived after the last order, until the run was over.
+pub fn Replay.finish(edit self) {
+  while not @is_over() and not @on_the_way.is_empty() { @hear_next_reports() }
+}
+
+fn Replay.is_over(self) -> Bool {
+  won = @attempts.filter(attempt => attempt.fate is :won(_))
+  won.sum(attempt => attempt.span.end - attempt.span.start) == @frame_costs.size
+    and @attempts.all(attempt => attempt.has_ended or @is_silent(attempt.worker))
+}
+
 fn Replay.next_arrival(self) -> Duration? { (try @on_the_way.first()).sent_at + @latency }
 
 fn Replay.hear_next_reports(edit self) {
+  for worker in 0..@workers.size {
+    if not @attempts.is_empty() and @is_idle(worker) { @begin_tail() }
+  }
+
   @now = @next_arrival() else panic("a report is on its way")
   while @next_arrival() == @now and @on_the_way.pop_front() is some(report) { @hear(report) }
+}
+
+fn Replay.begin_tail(edit self) { @tail_start = @tail_start else @now }
+
+fn Replay.record(edit self, laggard: Size, move: Move) {
+  @events.push(Event { at: @now, laggard, span: @attempts[laggard].span, move })
 }
 
 fn Replay.hear(edit self, report: Report) {
@@ -58,15 +97,34 @@ fn Replay.hear(edit self, report: Report) {
   progress = report.news.progress() else return
   id = @latest_attempt(report.worker)
   @measure(id, report.sent_at, progress)
-  if report.news is :promised(_, cut) { @attempts[id].promised_cut = cut }
-  if report.news is :finished(_, _) | :stopped(_) { @attempts[id].has_ended = true }
-  if report.news is :finished(_, _) and @attempts[id].fate is :running {
-    for rival in @racers(@attempts[id].span) {
-      if rival != id { @attempts[rival].fate = :lost }
+  match report.news {
+    :idle | :working(_) => {}
+    :promised(_, cut) => {
+      reaches_end = @reaches(id, @attempts[id].span.end)
+      @attempts[id].promise = Promise { cut, reaches_cut: @reaches(id, cut), reaches_end }
     }
-
-    @attempts[id].fate = :won(@now)
+    :refused(_) => @record(id, :refusal(@take_offer(id)))
+    :stopped(_) => @attempts[id].has_ended = true
+    :finished(_, _) => {
+      @attempts[id].has_ended = true
+      if @attempts[id].fate is :running { @win(id) }
+    }
   }
+}
+
+fn Replay.win(edit self, id: Size) {
+  for rival in @racers(@attempts[id].span) {
+    if rival != id { @lose(rival) }
+  }
+
+  @attempts[id].fate = :won(@now)
+}
+
+// A loser is charged to its own backup, unless it's the oldest in the race, and then to the next.
+fn Replay.lose(edit self, id: Size) {
+  racers = @racers(@attempts[id].span)
+  @attempts[if id == racers[0] { racers[1] } else { id }].charged_loser = id
+  @attempts[id].fate = :lost
 }
 
 // A speed is the work in the latest period over its length, as if one report period at the speed
@@ -85,13 +143,27 @@ fn Replay.measure(edit self, id: Size, sent_at: Duration, progress: Progress) {
 }
 
 fn Replay.see_order(edit self, letter: Letter) {
+  if letter.order is :start(_, span) { return @see_start(letter.worker, span) }
+
+  id = @latest_attempt(letter.worker)
   match letter.order {
-    :start(_, span) => @see_start(letter.worker, span)
-    :offer(_) => {}
-    :confirm => @see_confirm(@latest_attempt(letter.worker))
-    :withdraw => @attempts[@latest_attempt(letter.worker)].promised_cut = none
-    :stop => @see_stop(@latest_attempt(letter.worker))
+    :start(_, _) => {}
+    :offer(cut) => {
+      @begin_tail()
+      @attempts[id].offered_cut = cut
+    }
+    :confirm => @confirmed = id
+    :withdraw => @record(id, :withdrawal(@take_promise(id).cut))
+    :stop => @see_stop(id)
   }
+}
+
+fn Replay.take_offer(edit self, id: Size) -> Size {
+  @attempts[id].offered_cut.take() else panic("an answer follows an offer")
+}
+
+fn Replay.take_promise(edit self, id: Size) -> Promise {
+  @attempts[id].promise.take() else panic("a split is only confirmed or withdrawn after a promise")
 }
 
 // A start counts as a backup if any of its frames is being converted, whatever step sent it.
@@ -99,12 +171,12 @@ fn Replay.see_start(edit self, worker: Size, span: Span) {
   earlier = @attempts.filter(attempt => overlap(attempt.span, span))
   expect @is_idle(worker) and earlier.all(attempt => attempt.fate is not :won(_))
 
-  origin: Origin = if not @racers(span).is_empty() {
+  origin: Origin = if @confirmed.take() is some(owner) {
+    @see_split(owner, worker, span)
+    :split
+  } else if not @racers(span).is_empty() {
     @see_backup(worker, span)
     :backup
-  } else if @confirmed_rest.take() is some(rest) {
-    expect span == rest
-    :split
   } else if earlier.is_empty() {
     :planned
   } else {
@@ -115,21 +187,28 @@ fn Replay.see_start(edit self, worker: Size, span: Span) {
   @attempts.push(Heard { worker, span, origin, started_at: @now })
 }
 
-fn Replay.see_backup(self, helper: Size, span: Span) {
+fn Replay.see_backup(edit self, helper: Size, span: Span) {
+  rivals = @racers(span)
+  helped = @fresh_finish(helper, span)
   least_gain = max(@tuning.setup, @tuning.report_every)
-  for rival in @racers(span) {
-    expect @attempts[rival].span == span
-    expect @fresh_finish(helper, span) + least_gain < @reaches(rival, span.end)
+  for rival in rivals {
+    expect @attempts[rival].span == span and helped + least_gain < @reaches(rival, span.end)
   }
+
+  leader = rivals.min_by(rival => @reaches(rival, span.end)) else panic("a backup has a rival")
+  @begin_tail()
+  @record(leader, :backup(@attempts.size, Prediction { alone: @reaches(leader, span.end), helped }))
 }
 
-fn Replay.see_confirm(edit self, id: Size) {
-  span = @attempts[id].span
-  expect @racers(span) == [id]
+fn Replay.see_split(edit self, owner: Size, helper: Size, rest: Span) {
+  whole = @attempts[owner].span
+  promise = @take_promise(owner)
+  expect @racers(whole) == [owner] and rest == Span { start: promise.cut, end: whole.end }
 
-  cut = @attempts[id].promised_cut.take() else panic("a split is only confirmed after a promise")
-  @attempts[id].span = Span { start: span.start, end: cut }
-  @confirmed_rest = Span { start: cut, end: span.end }
+  helped = max(promise.reaches_cut, @fresh_finish(helper, rest))
+  prediction = Prediction { alone: promise.reaches_end, helped }
+  @record(owner, :split(@attempts.size, @take_offer(owner), prediction))
+  @attempts[owner].span = Span { start: whole.start, end: promise.cut }
 }
 
 // An attempt is stopped because a rival has won, or else because it's been silent for too long.
@@ -139,7 +218,9 @@ fn Replay.see_stop(edit self, id: Size) {
 
   expect attempt.fate is :running and @is_silent(attempt.worker)
   expect @silence(attempt.worker) >= @tuning.give_up_after
-  @attempts[id].fate = if @racers(attempt.span).size > 1 { :lost } else { :abandoned }
+  if @racers(attempt.span).size > 1 { return @lose(id) }
+  @attempts[id].fate = :abandoned
+  @record(id, :retry)
 }
 
 fn Replay.latest_attempt(self, worker: Size) -> Size {

@@ -62,7 +62,19 @@ fn draw_case(edit rng: random.Rng) -> audit.Case {
 
 test "the rules hold in any run" (seed: Int) {
   var rng = random.new(seed)
-  for _ in 0..5 { audit.check_run(draw_case(edit rng)) }
+  for _ in 0..5 { _ = audit.check_run(draw_case(edit rng)) }
+}
+
+test "the drawn runs have every kind of decision and ending" {
+  var rng = random.new(1), printed = ""
+  for _ in 0..400 {
+    printed.add(audit.check_run(draw_case(edit rng)) else "unfinished")
+  }
+
+  splits = ["with worker", "moved from", "refused", "withdrawn"]
+  backups = ["it won", "it lost", "it was abandoned", "over the budget", "wouldn't be first"]
+  others = ["retry:", "<=", "at most", "unfinished"]
+  for words in splits[..] + backups + others { expect printed.contains(words) }
 }
 
 // With speeds that never change, predictions should come true. This judges the decisions by what
