@@ -14,6 +14,8 @@ awk 'BEGIN {
 "$PROGRAM" job --simulate --workers 255 > rescued
 "$PROGRAM" job --simulate --workers 255 --no-splits --budget 0 > alone
 
+awk -v percent=10 -f "$(dirname "$0")/rules.awk" job rescued
+
 for run in rescued alone; do grep -A2000 CHECKSUM "$run" > "$run.films"; done
 cmp rescued.films alone.films
 

@@ -1,28 +1,52 @@
 #!/bin/sh
 # Runs the built program, $PROGRAM, on real threads. Who finishes what depends on the machine, so
-# this compares what mustn't: the ranges cover the film, and its checksum is an untroubled run's.
+# this checks what mustn't: each report keeps the rules, and its checksum is an untroubled run's.
 set -e
 
-awk 'BEGIN { printf "film a\nshots 1ms"; for (i = 0; i < 200; i++) printf " %d", 5 + i % 11; print "" }' > job
-"$PROGRAM" job --simulate --troubles 0 | grep -A1 CHECKSUM > expected
+rules="$(dirname "$0")/rules.awk"
 
+# check JOB BUDGET [OPTIONS] leaves the report in JOB.out.
 check() {
-  "$PROGRAM" "$@" > out
-  grep -A1 CHECKSUM out | diff expected -
-  awk '/ (planned|split|backup|retry)$/ {
-      split($2, range, "-")
-      if (range[1] != next_frame + 0) exit 1
-      next_frame = range[2] + 1
-    }
-    END { exit next_frame != 1991 }' out
+  job=$1 budget=$2
+  shift 2
+  "$PROGRAM" "$job" --budget "$budget" "$@" > "$job.out"
+  awk -v percent="$budget" -f "$rules" "$job" "$job.out" || { cat "$job.out"; exit 1; }
+
+  grep -e '^film' -e '^shots' "$job" | "$PROGRAM" - --simulate --troubles 0 > "$job.calm"
+  sed -n '/CHECKSUM/,/^$/p' "$job.calm" > "$job.films"
+  sed -n '/CHECKSUM/,/^$/p' "$job.out" | diff "$job.films" -
 }
 
-for seed in 1 2 3 4 5; do check job --seed "$seed" --troubles 8 --budget 30; done
-check job --workers 255 --troubles 200
+printed() { grep -Eq "$2" "$1.out" || { echo "expected $2 in:"; cat "$1.out"; exit 1; }; }
+
+awk 'BEGIN { printf "film a\nshots 1ms"; for (i = 0; i < 200; i++) printf " %d", 5 + i % 11; print "" }' > film
+
+for seed in 1 2 3 4 5; do check film 30 --seed "$seed" --troubles 8; done
+check film 10 --workers 255 --troubles 200
+
+# A slow worker has half the film, so its range is split.
+{ cat film; echo 'slow 1 by 20 at 0s'; } > slow
+check slow 0 --workers 2 --pieces 1 --report-every 200ms
+printed slow 'split at .* with worker'
+
+# Four ranges need a backup, and the budget only has room for two.
+for n in 1 2 3 4; do printf 'film f%s\nshots 1ms 500\nmute %s at 100ms\n' $n $n; done > tight
+check tight 60 --workers 8 --report-every 50ms --give-up-after 1s
+
+# Worker 1 is given up while it works on unheard. It's back with all of the film before worker 2 has
+# finished, as its cost of 2.010s shows, and yet its output isn't used. Each of these events is over
+# half a second from the next, so that a busy machine doesn't reorder them.
+printf 'film a\nshots 1ms 2000\nmute 1 at 500ms for 2200ms\n' > late
+check late 0 --workers 2 --report-every 200ms --give-up-after 1s
+printed late '^a +0-1999 +2 .* retry$'
+printed late ' 2\.010s  retry'
+check late 110 --workers 2 --report-every 200ms --give-up-after 1500ms
+printed late '^a +0-1999 +2 .* backup$'
+printed late ' 2\.010s  backup on worker 2'
 
 # Only one worker is left, and it has to take over the others' ranges.
-{ cat job; echo 'freeze 1 at 20ms'; echo 'mute 2 at 30ms'; } > deaths
-check deaths --workers 3
+{ cat film; echo 'freeze 1 at 20ms'; echo 'mute 2 at 30ms'; } > deaths
+check deaths 10 --workers 3
 
 code=0
 "$PROGRAM" deaths --workers 2 2> err || code=$?
