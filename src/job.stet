@@ -1,6 +1,8 @@
 // The films to convert. They're laid end to end, so that one number names any frame of the job.
 // *Work* is measured in the time that a healthy worker takes to do it.
 
+part proofs/job
+
 // The most work in a job, and the latest time that its file can name. Time is counted in
 // microseconds, and this leaves room for the slowest worker to do all of it.
 pub const ten_years = 87_600h
@@ -25,6 +27,26 @@ pub type Job {
   frame_costs: List<Duration> = [],
   work_before_cuts: List<Duration> = [],
 }
+  claim @frame_costs.size == @cuts.size and @work_before_cuts.size == @cuts.size
+  claim @shot_start(0) == 0 and @work_before_shot(0) == 0 and 0s <= @work <= ten_years
+  claim every shot in 0..@cuts.size { @adds_up(shot) }
+  claim every shot in 0..@cuts.size {
+    every later in shot + 1..=@cuts.size { @shot_start(shot) < @shot_start(later) }
+  }
+  claim every film in @films { @cuts.has(film.span.start) }
+
+// The work in all the frames before this one, added up a frame at a time. Claims count work in
+// microseconds, since arithmetic on a Duration is clamped.
+pub spec fn Job.work_up_to(self, end: Int) -> Int {
+  opaque
+  if end <= 0 { 0 } else { @work_up_to(end - 1) + @frame_cost(end - 1) }
+}
+
+// A frame costs what the last shot to start by then says.
+spec fn Job.frame_cost(self, frame: Int) -> Int {
+  shot = @cuts.find_last_where(cut => cut <= frame) else return 0
+  (@frame_costs.get(shot) else 0s).micros()
+}
 
 pub data TooMuchWork {}
 
@@ -33,8 +55,18 @@ pub fn Job.new() -> Job { Job {} }
 pub fn Job.add_film(edit self, name: Str, shots: [Shot]) {
   require shots.size > 0
 
+  // Each shot adds one allowed cut, at its first frame, and its frames have its cost.
+  claim if succeeds {
+    @cuts.size == old @cuts.size + shots.size
+      and every index, shot in shots { @has_shot(old @cuts.size + index, shot) }
+  }
+
   start = @frames
-  for shot in shots {
+  spec first = @cuts.size
+  for index, shot in shots {
+    invariant @cuts.size == first + index and @shot_start(first) == start
+    invariant every done in 0..index { @has_shot(first + done, shots[done]) }
+
     if shot.frames > (ten_years - @work) / shot.frame_cost { fail TooMuchWork {} }
     @cuts.push(@frames)
     @frame_costs.push(shot.frame_cost)
@@ -48,22 +80,32 @@ pub fn Job.add_film(edit self, name: Str, shots: [Shot]) {
 
 // Returns the work in all the frames before this one.
 pub fn Job.work_before(self, frame: Size) -> Duration {
-  require frame <= @frames
+  require frame <= @frames, @frames > 0
+  claim result.micros() == @work_up_to(frame) and 0s <= result <= @work
 
   shot = @cuts.partition_point(cut => cut <= frame) - 1
+  proof work_within_shot(self, shot, frame)
+  proof work_within_shot(self, shot, @cuts[shot])
+  proof work_is_within_job(self, @cuts[shot])
+  proof work_is_within_job(self, frame)
   @work_before_cuts[shot] + @frame_costs[shot] * (frame - @cuts[shot])
 }
 
 pub fn Job.work_in(self, span: Span) -> Duration {
+  claim result.micros() == @work_up_to(span.end) - @work_up_to(span.start)
+
   @work_before(span.end) - @work_before(span.start)
 }
 
 // Returns how many whole frames this much work converts, from the start of the job.
 pub fn Job.frames_within(self, work: Duration) -> Size {
-  require 0s <= work <= @work
+  require 0s <= work <= @work, @frames > 0
+  claim result <= @frames and @work_up_to(result) <= work.micros() < @work_up_to(result + 1)
 
   shot = @work_before_cuts.partition_point(before => before <= work) - 1
-  @cuts[shot] + (work - @work_before_cuts[shot]) / @frame_costs[shot]
+  frame = @cuts[shot] + (work - @work_before_cuts[shot]) / @frame_costs[shot]
+  proof frames_within_shot(self, shot, work.micros(), frame)
+  frame
 }
 
 // Returns the first allowed cut that's after the frame `after`, if it's also before `before`.
