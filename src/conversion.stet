@@ -1,5 +1,5 @@
 // One attempt at a range of frames, as its worker sees it.
-import ./job { Job, Span }
+import ./job { Job, Span, work_grows }
 import ./ledger { Output }
 import ./messages { Progress }
 
@@ -13,13 +13,26 @@ pub type Conversion {
   pub readonly limit: Size,
   effort: Duration = 0s,
   checksum: u64 = 0,
-} where span.start <= frame <= limit <= span.end
+} where setup >= 0s
+  claim @span.start <= @frame <= @limit <= @span.end
+  claim every method except [promise, withdraw] { @limit == old @limit }
+
+// Whether the effort so far is too little for the next frame, and no more than the setup and the
+// frames before the limit take.
+pub spec fn Conversion.is_within_limit(self, job: Job) -> Bool {
+  reached = job.work_up_to(@span.start) + @effort.micros() - @setup.micros()
+  reached < job.work_up_to(@frame + 1) and reached <= job.work_up_to(@limit)
+}
 
 pub fn Conversion.new(attempt: Size, span: Span, setup: Duration) -> Conversion {
   Conversion { attempt, setup, span, frame: span.start, limit: span.end }
 }
 
-pub fn Conversion.progress(self) -> Progress { Progress { frame: @frame, effort: @effort } }
+pub fn Conversion.progress(self) -> Progress {
+  claim result.frame == @frame and result.effort == @effort
+
+  Progress { frame: @frame, effort: @effort }
+}
 
 pub fn Conversion.output(self) -> Output? {
   if @frame < @span.end { return none }
@@ -41,8 +54,11 @@ pub fn Conversion.promise(edit self, job: Job, offered: Size) -> Size? {
   }
 
   claim @frame == old @frame and @span == old @span
+  claim if result is none { @limit == old @limit }
+  claim if (old self).is_within_limit(job) { @is_within_limit(job) }
 
   cut = try job.cut_between(max(@frame, offered - 1), @span.end)
+  proof work_grows(job, @frame + 1, cut)
   @limit = cut
   cut
 }
@@ -57,10 +73,22 @@ pub fn Conversion.withdraw(edit self) { @limit = @span.end }
 
 // Does this much more work, or as much as is left before the limit.
 pub fn Conversion.advance(edit self, job: Job, work: Duration) {
+  claim @is_within_limit(job)
+
   @effort += min(work, @work_left(job))
+  proof work_grows(job, @span.start, @frame + 1)
+  proof work_grows(job, @span.start, @limit)
   if @effort <= @setup { return }
 
   reached = job.frames_within(job.work_before(@span.start) + @effort - @setup)
+  prove reached <= @limit by {
+    if reached > @limit { work_grows(job, @limit, reached) }
+  }
+
+  prove reached >= @span.start by {
+    if reached < @span.start { work_grows(job, reached + 1, @span.start) }
+  }
+
   @checksum = @checksum +% convert_frames(@frame, reached)
   @frame = reached
 }

@@ -42,9 +42,10 @@ pub spec fn Job.work_up_to(self, end: Int) -> Int {
   if end <= 0 { 0 } else { @work_up_to(end - 1) + @frame_cost(end - 1) }
 }
 
-// A frame costs what the last shot to start by then says.
+// A frame costs what the last shot to start by then says. The 1 only saves the lemmas from having
+// to leave out an empty job.
 spec fn Job.frame_cost(self, frame: Int) -> Int {
-  shot = @cuts.find_last_where(cut => cut <= frame) else return 0
+  shot = @cuts.find_last_where(cut => cut <= frame) else return 1
   (@frame_costs.get(shot) else 0s).micros()
 }
 

@@ -1,7 +1,7 @@
 // A worker, which is given the time and its orders, and gives back reports. The same code runs on a
 // thread and in a simulation.
 import ./conversion { Conversion }
-import ./job { Job }
+import ./job { Job, work_grows }
 import ./messages { News, Order, Report }
 import ./trouble { Health }
 import ./tuning { Tuning }
@@ -26,6 +26,12 @@ pub fn Worker.deliver(edit self, order: Order) { @inbox.push_back(order) }
 pub fn Worker.step(edit self, job: Job, now: Duration, edit reports: List<Report>) {
   require now >= @clock
 
+  // It never reports more work than its range takes, or than it takes to reach a promised cut.
+  claim before Conversion.progress(conversion) { conversion.is_within_limit(job) }
+
+  // Any promise that it sends is for an allowed cut beyond its progress.
+  claim every report in reports[old reports.size..] { is_fair(job, report.news) }
+
   if edit @conversion is some(conversion) {
     conversion.advance(job, @health.work_between(@clock, now))
   }
@@ -35,6 +41,8 @@ pub fn Worker.step(edit self, job: Job, now: Duration, edit reports: List<Report
 
   if @finish() is some(news) { reports.push(@report(news)) }
   while @inbox.pop_front() is some(order) {
+    invariant @is_within_limit(job)
+
     if @obey(job, order) is some(news) { reports.push(@report(news)) }
   }
 
@@ -42,6 +50,14 @@ pub fn Worker.step(edit self, job: Job, now: Duration, edit reports: List<Report
     reports.push(@report(@status()))
     @next_report = now.round_down(@tuning.report_every) + @tuning.report_every
   }
+}
+
+spec fn is_fair(job: Job, news: News) -> Bool {
+  if news is :promised(progress, cut) { job.cuts.has(cut) and progress.frame < cut }
+}
+
+spec fn Worker.is_within_limit(self, job: Job) -> Bool {
+  if @conversion is some(conversion) { conversion.is_within_limit(job) }
 }
 
 // Returns when the next step is due, unless an order comes first, or none if the worker will never
@@ -65,9 +81,27 @@ fn Worker.finish(edit self) -> News? {
 
 // An order about an attempt that has already finished needs no answer.
 fn Worker.obey(edit self, job: Job, order: Order) -> News? {
+  // A promise becomes the attempt's limit, and stays so until it's withdrawn or another is asked
+  // for.
+  claim if result is some(:promised(progress, cut)) {
+    @conversion is some(conversion)
+      and conversion.limit == cut
+      and conversion.frame == progress.frame
+  }
+
+  claim if order is :confirm | :stop and @conversion is some(conversion) {
+    old @conversion is some(was) and conversion.limit == was.limit
+  }
+
+  claim if result is some(news) { is_fair(job, news) }
+  claim if (old self).is_within_limit(job) { @is_within_limit(job) }
+
   if order is :start(attempt, span) { @conversion = Conversion.new(attempt, span, @tuning.setup) }
 
   edit conversion = @conversion else return none
+  proof work_grows(job, conversion.span.start, conversion.frame + 1)
+  proof work_grows(job, conversion.limit, conversion.span.end)
+  proof work_grows(job, conversion.span.start, conversion.limit)
   progress = conversion.progress()
   match order {
     :start(_, _) => return :working(progress)

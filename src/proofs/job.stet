@@ -67,7 +67,7 @@ proof fn work_is_within_job(job: Job, frame: Int) {
 
 // Every frame takes some work.
 pub proof fn work_grows(job: Job, start: Int, end: Int) {
-  require 0 <= start <= end, job.frames > 0
+  require 0 <= start <= end
   claim job.work_up_to(end) - job.work_up_to(start) >= end - start
   decreases end
 
