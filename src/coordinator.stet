@@ -35,9 +35,15 @@ pub type Coordinator {
   queue: Deque<Waiting>,
   outbox: List<Letter> = [],
   now: Duration = 0s,
+  pub readonly job: ProofOnly<Job>,  // the job that every step has to be given
 }
+  claim every method { identical(@job, old @job) }
+  // However a range came about, it starts at an allowed cut.
+  claim every piece in @ledger.pieces { @job.cuts.has(piece.span.start) }
 
 pub fn Coordinator.new(job: Job, tuning: Tuning) -> Coordinator {
+  claim identical(result.job, job)
+
   var ledger = Ledger.new(job.frames), last_piece = 0
   for cut in plan.first_cuts(job, tuning.workers * tuning.pieces_per_worker) {
     last_piece = ledger.split(last_piece, cut)
@@ -47,12 +53,22 @@ pub fn Coordinator.new(job: Job, tuning: Tuning) -> Coordinator {
   var queue = List.filled_by(ledger.pieces.size, piece => Waiting { piece, origin: :planned })
   queue.sort_by(waiting => -job.work_in(ledger.pieces[waiting.piece].span))
   crew = List.filled(tuning.workers, Member {})
-  Coordinator { tuning, ledger, budget: Budget.new(tuning.budget), crew, queue: Deque.of(queue) }
+  Coordinator {
+    tuning,
+    ledger,
+    budget: Budget.new(tuning.budget),
+    crew,
+    queue: Deque.of(queue),
+    job: proof_only(job),
+  }
 }
 
 // Takes in the reports that have arrived, and returns the orders to send. It needs no timer, since
 // there's nothing to decide unless some worker is answering, and such a worker reports regularly.
 pub fn Coordinator.step(edit self, job: Job, now: Duration, reports: [Report]) -> List<Letter> {
+  proved require identical(job, @job)
+  claim never uses Ledger.split except [Coordinator.hear]
+
   @now = now
   for report in reports { @hear(job, report) }
   @abandon_the_long_silent()
@@ -86,12 +102,23 @@ fn Coordinator.free_workers(self) -> List<Size> {
 }
 
 fn Coordinator.hear(edit self, job: Job, report: Report) {
+  proved require identical(job, @job)
+
+  // A range is only split at the cut that its own worker has just promised, beyond its progress.
+  claim before Ledger.split(_, piece, cut) {
+    report.news is :promised(progress, promised)
+      and cut == promised
+      and progress.frame < cut
+      and (old @crew)[report.worker].attempt is some(id)
+      and piece == (old @attempts)[id].piece
+  }
+
   worker = report.worker
   @crew[worker].heard_at = @now
   if report.news.progress() is some(progress) { @note_progress(worker, report.sent_at, progress) }
   match report.news {
     :idle | :working(_) => {}
-    :promised(_, cut) => @hear_promise(job, worker, cut)
+    :promised(progress, cut) => @hear_promise(job, worker, progress, cut)
     :refused(_) => @hear_refusal(worker)
     :stopped(_) => @settle(job, worker)
     :finished(_, output) => {

@@ -109,9 +109,18 @@ pub fn Job.frames_within(self, work: Duration) -> Size {
   frame
 }
 
+pub fn Job.is_cut(self, frame: Size) -> Bool {
+  claim result == @cuts.has(frame)
+
+  @cut_between(frame - 1, frame + 1) is not none
+}
+
 // Returns the first allowed cut that's after the frame `after`, if it's also before `before`.
 pub fn Job.cut_between(self, after: Int, before: Int) -> Size? {
   claim if result is some(cut) { @cuts.has(cut) and after < cut < before }
+  claim every cut in @cuts {
+    if after < cut < before { result is some(first) and first <= cut }
+  }
 
   next = try @cuts.get(@cuts.partition_point(cut => cut <= after))
   if next < before { next } else { none }

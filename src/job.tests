@@ -13,6 +13,7 @@ test "a job agrees with a plain list of frames" (shots: SmallShots) {
   for frame in 0..=costs.size {
     work = 1us * costs[..frame].sum()
     expect job.work_before(frame) == work and job.frames_within(work) == frame
+    expect job.is_cut(frame) == cuts.has(frame)
     if frame > 0 { expect job.frames_within(work - 1us) == frame - 1 }
     for end in frame..=costs.size {
       expect job.cut_between(frame, end) == cuts.first_where(cut => frame < cut < end)

@@ -5,6 +5,7 @@ import ./job { Job }
 // No piece crosses from one film into the next.
 pub fn first_cuts(job: Job, piece_count: Size) -> List<Size> {
   require piece_count > 0
+  claim every cut in result { job.cuts.has(cut) }
 
   target = max(job.work / piece_count, 1us)
   var cuts = List<Size>()

@@ -29,7 +29,12 @@ fn Coordinator.hear_refusal(edit self, worker: Size) {
 }
 
 // The cut may not be the one that was offered, and time has passed, so the split is judged again.
-fn Coordinator.hear_promise(edit self, job: Job, worker: Size, cut: Size) {
+fn Coordinator.hear_promise(edit self, job: Job, worker: Size, progress: Progress, cut: Size) {
+  proved require identical(job, @job)
+
+  // Worker.step is proved to promise nothing else, but no proof follows a message on its way.
+  require job.is_cut(cut), progress.frame < cut
+
   offer = @take_offer(worker)
   id = @attempt_of(worker)
   split = @situation(job, offer.helper).split_at(@outlook(id), cut)
@@ -43,6 +48,8 @@ fn Coordinator.hear_promise(edit self, job: Job, worker: Size, cut: Size) {
 }
 
 fn Coordinator.confirm_split(edit self, id: Size, offer: Offer, split: Split) {
+  proved require @job.cuts.has(split.cut)
+
   attempt = @attempts[id]
   @send(attempt.worker, :confirm)
   rest = @ledger.split(attempt.piece, split.cut)

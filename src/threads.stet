@@ -86,6 +86,8 @@ pub fn run(job: Job, tuning: Tuning, troubles: [Trouble]) -> Coordinator {
 }
 
 fn coordinate(job: Job, take coordinator: Coordinator, shared: Shared) {
+  proved require identical(job, coordinator.job)
+
   while not coordinator.is_done() {
     if not shared.reported.wait_until(forever, () => Mail.has_reports()) { break }
     reports = Mail.take_reports() else break
