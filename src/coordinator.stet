@@ -1,7 +1,7 @@
 // The coordinator, which is given the workers' reports and the time, and gives back orders.
 import ./budget { Budget }
 import ./forecast { Outlook, Speed }
-import ./history { Action, Attempt, Decision, Fate, Origin }
+import ./history { Action, Attempt, Decision, Origin }
 import ./job { Job }
 import ./ledger { Ledger, Output }
 import ./messages { Letter, Order, Progress, Report }
@@ -9,7 +9,7 @@ import ./plan
 import ./policy { NoBackup, NoSplit, Situation, Split }
 import ./tuning { Tuning }
 
-part racing, rescuing, splitting
+part racing, rescuing, rules, splitting
 
 // What the coordinator knows of a worker.
 data Member {
@@ -40,6 +40,15 @@ pub type Coordinator {
   claim every method { identical(@job, old @job) }
   // However a range came about, it starts at an allowed cut.
   claim every piece in @ledger.pieces { @job.cuts.has(piece.span.start) }
+  claim @attempts.size == @ledger.attempt_count
+  claim every id in 0..@attempts.size { @ledger_agrees_with(id) }
+  claim every piece in 0..@ledger.pieces.size { @attempts_agree_with(piece) }
+  claim @queue_is_unstarted()
+  // An attempt that has lost or been abandoned stays so, and so it never wins.
+  claim every method {
+    @attempts.size >= old @attempts.size
+      and every id, was in old @attempts { was.fate is :running or @attempts[id].fate == was.fate }
+  }
 
 pub fn Coordinator.new(job: Job, tuning: Tuning) -> Coordinator {
   claim identical(result.job, job)
@@ -68,11 +77,12 @@ pub fn Coordinator.new(job: Job, tuning: Tuning) -> Coordinator {
 pub fn Coordinator.step(edit self, job: Job, now: Duration, reports: [Report]) -> List<Letter> {
   proved require identical(job, @job)
   claim never uses Ledger.split except [Coordinator.hear]
+  claim never uses Ledger.enter except [Coordinator.start]
 
   @now = now
   for report in reports { @hear(job, report) }
   @abandon_the_long_silent()
-  @hand_out_queue()
+  @hand_out_queue(job)
   @rescue(job)
   replace(edit @outbox, [])
 }
@@ -148,12 +158,11 @@ fn Coordinator.attempt_of(self, worker: Size) -> Size {
 
 fn Coordinator.consider_output(edit self, output: Output) {
   id = output.attempt
-  if @ledger.accept(@attempts[id].piece, output) {
-    @attempts[id].fate = :won(@now)
-    @stop_rivals(id)
-  } else if @attempts[id].fate is :running {
-    panic("a racer converts exactly its piece")
-  }
+  if @attempts[id].fate is not :running { return }
+
+  @stop_rivals(id)
+  if not @ledger.accept(@attempts[id].piece, output) { panic("a racer converts exactly its piece") }
+  @attempts[id].fate = :won(@now)
 }
 
 // Frees a worker that has reported the end of its attempt.
@@ -171,31 +180,33 @@ fn Coordinator.abandon_the_long_silent(edit self) {
     if not @is_silent(member) or @now - member.heard_at < @tuning.give_up_after { continue }
     if @attempts[id].fate is not :running { continue }
 
-    if @is_raced(id) {
-      @lose(id)
-    } else {
-      @disqualify(id, :abandoned)
-      @queue.push_front(Waiting { piece: @attempts[id].piece, origin: :retry })
-      @record(id, :retry)
-    }
+    if @is_raced(id) { @lose(id) } else { @abandon(id) }
   }
 }
 
-fn Coordinator.disqualify(edit self, id: Size, fate: Fate) {
-  @ledger.disqualify(@attempts[id].piece, id)
-  @attempts[id].fate = fate
+fn Coordinator.abandon(edit self, id: Size) {
+  proved require @is_running(id) and not @is_raced(id)
+
+  piece = @attempts[id].piece
+  @ledger.disqualify(piece, id)
+  @attempts[id].fate = :abandoned
+  @queue.push_front(Waiting { piece, origin: :retry })
   @send(@attempts[id].worker, :stop)
+  @record(id, :retry)
 }
 
-fn Coordinator.hand_out_queue(edit self) {
+fn Coordinator.hand_out_queue(edit self, job: Job) {
   for worker in reverse @free_workers() {
     waiting = @queue.pop_front() else return
-    _ = @start(worker, waiting.piece, waiting.origin)
+    _ = @start(job, worker, waiting.piece, waiting.origin)
   }
 }
 
-// Returns the new attempt's number.
-fn Coordinator.start(edit self, worker: Size, piece: Size, origin: Origin) -> Size {
+// Every attempt starts here. Returns its number.
+fn Coordinator.start(edit self, job: Job, worker: Size, piece: Size, origin: Origin) -> Size {
+  proved require piece < @ledger.pieces.size and not @is_queued(piece)
+  proved require @would_be_first(job, worker, piece)
+
   span = @ledger.pieces[piece].span
   id = @ledger.enter(piece)
   progress = Progress { frame: span.start, effort: 0s }

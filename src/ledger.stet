@@ -25,6 +25,12 @@ pub type Ledger {
   claim every piece in @pieces {
     if piece.accepted is some(output) { output.span == piece.span }
   }
+  // A piece's racers are listed once each, oldest first.
+  claim every piece in @pieces {
+    every place, racer in piece.racers {
+      racer < @attempt_count and every earlier in 0..place { piece.racers[earlier] < racer }
+    }
+  }
   // Accepted output is never replaced, and an attempt that has left a race never gets back in.
   claim every method { is_later_ledger(old self, self) }
   // There's no other way for output to be accepted.

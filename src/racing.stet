@@ -9,17 +9,15 @@ fn Coordinator.price(self, job: Job, id: Size) -> Duration {
 }
 
 fn Coordinator.back_up(edit self, job: Job, id: Size, helper: Size) fails NoBackup {
-  // A backup only starts once it's predicted to be first, and its stake is reserved.
-  claim before Coordinator.start(_, _, _, _) {
-    Situation.backup returned _ and Budget.reserve returned true
-  }
+  // A backup only starts once its stake is reserved.
+  claim before Coordinator.start(_, _, _, _, _) { Budget.reserve returned true }
 
   piece = @attempts[id].piece
   rivals = @ledger.pieces[piece].racers.map(racer => @outlook(racer))
   prediction = @situation(job, helper).backup(@ledger.pieces[piece].span, rivals)
   if not @budget.reserve(@price(job, id)) { fail NoBackup.over_budget }
 
-  backup = @start(helper, piece, :backup)
+  backup = @start(job, helper, piece, :backup)
   @attempts[backup].stake = backup
   @record(id, :backup(backup, prediction))
 }
@@ -30,18 +28,42 @@ fn Coordinator.is_raced(self, id: Size) -> Bool {
 
 // Ends the race, with this attempt as the only one left.
 fn Coordinator.stop_rivals(edit self, id: Size) {
-  for rival in copy @ledger.pieces[@attempts[id].piece].racers {
+  proved require @is_running(id)
+  claim @is_running(id) and @attempts[id].piece == (old @attempts)[id].piece
+  claim every racer in @ledger.pieces[@attempts[id].piece].racers { racer == id }
+
+  piece = @attempts[id].piece
+  racers = copy @ledger.pieces[piece].racers
+  for place, rival in racers {
+    invariant @is_running(id) and @attempts[id].piece == piece
+    invariant every later in place..racers.size {
+      @is_running(racers[later]) and @attempts[racers[later]].piece == piece
+    }
+
+    invariant every racer in @ledger.pieces[piece].racers {
+      racer == id or racers[place..].has(racer)
+    }
+
     if rival != id { @lose(rival) }
   }
 }
 
 fn Coordinator.lose(edit self, id: Size) {
-  @disqualify(id, :lost)
+  proved require @is_running(id)
+  claim @attempts.size == old @attempts.size and @attempts[id].fate is :lost
+  claim every other, was in old @attempts {
+    @attempts[other].piece == was.piece and (other == id or @attempts[other].fate == was.fate)
+  }
+
+  @ledger.disqualify(@attempts[id].piece, id)
+  @attempts[id].fate = :lost
   if @attempts[id].stake is none {
     racers = @ledger.pieces[@attempts[id].piece].racers
     backup = racers.first() else panic("an attempt only loses to another")
     @attempts[id].stake = @attempts[backup].stake.take()
   }
+
+  @send(@attempts[id].worker, :stop)
 }
 
 // A loser has reported what it spent.

@@ -40,20 +40,22 @@ fn Coordinator.hear_promise(edit self, job: Job, worker: Size, progress: Progres
   split = @situation(job, offer.helper).split_at(@outlook(id), cut)
   is_sole_racer = @attempts[id].fate is :running and not @is_raced(id)
   if is_sole_racer and @is_idle(offer.helper) and split is some(agreed) {
-    @confirm_split(id, offer, agreed)
+    @confirm_split(job, id, offer, agreed)
   } else {
     @send(worker, :withdraw)
     @record(id, :split_withdrawn(cut))
   }
 }
 
-fn Coordinator.confirm_split(edit self, id: Size, offer: Offer, split: Split) {
+fn Coordinator.confirm_split(edit self, job: Job, id: Size, offer: Offer, split: Split) {
   proved require @job.cuts.has(split.cut)
+  proved require @is_running(id) and not @is_raced(id)
 
   attempt = @attempts[id]
   @send(attempt.worker, :confirm)
   rest = @ledger.split(attempt.piece, split.cut)
-  helper_attempt = @start(offer.helper, rest, :split)
-  @record(id, :split(helper_attempt, offer.cut, split.prediction))
   @attempts[id].span = @ledger.pieces[attempt.piece].span
+  helper_attempt = @start(job, offer.helper, rest, :split)
+  action = Action.split(helper_attempt, offer.cut, split.prediction)
+  @decisions.push(Decision { at: @now, laggard: id, span: attempt.span, action })
 }

@@ -1,0 +1,69 @@
+// The terms that the coordinator's claims are written in, and what follows from those claims. None
+// of this runs.
+part of coordinator
+
+spec fn Coordinator.is_running(self, id: Int) -> Bool {
+  0 <= id < @attempts.size and @attempts[id].fate is :running
+}
+
+// A running attempt is in the race for exactly its range, a winner's output was accepted, and any
+// other attempt is out of the race.
+spec fn Coordinator.ledger_agrees_with(self, id: Int) -> Bool {
+  attempt = @attempts.get(id) else return false
+  piece = @ledger.pieces.get(attempt.piece) else return false
+  match attempt.fate {
+    :running => piece.racers.has(id) and piece.span == attempt.span and piece.accepted is none
+    :won(_) => piece.racers.has(id) and piece.accepted?.attempt == id
+    :lost | :abandoned => not piece.racers.has(id)
+  }
+}
+
+// The ledger has no other racers, and accepted output is a winner's.
+spec fn Coordinator.attempts_agree_with(self, piece_id: Int) -> Bool {
+  piece = @ledger.pieces.get(piece_id) else return false
+  (every id in piece.racers { id < @attempts.size and @attempts[id].piece == piece_id })
+    and if piece.accepted is some(output) {
+      piece.racers.has(output.attempt) and every id in piece.racers { id == output.attempt }
+    }
+}
+
+spec fn Coordinator.is_queued(self, piece: Int) -> Bool {
+  @queue.items().any(waiting => waiting.piece == piece)
+}
+
+// Nobody is working on a queued piece, and none is queued twice.
+spec fn Coordinator.queue_is_unstarted(self) -> Bool {
+  queue = @queue.items()
+  every place, waiting in queue {
+    waiting.piece < @ledger.pieces.size
+      and @ledger.pieces[waiting.piece].racers.is_empty()
+      and every earlier in 0..place { queue[earlier].piece != waiting.piece }
+  }
+}
+
+// Whether this worker, starting now at its own speed, is predicted to finish all of this piece
+// before every attempt that's running at it.
+spec fn Coordinator.would_be_first(self, job: Job, worker: Size, piece: Size) -> Bool {
+  every id, rival in @attempts {
+    if rival.fate is :running and rival.piece == piece {
+      work = @tuning.setup + job.work_in(@ledger.pieces[piece].span)
+      worker < @crew.size and @now + @crew[worker].speed.time_for(work) < @predicted_finish(job, id)
+    }
+  }
+}
+
+// No frame is converted twice at once except in a race, which only `start` can let an attempt join.
+pub proof fn only_racers_overlap(run: Coordinator, a: Size, b: Size, frame: Int) {
+  require run.is_running(a), run.is_running(b)
+  require run.attempts[a].span.has(frame), run.attempts[b].span.has(frame)
+  claim run.attempts[a].piece == run.attempts[b].piece
+
+  prove run.ledger_agrees_with(a) and run.ledger_agrees_with(b)
+  prove run.ledger.pieces.count(piece => piece.span.has(frame)) <= 1
+}
+
+pub proof fn only_winners_are_used(run: Coordinator) {
+  claim every output in run.ledger.outputs() {
+    output.attempt < run.attempts.size and run.attempts[output.attempt].fate is :won(_)
+  }
+}
