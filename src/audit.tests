@@ -3,7 +3,7 @@
 import ./conversion { convert_frames }
 import ./job { Job, Shot, Span }
 import ./ledger { Output }
-import ./messages { News }
+import ./messages { News, Progress }
 import ./replay { Replay }
 import ./report_audit
 import ./simulation { Sent }
@@ -29,6 +29,7 @@ data Seen {
 }
 
 type Audit {
+  setup: Duration,
   frame_costs: List<Duration> = [],
   cuts: Set<Int> = Set(),
   attempts: List<Seen> = [],
@@ -37,7 +38,7 @@ type Audit {
 
 // Returns the report that the run prints, if it finishes.
 pub fn check_run(case: Case) -> Text? {
-  var job = Job.new(), audit = Audit {}
+  var job = Job.new(), audit = Audit { setup: case.tuning.setup }
   for index, shots in case.films {
     job.add_film("film{index}", shots)
     for shot in shots {
@@ -54,7 +55,7 @@ pub fn check_run(case: Case) -> Text? {
 
   if has_a_survivor(case) { expect done.ledger.is_complete() }
   audit.check_outputs(done.ledger.outputs(), done.ledger.is_complete())
-  expect audit.most_waste(case.tuning.setup) <= case.tuning.budget
+  expect audit.most_waste() <= case.tuning.budget
   if not done.ledger.is_complete() { return none }
 
   replay.finish()
@@ -104,11 +105,26 @@ fn Audit.see_news(edit self, worker: Int, news: News) {
   progress = news.progress() else return
   if news is :promised(_, cut) { expect @cuts.has(cut) and progress.frame < cut }
 
+  @check_effort(@latest(worker), progress)
   edit seen = @latest(worker)
   expect progress.frame <= (seen.promised_cut else seen.span.end)
   if news is :promised(_, cut) { seen.promised_cut = cut }
   if news is :finished(_, _) | :stopped(_) { seen.final_effort = progress.effort }
   if news is :finished(_, output) { seen.output = output }
+}
+
+// Waste is counted from these reports, so they mustn't understate the frames that were converted.
+fn Audit.check_effort(self, seen: Seen, progress: Progress) {
+  start = seen.span.start
+  expect progress.frame == start or progress.effort >= @work(start, progress.frame)
+  expect progress.effort
+    <= @work(start, min(progress.frame + 1, seen.promised_cut else seen.span.end))
+}
+
+fn Audit.work(self, start: Size, end: Size) -> Duration {
+  var work = @setup
+  for cost in @frame_costs[start..end] { work += cost }
+  work
 }
 
 fn Audit.check_outputs(self, outputs: [Output], is_complete: Bool) {
@@ -124,13 +140,11 @@ fn Audit.check_outputs(self, outputs: [Output], is_complete: Bool) {
 }
 
 // A loser that never reported its end may have done all of its range.
-fn Audit.most_waste(self, setup: Duration) -> Duration {
+fn Audit.most_waste(self) -> Duration {
   var waste = 0s
   for seen in @attempts {
     if not seen.has_lost { continue }
-    var whole = setup
-    for cost in @frame_costs[seen.span.start..seen.span.end] { whole += cost }
-    waste += seen.final_effort else whole
+    waste += seen.final_effort else @work(seen.span.start, seen.span.end)
   }
 
   waste

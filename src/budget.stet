@@ -12,15 +12,18 @@ pub fn Budget.new(limit: Duration) -> Budget {
   Budget { limit, committed: 0s }
 }
 
-// Returns false, and reserves nothing, if there isn't that much left.
-pub fn Budget.reserve(edit self, amount: Duration) -> Bool {
-  require amount >= 0s
-  claim result == (old @committed.micros() + amount.micros() <= @limit.micros())
-  claim @committed.micros() == old @committed.micros() + if result { amount.micros() } else { 0 }
+pub fn Budget.can_afford(self, amount: Duration) -> Bool {
+  claim result == (@committed.micros() + amount.micros() <= @limit.micros())
 
-  if amount > @limit - @committed { return false }
+  amount <= @limit - @committed
+}
+
+pub fn Budget.reserve(edit self, amount: Duration) {
+  require amount >= 0s
+  proved require @can_afford(amount)
+  claim @committed.micros() == old @committed.micros() + amount.micros()
+
   @committed += amount
-  true
 }
 
 pub fn Budget.settle(edit self, reserved: Duration, spent: Duration) {
@@ -32,7 +35,9 @@ pub fn Budget.settle(edit self, reserved: Duration, spent: Duration) {
 
 test "only what wasn't spent can be reserved again" {
   var budget = Budget.new(10s)
-  expect budget.reserve(10s) and not budget.reserve(1us)
+  expect budget.can_afford(10s)
+  budget.reserve(10s)
+  expect not budget.can_afford(1us)
   budget.settle(10s, 4s)
-  expect not budget.reserve(6s + 1us) and budget.reserve(6s)
+  expect not budget.can_afford(6s + 1us) and budget.can_afford(6s)
 }

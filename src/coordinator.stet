@@ -2,7 +2,7 @@
 import ./budget { Budget }
 import ./forecast { Outlook, Speed }
 import ./history { Action, Attempt, Decision, Origin }
-import ./job { Job }
+import ./job { Job, Span, work_grows }
 import ./ledger { Ledger, Output }
 import ./messages { Letter, Order, Progress, Report }
 import ./plan
@@ -37,24 +37,42 @@ pub type Coordinator {
   now: Duration = 0s,
   pub readonly job: ProofOnly<Job>,  // the job that every step has to be given
 }
-  claim every method { identical(@job, old @job) }
+  claim every method { identical(@job, old @job) and @tuning == old @tuning }
   // However a range came about, it starts at an allowed cut.
   claim every piece in @ledger.pieces { @job.cuts.has(piece.span.start) }
   claim @attempts.size == @ledger.attempt_count
   claim every id in 0..@attempts.size { @ledger_agrees_with(id) }
   claim every piece in 0..@ledger.pieces.size { @attempts_agree_with(piece) }
   claim @queue_is_unstarted()
+  claim every worker in 0..@crew.size { @holds_own_attempt(worker) }
+  claim every id in 0..@attempts.size { @is_staked_if_running(id) }
+  // The budget holds exactly what the losers spent or may yet spend, and the stakes of open races.
+  claim @budget.limit == @tuning.budget
+  claim @budget.committed.micros() == @attempts.sum(attempt => charge(attempt, @job, @tuning.setup))
   // An attempt that has lost or been abandoned stays so, and so it never wins.
   claim every method {
     @attempts.size >= old @attempts.size
       and every id, was in old @attempts { was.fate is :running or @attempts[id].fate == was.fate }
   }
+  // Only a report changes what an attempt is taken to have spent.
+  claim every method except [step, hear, note_progress, settle] {
+    every id, was in old @attempts {
+      id < @attempts.size
+        and @attempts[id].progress == was.progress
+        and @attempts[id].is_settled == was.is_settled
+    }
+  }
 
 pub fn Coordinator.new(job: Job, tuning: Tuning) -> Coordinator {
-  claim identical(result.job, job)
+  claim identical(result.job, job) and result.tuning == tuning
 
   var ledger = Ledger.new(job.frames), last_piece = 0
   for cut in plan.first_cuts(job, tuning.workers * tuning.pieces_per_worker) {
+    invariant ledger.attempt_count == 0
+    invariant every piece in ledger.pieces {
+      piece.racers.is_empty() and piece.accepted is none and job.cuts.has(piece.span.start)
+    }
+
     last_piece = ledger.split(last_piece, cut)
   }
 
@@ -123,6 +141,16 @@ fn Coordinator.hear(edit self, job: Job, report: Report) {
       and piece == (old @attempts)[id].piece
   }
 
+  // What an attempt is taken to have spent is what its worker said, and is only final at its end.
+  claim every id, was in old @attempts {
+    if (old @crew)[report.worker].attempt == id and report.news.progress() is some(progress) {
+      @attempts[id].progress == progress
+        and @attempts[id].is_settled == (report.news is :finished(_, _) | :stopped(_))
+    } else {
+      @attempts[id].progress == was.progress and @attempts[id].is_settled == was.is_settled
+    }
+  }
+
   worker = report.worker
   @crew[worker].heard_at = @now
   if report.news.progress() is some(progress) { @note_progress(worker, report.sent_at, progress) }
@@ -167,9 +195,16 @@ fn Coordinator.consider_output(edit self, output: Output) {
 
 // Frees a worker that has reported the end of its attempt.
 fn Coordinator.settle(edit self, job: Job, worker: Size) {
+  proved require identical(job, @job)
+
   id = @attempt_of(worker)
+  match @attempts[id].fate {
+    :running => panic("a worker only ends an attempt when it has finished or been stopped")
+    :lost => @budget.settle(@price(job, @attempts[id].span), @attempts[id].progress.effort)
+    :won(_) | :abandoned => {}
+  }
+
   @attempts[id].is_settled = true
-  if @attempts[id].fate is :lost { @pay_for(job, id) }
   @crew[worker] = Member { speed: @crew[worker].speed, heard_at: @now }
 }
 
@@ -196,21 +231,30 @@ fn Coordinator.abandon(edit self, id: Size) {
 }
 
 fn Coordinator.hand_out_queue(edit self, job: Job) {
+  proved require identical(job, @job)
+
   for worker in reverse @free_workers() {
     waiting = @queue.pop_front() else return
     _ = @start(job, worker, waiting.piece, waiting.origin)
   }
 }
 
-// Every attempt starts here. Returns its number.
+// Every attempt starts here, and a backup puts up its stake. Returns the attempt's number.
 fn Coordinator.start(edit self, job: Job, worker: Size, piece: Size, origin: Origin) -> Size {
-  proved require piece < @ledger.pieces.size and not @is_queued(piece)
+  proved require identical(job, @job) and piece < @ledger.pieces.size and not @is_queued(piece)
+  proved require (origin is :backup) == not @ledger.pieces[piece].racers.is_empty()
   proved require @would_be_first(job, worker, piece)
+  proved require if origin is :backup {
+    @budget.committed.micros() + whole_work(@ledger.pieces[piece].span, job, @tuning.setup)
+      <= @budget.limit.micros()
+  }
 
   span = @ledger.pieces[piece].span
+  if origin is :backup { @budget.reserve(@price(job, span)) }
   id = @ledger.enter(piece)
+  stake = if origin is :backup { id } else { none }
   progress = Progress { frame: span.start, effort: 0s }
-  @attempts.push(Attempt { worker, piece, span, origin, started_at: @now, progress })
+  @attempts.push(Attempt { worker, piece, span, origin, started_at: @now, progress, stake })
   @crew[worker].attempt = id
   @crew[worker].reserved_until = @now
   @send(worker, :start(id, span))

@@ -4,21 +4,22 @@
 // So a race has one stake for each attempt that will lose, and a loser always leaves with one.
 part of coordinator
 
-fn Coordinator.price(self, job: Job, id: Size) -> Duration {
-  @tuning.setup + job.work_in(@attempts[id].span)
+fn Coordinator.price(self, job: Job, span: Span) -> Duration {
+  claim result.micros() == whole_work(span, job, @tuning.setup)
+
+  @tuning.setup + job.work_in(span)
 }
 
 fn Coordinator.back_up(edit self, job: Job, id: Size, helper: Size) fails NoBackup {
-  // A backup only starts once its stake is reserved.
-  claim before Coordinator.start(_, _, _, _, _) { Budget.reserve returned true }
+  proved require identical(job, @job)
 
   piece = @attempts[id].piece
+  span = @ledger.pieces[piece].span
   rivals = @ledger.pieces[piece].racers.map(racer => @outlook(racer))
-  prediction = @situation(job, helper).backup(@ledger.pieces[piece].span, rivals)
-  if not @budget.reserve(@price(job, id)) { fail NoBackup.over_budget }
+  prediction = @situation(job, helper).backup(span, rivals)
+  if not @budget.can_afford(@price(job, span)) { fail NoBackup.over_budget }
 
   backup = @start(job, helper, piece, :backup)
-  @attempts[backup].stake = backup
   @record(id, :backup(backup, prediction))
 }
 
@@ -64,9 +65,4 @@ fn Coordinator.lose(edit self, id: Size) {
   }
 
   @send(@attempts[id].worker, :stop)
-}
-
-// A loser has reported what it spent.
-fn Coordinator.pay_for(edit self, job: Job, loser: Size) {
-  @budget.settle(@price(job, loser), @attempts[loser].progress.effort)
 }

@@ -3,6 +3,8 @@ part of coordinator
 
 // The ranges that are predicted to finish last get the fastest helpers.
 fn Coordinator.rescue(edit self, job: Job) {
+  proved require identical(job, @job)
+
   var helpers = @free_workers()
   if helpers.is_empty() { return }
   if @tail_start is none { @tail_start = @now }
@@ -33,6 +35,8 @@ fn Coordinator.leader(self, job: Job, piece: Size) -> Size? {
 // Returns whether the helper was used. A split comes first, since it wastes nothing, and what the
 // owner keeps can still get a backup, for a smaller stake.
 fn Coordinator.help(edit self, job: Job, id: Size, helper: Size) -> Bool {
+  proved require identical(job, @job)
+
   owner = @crew[@attempts[id].worker]
   if owner.offer is not none and not @is_silent(owner) { return false }
 

@@ -36,9 +36,44 @@ spec fn Coordinator.queue_is_unstarted(self) -> Bool {
   queue = @queue.items()
   every place, waiting in queue {
     waiting.piece < @ledger.pieces.size
+      and waiting.origin is not :backup
       and @ledger.pieces[waiting.piece].racers.is_empty()
       and every earlier in 0..place { queue[earlier].piece != waiting.piece }
   }
+}
+
+spec fn Coordinator.holds_own_attempt(self, worker: Int) -> Bool {
+  id = @crew.get(worker)?.attempt else return true
+  id < @attempts.size and @attempts[id].worker == worker and not @attempts[id].is_settled
+}
+
+// Every attempt in a race has a stake, except the oldest.
+spec fn Coordinator.is_staked_if_running(self, id: Int) -> Bool {
+  attempt = @attempts.get(id) else return false
+  piece = @ledger.pieces.get(attempt.piece) else return false
+  if attempt.fate is :running {
+    not attempt.is_settled and (attempt.stake is none) == (piece.racers.first() == id)
+  }
+}
+
+// The most that an attempt at this span can spend, as Worker.step proves.
+spec fn whole_work(span: Span, job: Job, setup: Duration) -> Int {
+  setup.micros() + job.work_up_to(span.end) - job.work_up_to(span.start)
+}
+
+// A loser that hasn't reported its end may do all of its range.
+spec fn waste(attempt: Attempt, job: Job, setup: Duration) -> Int {
+  if attempt.fate is not :lost { return 0 }
+  if attempt.is_settled {
+    attempt.progress.effort.micros()
+  } else {
+    whole_work(attempt.span, job, setup)
+  }
+}
+
+spec fn charge(attempt: Attempt, job: Job, setup: Duration) -> Int {
+  is_open_stake = attempt.fate is :running and attempt.stake is not none
+  if is_open_stake { whole_work(attempt.span, job, setup) } else { waste(attempt, job, setup) }
 }
 
 // Whether this worker, starting now at its own speed, is predicted to finish all of this piece
@@ -65,5 +100,23 @@ pub proof fn only_racers_overlap(run: Coordinator, a: Size, b: Size, frame: Int)
 pub proof fn only_winners_are_used(run: Coordinator) {
   claim every output in run.ledger.outputs() {
     output.attempt < run.attempts.size and run.attempts[output.attempt].fate is :won(_)
+  }
+}
+
+pub proof fn waste_is_within_budget(run: Coordinator) {
+  spec wasted = run.attempts.sum(attempt => waste(attempt, run.job, run.tuning.setup))
+  claim wasted <= run.tuning.budget.micros()
+
+  // This is the total that the report prints.
+  claim if run.ledger.is_complete() { run.budget.committed.micros() == wasted }
+
+  prove every attempt in run.attempts {
+    whole_work(attempt.span, run.job, run.tuning.setup) >= 0
+  } by {
+    work_grows(run.job, attempt.span.start, attempt.span.end)
+  }
+
+  prove if run.ledger.is_complete() {
+    every id in 0..run.attempts.size { not run.is_running(id) }
   }
 }

@@ -48,7 +48,7 @@ fn Coordinator.hear_promise(edit self, job: Job, worker: Size, progress: Progres
 }
 
 fn Coordinator.confirm_split(edit self, job: Job, id: Size, offer: Offer, split: Split) {
-  proved require @job.cuts.has(split.cut)
+  proved require identical(job, @job) and job.cuts.has(split.cut)
   proved require @is_running(id) and not @is_raced(id)
 
   attempt = @attempts[id]
