@@ -108,7 +108,11 @@ fn Audit.see_news(edit self, worker: Int, news: News) {
   @check_effort(@latest(worker), progress)
   edit seen = @latest(worker)
   expect progress.frame <= (seen.promised_cut else seen.span.end)
-  if news is :promised(_, cut) { seen.promised_cut = cut }
+  if news is :promised(_, cut) {
+    expect seen.promised_cut is none
+    seen.promised_cut = cut
+  }
+
   if news is :finished(_, _) | :stopped(_) { seen.final_effort = progress.effort }
   if news is :finished(_, output) { seen.output = output }
 }

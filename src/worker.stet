@@ -29,6 +29,10 @@ pub fn Worker.step(edit self, job: Job, now: Duration, edit reports: List<Report
   // It never reports more work than its range takes, or than it takes to reach a promised cut.
   claim before Conversion.progress(conversion) { conversion.is_within_limit(job) }
 
+  // Neither time nor a confirmation lets it past a cut that it has promised.
+  spec keeps_limit = (old @inbox).items().all(order => order is :confirm | :stop)
+  claim if keeps_limit { @has_limit_of(old self) }
+
   // Any promise that it sends is for an allowed cut beyond its progress.
   claim every report in reports[old reports.size..] { is_fair(job, report.news) }
 
@@ -42,6 +46,9 @@ pub fn Worker.step(edit self, job: Job, now: Duration, edit reports: List<Report
   if @finish() is some(news) { reports.push(@report(news)) }
   while @inbox.pop_front() is some(order) {
     invariant @is_within_limit(job)
+    invariant if keeps_limit {
+      @has_limit_of(old self) and @inbox.items().all(each => each is :confirm | :stop)
+    }
 
     if @obey(job, order) is some(news) { reports.push(@report(news)) }
   }
@@ -58,6 +65,10 @@ spec fn is_fair(job: Job, news: News) -> Bool {
 
 spec fn Worker.is_within_limit(self, job: Job) -> Bool {
   if @conversion is some(conversion) { conversion.is_within_limit(job) }
+}
+
+spec fn Worker.has_limit_of(self, was: Worker) -> Bool {
+  if @conversion is some(conversion) { was.conversion?.limit == conversion.limit }
 }
 
 // Returns when the next step is due, unless an order comes first, or none if the worker will never
@@ -89,9 +100,8 @@ fn Worker.obey(edit self, job: Job, order: Order) -> News? {
       and conversion.frame == progress.frame
   }
 
-  claim if order is :confirm | :stop and @conversion is some(conversion) {
-    old @conversion is some(was) and conversion.limit == was.limit
-  }
+  claim if order is :confirm | :stop { @has_limit_of(old self) }
+  claim identical(@inbox, old @inbox)
 
   claim if result is some(news) { is_fair(job, news) }
   claim if (old self).is_within_limit(job) { @is_within_limit(job) }
