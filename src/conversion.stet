@@ -58,7 +58,6 @@ pub fn Conversion.promise(edit self, job: Job, offered: Size) -> Size? {
   claim if (old self).is_within_limit(job) { @is_within_limit(job) }
 
   cut = try job.cut_between(max(@frame, offered - 1), @span.end)
-  proof work_grows(job, @frame + 1, cut)
   @limit = cut
   cut
 }

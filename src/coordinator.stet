@@ -68,7 +68,6 @@ pub fn Coordinator.new(job: Job, tuning: Tuning) -> Coordinator {
 
   var ledger = Ledger.new(job.frames), last_piece = 0
   for cut in plan.first_cuts(job, tuning.workers * tuning.pieces_per_worker) {
-    invariant ledger.attempt_count == 0
     invariant every piece in ledger.pieces {
       piece.racers.is_empty() and piece.accepted is none and job.cuts.has(piece.span.start)
     }

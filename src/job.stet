@@ -66,7 +66,6 @@ pub fn Job.add_film(edit self, name: Str, shots: [Shot]) {
   spec first = @cuts.size
   for index, shot in shots {
     invariant @cuts.size == first + index and @shot_start(first) == start
-    invariant every done in 0..index { @has_shot(first + done, shots[done]) }
 
     if shot.frames > (ten_years - @work) / shot.frame_cost { fail TooMuchWork {} }
     @cuts.push(@frames)
@@ -87,7 +86,6 @@ pub fn Job.work_before(self, frame: Size) -> Duration {
   shot = @cuts.partition_point(cut => cut <= frame) - 1
   proof work_within_shot(self, shot, frame)
   proof work_within_shot(self, shot, @cuts[shot])
-  proof work_is_within_job(self, @cuts[shot])
   proof work_is_within_job(self, frame)
   @work_before_cuts[shot] + @frame_costs[shot] * (frame - @cuts[shot])
 }

@@ -93,7 +93,6 @@ pub proof fn only_racers_overlap(run: Coordinator, a: Size, b: Size, frame: Int)
   require run.attempts[a].span.has(frame), run.attempts[b].span.has(frame)
   claim run.attempts[a].piece == run.attempts[b].piece
 
-  prove run.ledger_agrees_with(a) and run.ledger_agrees_with(b)
   prove run.ledger.pieces.count(piece => piece.span.has(frame)) <= 1
 }
 

@@ -29,10 +29,8 @@ proof fn work_within_shot(job: Job, shot: Int, frame: Int) {
 
   if frame > job.shot_start(shot) {
     work_within_shot(job, shot, frame - 1)
-    prove job.frame_cost(frame - 1) == job.shot_cost(shot)
   } else if shot > 0 {
     work_within_shot(job, shot - 1, frame)
-    prove job.adds_up(shot - 1)
   }
 }
 
@@ -42,17 +40,9 @@ proof fn frames_within_shot(job: Job, shot: Int, work: Int, frame: Int) {
   require frame == job.shot_start(shot) + (work - job.work_before_shot(shot)) / job.shot_cost(shot)
   claim frame <= job.frames and job.work_up_to(frame) <= work < job.work_up_to(frame + 1)
 
-  prove job.adds_up(shot)
-  prove job.shot_start(shot) <= frame <= job.shot_start(shot + 1)
-
   prove job.shot_start(shot + 1) <= job.frames
 
   work_within_shot(job, shot, frame)
-  if frame < job.shot_start(shot + 1) {
-    work_within_shot(job, shot, frame + 1)
-  } else {
-    work_grows(job, frame, frame + 1)
-  }
 }
 
 proof fn work_is_within_job(job: Job, frame: Int) {
@@ -60,9 +50,7 @@ proof fn work_is_within_job(job: Job, frame: Int) {
   claim 0 <= job.work_up_to(frame) <= job.work.micros()
 
   work_within_shot(job, job.cuts.size - 1, job.frames)
-  prove job.adds_up(job.cuts.size - 1)
   work_grows(job, 0, frame)
-  work_grows(job, frame, job.frames)
 }
 
 // Every frame takes some work.
@@ -71,8 +59,5 @@ pub proof fn work_grows(job: Job, start: Int, end: Int) {
   claim job.work_up_to(end) - job.work_up_to(start) >= end - start
   decreases end
 
-  if start < end {
-    work_grows(job, start, end - 1)
-    prove job.frame_cost(end - 1) > 0
-  }
+  if start < end { work_grows(job, start, end - 1) }
 }
