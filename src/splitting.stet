@@ -33,7 +33,9 @@ fn Coordinator.hear_promise(edit self, job: Job, worker: Size, progress: Progres
   proved require identical(job, @job)
 
   // Worker.step is proved to promise nothing else, but no proof follows a message on its way.
-  require job.is_cut(cut), progress.frame < cut
+  if not job.is_cut(cut) or cut <= progress.frame {
+    panic("a worker only promises an allowed cut beyond its progress")
+  }
 
   offer = @take_offer(worker)
   id = @attempt_of(worker)
