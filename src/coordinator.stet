@@ -248,6 +248,10 @@ fn Coordinator.start(edit self, job: Job, worker: Size, piece: Size, origin: Ori
       <= @budget.limit.micros()
   }
 
+  // The order goes to the worker that the prediction was for, and is for the same frames.
+  claim @outbox
+    == old @outbox + [Letter { worker, order: :start(result, (old @ledger).pieces[piece].span) }]
+
   span = @ledger.pieces[piece].span
   if origin is :backup { @budget.reserve(@price(job, span)) }
   id = @ledger.enter(piece)
@@ -256,11 +260,13 @@ fn Coordinator.start(edit self, job: Job, worker: Size, piece: Size, origin: Ori
   @attempts.push(Attempt { worker, piece, span, origin, started_at: @now, progress, stake })
   @crew[worker].attempt = id
   @crew[worker].reserved_until = @now
-  @send(worker, :start(id, span))
+  @outbox.push(Letter { worker, order: :start(id, span) })
   id
 }
 
 fn Coordinator.send(edit self, worker: Size, order: Order) {
+  proved require order is not :start(_, _)  // Only `start` may send that one.
+
   @outbox.push(Letter { worker, order })
 }
 

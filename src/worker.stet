@@ -28,6 +28,7 @@ pub fn Worker.step(edit self, job: Job, now: Duration, edit reports: List<Report
 
   // It never reports more work than its range takes, or than it takes to reach a promised cut.
   claim before Conversion.progress(conversion) { conversion.is_within_limit(job) }
+  claim every report in reports[old reports.size..] { is_measured(report.news) }
 
   // Neither time nor a confirmation lets it past a cut that it has promised.
   spec keeps_limit = (old @inbox).items().all(order => order is :confirm | :stop)
@@ -56,6 +57,12 @@ pub fn Worker.step(edit self, job: Job, now: Duration, edit reports: List<Report
   if now >= @next_report {
     reports.push(@report(@status()))
     @next_report = now.round_down(@tuning.report_every) + @tuning.report_every
+  }
+}
+
+spec fn is_measured(news: News) -> Bool {
+  if news.progress() is some(progress) {
+    any Conversion.progress(_) returned measured { measured == progress }
   }
 }
 
