@@ -54,21 +54,41 @@ million frames on 255 workers takes under a second and 50 MB.
 
 ## How sure it is
 
-**Proved,** for every input:
+**Proved** of the coordinator, whatever reports it's given:
 - Once the job is complete, the accepted outputs have every frame exactly once.
-- Output is only accepted from an attempt that's still in the race for exactly that range, and it's
-  never replaced. An attempt that's been taken out of a race can't get back in.
-- A cut that a worker promises is an allowed one, and is beyond its progress.
-- The step that starts a backup only does so once it's predicted to finish before each of the rivals
-  that it was compared with, and a reservation in the budget has succeeded.
-- Reservations and spending together never exceed the budget.
+- Only a winner's output is accepted, for exactly its range, and it's never replaced. An attempt
+  that has lost or been abandoned never wins.
+- Every range starts at an allowed cut. After planning, a range is only split at the cut that its
+  own worker has just promised. (That this cut is allowed, and beyond the progress reported with it,
+  is checked on every promise.)
+- A worker is only started on frames that another attempt may still win if it's predicted to finish
+  that whole range before every such attempt. This takes the estimates of speeds and finishing times
+  as given.
+- What the losers reported spending never adds up to more than the budget, even counting the whole
+  range of each one that hasn't reported its end. Once the job is complete, the coordinator's total
+  of the waste is exactly that sum.
 
-**Checked as it runs:** a worker never passes a cut that it has promised, and a loser never reports
-more work than was reserved for it.
+**Proved** of a worker, whatever orders it's given:
+- A cut that it promises is an allowed one, and is beyond its progress.
+- It doesn't pass that cut, unless the split is withdrawn or it's given another offer or range.
+- It never reports more work than its setup and its frames take, up to the end of its range or to a
+  cut that it has promised.
 
-**Only tested:** that splits and backups happen when they should; that the coordinator splits at the
-promised cut, compares a backup with all of its rivals, and reserves enough for every race; the
-estimates themselves; that the job ends while one worker answers; the threads; and reading the job
-and printing the result. Generated runs with deaths and slow, crossing messages are audited from
-their messages alone (src/audit.tests), and the scripts in test/ run the built program on real
-threads and at the size above.
+The two are proved separately, and for calls that don't panic. That each message arrives unchanged
+and in order, so that both sides agree on a worker's range, is only tested.
+
+**Checked as it runs:** each promise, as above; that a winner's output is for exactly its range;
+that a worker only ends an attempt when it has finished or been stopped; and that a loser never
+reports more work than was reserved for it.
+
+**Only tested:** that splits and backups happen when they should; the estimates; that a worker
+doesn't understate its work; that the job ends while one worker answers; the threads; and reading
+the job and the options, and printing the report.
+- Generated runs with deaths and slow, crossing messages are audited from their messages alone
+  (src/audit.tests). A separate model of the estimates judges each backup (src/replay.tests). The
+  printed ranges, decisions, costs and totals have to match the messages, and the backups' costs have
+  to add up to the waste (src/report_audit.tests). The list of troubles and the reasons for leaving a
+  worker alone don't show in the messages, so they're only tested on examples.
+- The scripts in test/ run the built program on real threads, and simulated at the size above. They
+  check the report's cuts, winners, predictions and waste against the job file (test/rules.awk). In
+  two runs, an attempt that's out of the race delivers its output first.
