@@ -86,9 +86,9 @@ doesn't understate its work; that the job ends while one worker answers; the thr
 the job and the options, and printing the report.
 - Generated runs with deaths and slow, crossing messages are audited from their messages alone
   (src/audit.tests). A separate model of the estimates judges each backup (src/replay.tests). The
-  printed ranges, decisions, costs and totals have to match the messages, and the backups' costs have
-  to add up to the waste (src/report_audit.tests). The list of troubles and the reasons for leaving a
-  worker alone don't show in the messages, so they're only tested on examples.
+  printed ranges, decisions, costs and totals have to match the messages, and the backups' costs
+  have to add up to the waste (src/report_audit.tests). The list of troubles and the reasons for
+  leaving a worker alone don't show in the messages, so they're only tested on examples.
 - The scripts in test/ run the built program on real threads, and simulated at the size above. They
   check the report's cuts, winners, predictions and waste against the job file (test/rules.awk). In
   two runs, an attempt that's out of the race delivers its output first.

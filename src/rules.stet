@@ -87,7 +87,7 @@ spec fn Coordinator.would_be_first(self, job: Job, worker: Size, piece: Size) ->
   }
 }
 
-// No frame is converted twice at once except in a race, which only `start` can let an attempt join.
+// Two running attempts only share a frame in a race, which only `start` can let an attempt join.
 pub proof fn only_racers_overlap(run: Coordinator, a: Size, b: Size, frame: Int) {
   require run.is_running(a), run.is_running(b)
   require run.attempts[a].span.has(frame), run.attempts[b].span.has(frame)

@@ -50,7 +50,7 @@ proof fn work_is_within_job(job: Job, frame: Int) {
   claim 0 <= job.work_up_to(frame) <= job.work.micros()
 
   work_within_shot(job, job.cuts.size - 1, job.frames)
-  work_grows(job, 0, frame)
+  work_grows(job, 0, frame)  // The work starts at 0, and only grows.
 }
 
 // Every frame takes some work.
