@@ -38,6 +38,13 @@ test "a worker that comes back in time keeps its range" {
   expect done.winners() == [(0, 0, :planned), (10, 1, :planned)]
 }
 
+test "a range is finished though every attempt at it has a silence that's too long" {
+  // For ten seconds the workers take turns to go unheard for 45ms, and an attempt takes 110ms.
+  hiccups = List.filled_by(200, turn => trouble(turn % 2, :mute, 22ms + 50ms * turn, 45ms))
+  done = run(1, Tuning { ..pair, give_up_after: 1ms }, hiccups)
+  expect done.interventions() == [:retry] and done.winners() == [(0, 1, :retry)]
+}
+
 fn Coordinator.actions(self) -> List<Action> { @decisions.map(decision => decision.action) }
 
 fn Coordinator.interventions(self) -> List<Action> {
