@@ -77,6 +77,37 @@ test "the drawn runs have every kind of decision and ending" {
   for words in splits[..] + backups + others { expect printed.contains(words) }
 }
 
+// Any list of troubles runs out in the end, so a job that waits for that would still pass the
+// audit.
+test "a job ends while every worker keeps going silent and coming back" (seed: Int) {
+  var rng = random.new(seed)
+  var case = draw_case(edit rng)
+  case.tuning.give_up_after = 10ms * rng.below(6)
+  case.troubles.clear()
+  shortest = rng.between(1, 100)
+  for worker in 0..case.tuning.workers {
+    var start = 0s
+    while start < 1m {
+      start += 1ms * rng.between(20, 100)
+      length = 1ms * rng.between(shortest, 100)
+      case.troubles.push(Trouble {
+        worker,
+        ailment: [Ailment.frozen, :mute][rng.below(2)],
+        start,
+        length,
+      })
+
+      start += length
+    }
+  }
+
+  var job = Job.new()
+  for shots in case.films { job.add_film("film", shots) }
+  done = run(job, case.tuning, case.troubles, case.latency, (_, _) => {})
+  expect done.ledger.is_complete() and last_win(done) < 1m
+  _ = audit.check_run(case)
+}
+
 // With speeds that never change, predictions should come true. This judges the decisions by what
 // happens, and not by the forecasts that they were made from.
 test "with steady speeds, a backup beats its rivals, and help never makes a job later" (seed: Int) {
