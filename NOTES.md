@@ -26,6 +26,8 @@
   still in the race, the next oldest's. So the backups' costs add up to the waste.
 - A worker is silent after three report periods with no word. A silence is predicted to last as long
   again. A racer that's silent for `--give-up-after` loses.
+- If a worker whose attempt was abandoned comes back, that range's later attempts are allowed twice
+  its silence in place of `--give-up-after`. So silences that keep coming can't restart it for ever.
 - A worker is taken to be healthy until it's measured, and keeps its last speed while it's idle.
 - "Left alone" is only printed for a worker that's silent or below 70% of full speed, while another
   is free to help, and once for each reason that it got no backup.

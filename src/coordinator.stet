@@ -33,6 +33,7 @@ pub type Coordinator {
   pub readonly tail_start: Duration? = none,  // when a worker first had nothing to do
   crew: List<Member>,
   queue: Deque<Waiting>,
+  longer_silences: Map<Size, Duration> = Map(),  // by piece, in place of `give_up_after`
   outbox: List<Letter> = [],
   now: Duration = 0s,
   pub readonly job: ProofOnly<Job>,  // the job that every step has to be given
@@ -151,6 +152,7 @@ fn Coordinator.hear(edit self, job: Job, report: Report) {
   }
 
   worker = report.worker
+  @note_return(worker)
   @crew[worker].heard_at = @now
   if report.news.progress() is some(progress) { @note_progress(worker, report.sent_at, progress) }
   match report.news {
@@ -163,6 +165,20 @@ fn Coordinator.hear(edit self, job: Job, report: Report) {
       @settle(job, worker)
     }
   }
+}
+
+// A worker that answers after all was given up too soon. Its piece's later attempts are allowed
+// twice that silence, or else silences that keep coming could restart the piece for ever.
+fn Coordinator.note_return(edit self, worker: Size) {
+  attempt = @attempts[@crew[worker].attempt else return]
+  if attempt.fate is not :abandoned { return }
+
+  silence = @now - @crew[worker].heard_at
+  @longer_silences[attempt.piece] = max(@allowed_silence(attempt.piece), silence * 2)
+}
+
+fn Coordinator.allowed_silence(self, piece: Size) -> Duration {
+  @longer_silences.get(piece) else @tuning.give_up_after
 }
 
 fn Coordinator.note_progress(edit self, worker: Size, sent_at: Duration, progress: Progress) {
@@ -211,8 +227,8 @@ fn Coordinator.abandon_the_long_silent(edit self) {
   for worker in 0..@crew.size {
     member = @crew[worker]
     id = member.attempt else continue
-    if not @is_silent(member) or @now - member.heard_at < @tuning.give_up_after { continue }
-    if @attempts[id].fate is not :running { continue }
+    if not @is_silent(member) or @attempts[id].fate is not :running { continue }
+    if @now - member.heard_at < @allowed_silence(@attempts[id].piece) { continue }
 
     if @is_raced(id) { @lose(id) } else { @abandon(id) }
   }

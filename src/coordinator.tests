@@ -45,6 +45,17 @@ test "a range is finished though every attempt at it has a silence that's too lo
   expect done.interventions() == [:retry] and done.winners() == [(0, 1, :retry)]
 }
 
+test "a retry is allowed twice the silence of a worker that came back, and no more otherwise" {
+  trio = Tuning { ..pair, workers: 3 }
+  second_death = trouble(1, :frozen, 1105ms)
+
+  // Worker 0 was last heard at 50ms, and worker 1 at 1100ms.
+  dead = run(1, trio, [trouble(0, :frozen, 55ms), second_death])
+  expect dead.attempts.map(attempt => attempt.started_at) == [0s, 1050ms, 1100ms + 1s]
+  back = run(1, trio, [trouble(0, :frozen, 55ms, 1495ms), second_death])
+  expect back.attempts.map(attempt => attempt.started_at) == [0s, 1050ms, 1100ms + 3s]
+}
+
 fn Coordinator.actions(self) -> List<Action> { @decisions.map(decision => decision.action) }
 
 fn Coordinator.interventions(self) -> List<Action> {
