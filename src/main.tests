@@ -97,6 +97,17 @@ test "a run prints each split and backup, with its prediction and its cost" with
   })
 }
 
+const festival: [u8] = embed "../examples/festival.job"
+
+test "a healthy worker that waits at a cut for a slow answer isn't a laggard" with scenarios {
+  with_tool(() => {
+    printed =
+      run_command("- --simulate --troubles 0 --pieces 1 --latency 100ms", input: festival).stdout
+    expect printed.contains("split at") and printed.contains("Backups wasted 0.000s")
+    expect not printed.contains("left alone")
+  })
+}
+
 test "the defaults suit the longest job, and one that's nearly all setup" with scenarios {
   with_tool(() => {
     longest = run_command("- --simulate -w 1 --troubles 9", input: "film a\nshots 1y 5 5")
