@@ -29,6 +29,7 @@
 - If a worker whose attempt was abandoned comes back, that range's later attempts are allowed twice
   its silence in place of `--give-up-after`. So silences that keep coming can't restart it for ever.
 - A worker is taken to be healthy until it's measured, and keeps its last speed while it's idle.
+  Waiting at a cut that it has promised doesn't count against its speed.
 - "Left alone" is only printed for a worker that's silent or below 70% of full speed, while another
   is free to help, and once for each reason that it got no backup.
 - A worker's *share* is the job's work and planned setups, divided by the workers. By default

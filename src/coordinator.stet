@@ -18,6 +18,7 @@ data Member {
   heard_at: Duration = 0s,        // when its last report arrived
   reported_at: Duration? = none,  // when it sent the latest progress of its attempt
   offer: Offer? = none,
+  waits_at: Duration? = none,           // the effort that takes it to the cut that it last promised
   reserved_until: Duration = 0s,        // it's kept idle for a split that's being negotiated
   left_alone_for: List<NoBackup> = [],  // the reasons that are already recorded for its attempt
 }
@@ -185,8 +186,12 @@ fn Coordinator.note_progress(edit self, worker: Size, sent_at: Duration, progres
   edit attempt = @attempts[@attempt_of(worker)]
   edit member = @crew[worker]
 
-  // What a worker did during a silence says nothing about its speed now.
-  if member.reported_at is some(before) and sent_at - before <= @tuning.patience() {
+  // Neither a silence nor a wait at a promised cut says anything about a worker's speed now.
+  may_have_waited =
+    member.waits_at is some(effort) and attempt.progress.effort <= effort <= progress.effort
+  if member.reported_at is some(before)
+      and sent_at - before <= @tuning.patience()
+      and not may_have_waited {
     work = progress.effort - attempt.progress.effort
     member.speed.observe(work, sent_at - before, @tuning.report_every)
   }

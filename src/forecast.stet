@@ -15,7 +15,7 @@ pub fn Speed.observe(edit self, work: Duration, elapsed: Duration, memory: Durat
   remembered = @ratio * memory.float_seconds()
   blended = (remembered + work.float_seconds()) / (memory + elapsed).float_seconds()
 
-  // A worker that's waiting at a cut measures as stopped, and would seem never to finish.
+  // A worker that measures as stopped would otherwise seem never to finish.
   @ratio = max(blended, 1.0 / F64(max_slowdown))
 }
 

@@ -18,6 +18,7 @@ pub data Heard {
   has_ended: Bool = false,  // whether `effort` is final
   offered_cut: Size? = none,
   promise: Promise? = none,
+  last_promised_cut: Size? = none,  // kept after the answer, which its worker may be waiting for
   fate: Fate = :running,
   charged_loser: Size? = none,  // for a backup, the attempt whose loss is its cost
 }
@@ -102,6 +103,7 @@ fn Replay.hear(edit self, report: Report) {
     :promised(_, cut) => {
       reaches_end = @reaches(id, @attempts[id].span.end)
       @attempts[id].promise = Promise { cut, reaches_cut: @reaches(id, cut), reaches_end }
+      @attempts[id].last_promised_cut = cut
     }
     :refused(_) => @record(id, :refusal(@take_offer(id)))
     :stopped(_) => @attempts[id].has_ended = true
@@ -128,12 +130,17 @@ fn Replay.lose(edit self, id: Size) {
 }
 
 // A speed is the work in the latest period over its length, as if one report period at the speed
-// that was known had come just before. A period that was a silence isn't counted.
+// that was known had come just before. A period that was a silence isn't counted, and nor is one in
+// which the worker was at a cut that it had promised.
 fn Replay.measure(edit self, id: Size, sent_at: Duration, progress: Progress) {
+  was_at_cut = @attempts[id].last_promised_cut is some(cut)
+    and @attempts[id].effort
+      <= @work(Span { start: @attempts[id].span.start, end: cut })
+      <= progress.effort
   edit attempt = @attempts[id]
   edit speed = @workers[attempt.worker].speed
   period = @tuning.report_every
-  if attempt.reported_at is some(before) and sent_at - before <= period * 3 {
+  if attempt.reported_at is some(before) and sent_at - before <= period * 3 and not was_at_cut {
     work = speed * period.float_seconds() + (progress.effort - attempt.effort).float_seconds()
     speed = max(work / (period + sent_at - before).float_seconds(), 0.001)
   }
