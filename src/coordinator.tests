@@ -129,6 +129,20 @@ test "no backup starts for a laggard that will still be first" {
   expect done.actions() == [:left_alone(:no_cut_left, :not_first)]
 }
 
+test "no backup starts if its order would arrive too late for it to be first" {
+  // Worker 0 will finish at 450ms. A backup that's ordered at 290ms would start at 350ms, and
+  // finish at 460ms.
+  done = simulation.run(even_job(2), racing_pair, [trouble(0, :slow(3), 0s)], 60ms, (_, _) => {})
+  expect done.interventions() == []
+}
+
+test "no split is offered if agreeing on it would take longer than it saves" {
+  // Worker 0 has 210ms to go when worker 1 is heard to be free, and three messages take 300ms.
+  done =
+    simulation.run(even_job(20), pair, [trouble(0, :slow(2), 700ms, 620ms)], 100ms, (_, _) => {})
+  expect done.interventions() == [] and done.attempts[0].fate == :won(1620ms)
+}
+
 test "a loser that's never heard from keeps its whole stake" {
   done = run(2, racing_pair, [trouble(0, :mute, 15ms)])
   expect done.winners() == [(0, 1, :backup), (10, 1, :planned)]
