@@ -135,8 +135,10 @@ test "with steady speeds, a backup beats its rivals, and help never makes a job 
   })
 
   plain = Tuning { workers, pieces_per_worker: 1, report_every: 5ms, allows_splits: false }
-  alone = run(job, plain, troubles, 0s, (_, _) => {})
-  helped = run(job, Tuning { ..plain, allows_splits: true, budget: 1h }, troubles, 0s, (_, _) => {})
+  helpful = Tuning { ..plain, allows_splits: true, budget: 1h }
+  latency = each(0ms, 10ms, 60ms, 250ms)
+  alone = run(job, plain, troubles, latency, (_, _) => {})
+  helped = run(job, helpful, troubles, latency, (_, _) => {})
 
   // A backup may still lose to a later one, on a faster worker that wasn't free at the time.
   for id, attempt in helped.attempts {
