@@ -37,6 +37,7 @@ pub type Coordinator {
   longer_silences: Map<Size, Duration> = Map(),  // by piece, in place of `give_up_after`
   outbox: List<Letter> = [],
   now: Duration = 0s,
+  latency: Duration = 0s,            // how long the latest report took to arrive
   pub readonly job: ProofOnly<Job>,  // the job that every step has to be given
 }
   claim every method { identical(@job, old @job) and @tuning == old @tuning }
@@ -153,6 +154,7 @@ fn Coordinator.hear(edit self, job: Job, report: Report) {
   }
 
   worker = report.worker
+  @latency = @now - report.sent_at
   @note_return(worker)
   @crew[worker].heard_at = @now
   if report.news.progress() is some(progress) { @note_progress(worker, report.sent_at, progress) }

@@ -4,8 +4,14 @@ import ./forecast { Outlook, Speed }
 import ./job { Job, Span }
 import ./tuning { Tuning }
 
-// The moment of a decision, and the speed of the worker that could help.
-pub data Situation { job: read Job, tuning: Tuning, now: Duration, helper: Speed }
+// The moment of a decision, the speed of the worker that could help, and how long a message takes.
+pub data Situation {
+  job: read Job,
+  tuning: Tuning,
+  now: Duration,
+  helper: Speed,
+  latency: Duration = 0s,
+}
 
 // When a range is predicted to be done if it's left alone, and when if it gets help.
 pub data Prediction { alone: Duration, helped: Duration }
@@ -34,7 +40,9 @@ fn Situation.is_worthwhile(self, prediction: Prediction) -> Bool {
 }
 
 fn Situation.helper_finish(self, start: Size, end: Size) -> Duration {
-  @now + @helper.time_for(@tuning.setup + @job.work_before(end) - @job.work_before(start))
+  @now
+    + @latency
+    + @helper.time_for(@tuning.setup + @job.work_before(end) - @job.work_before(start))
 }
 
 fn Situation.predict_split(self, owner: Outlook, cut: Size) -> Prediction {
@@ -51,18 +59,23 @@ pub fn Situation.split_at(self, owner: Outlook, cut: Size) -> Split? {
 }
 
 // Returns the split that gets the range done soonest, of those at cuts that the owner shouldn't
-// have reached yet.
+// have reached when the offer arrives.
 pub fn Situation.best_split(self, owner: Outlook) -> Split fails NoSplit {
   (setup, end) = (@tuning.setup, owner.span.end)
   inside = @job.cuts_between(owner.progress.frame, end)
-  cuts = inside[inside.partition_point(cut => owner.reaches(@job, setup, cut) <= @now)..]
+  cuts = inside[inside.partition_point(cut => owner.reaches(@job, setup, cut) <= @now + @latency)..]
+
+  // The helper is only given its order once the promise has come back.
+  agreed = Situation { ..self, now: @now + @latency * 2 }
 
   // A later cut is worse for the owner and better for the helper, so the best one is on one side
   // or the other of where their times cross.
-  crossing = cuts.partition_point(cut => owner.reaches(@job, setup, cut) < @helper_finish(cut, end))
+  crossing =
+    cuts.partition_point(cut => owner.reaches(@job, setup, cut) < agreed.helper_finish(cut, end))
   nearest = cuts[max(crossing - 1, 0)..min(crossing + 1, cuts.size)]
-  best = nearest.min_by(cut => @predict_split(owner, cut).helped) else fail NoSplit.no_cut_left
-  @split_at(owner, best) else fail NoSplit.too_little_gain
+  best =
+    nearest.min_by(cut => agreed.predict_split(owner, cut).helped) else fail NoSplit.no_cut_left
+  agreed.split_at(owner, best) else fail NoSplit.too_little_gain
 }
 
 // Returns the prediction for a backup, which would do the whole range again, if it's worthwhile.

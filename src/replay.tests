@@ -267,7 +267,7 @@ fn Replay.time_for(self, worker: Size, work: Duration) -> Duration {
 }
 
 fn Replay.fresh_finish(self, worker: Size, span: Span) -> Duration {
-  @now + @time_for(worker, @work(span))
+  @now + @latency + @time_for(worker, @work(span))
 }
 
 // When an attempt should have converted the frames before `end`.
@@ -276,7 +276,7 @@ fn Replay.reaches(self, id: Size, end: Size) -> Duration {
   since = if @is_silent(attempt.worker) {
     @now + @silence(attempt.worker)
   } else {
-    attempt.reported_at else attempt.started_at
+    attempt.reported_at else (attempt.started_at + @latency)
   }
 
   since + @time_for(attempt.worker, @work(Span { start: attempt.span.start, end }) - attempt.effort)

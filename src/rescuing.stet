@@ -66,11 +66,11 @@ fn Coordinator.predicted_finish(self, job: Job, id: Size) -> Duration {
 fn Coordinator.outlook(self, id: Size) -> Outlook {
   attempt = @attempts[id]
   member = @crew[attempt.worker]
-  since = member.reported_at else attempt.started_at
+  since = member.reported_at else (attempt.started_at + @latency)
   outlook = Outlook { span: attempt.span, progress: attempt.progress, since, speed: member.speed }
   if @is_silent(member) { outlook.after_silence(@now, @now - member.heard_at) } else { outlook }
 }
 
 fn Coordinator.situation(self, job: Job, helper: Size) -> Situation {
-  Situation { job, tuning: @tuning, now: @now, helper: @crew[helper].speed }
+  Situation { job, tuning: @tuning, now: @now, helper: @crew[helper].speed, latency: @latency }
 }

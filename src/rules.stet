@@ -76,13 +76,14 @@ spec fn charge(attempt: Attempt, job: Job, setup: Duration) -> Int {
   if is_open_stake { whole_work(attempt.span, job, setup) } else { waste(attempt, job, setup) }
 }
 
-// Whether this worker, starting now at its own speed, is predicted to finish all of this piece
-// before every attempt that's running at it.
+// Whether this worker, starting at its own speed when an order sent now arrives, is predicted to
+// finish all of this piece before every attempt that's running at it.
 spec fn Coordinator.would_be_first(self, job: Job, worker: Size, piece: Size) -> Bool {
   every id, rival in @attempts {
     if rival.fate is :running and rival.piece == piece {
       work = @tuning.setup + job.work_in(@ledger.pieces[piece].span)
-      worker < @crew.size and @now + @crew[worker].speed.time_for(work) < @predicted_finish(job, id)
+      worker < @crew.size
+        and @now + @latency + @crew[worker].speed.time_for(work) < @predicted_finish(job, id)
     }
   }
 }
