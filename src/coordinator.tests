@@ -97,6 +97,26 @@ test "a split is withdrawn if its helper has gone silent by the time of the prom
   expect done.winners() == [(0, 0, :planned), (100, 1, :planned)]
 }
 
+test "a helper is kept for its split, however long the answer takes to arrive" {
+  slow_two = [trouble(0, :slow(4), 0s), trouble(1, :slow(4), 0s)]
+  done = simulation.run(even_job(30), Tuning { ..pair, workers: 3 }, slow_two, 50ms, (_, _) => {})
+  expect done.interventions().size >= 2
+  expect done.interventions().all(action => action is :split(_, _, _))
+}
+
+test "a helper is free again as soon as its split is refused" {
+  // The offer is made at 210ms. Worker 0 passes its last cut unheard, refuses at 215ms and then all
+  // but stops, which is plain from its report at 230ms.
+  troubles = [
+    trouble(0, :slow(2), 0s),
+    trouble(0, :mute, 205ms, 10ms),
+    trouble(0, :slow(100), 215ms),
+  ]
+  done = run(4, Tuning { ..pair, budget: 210ms }, troubles)
+  expect done.interventions()[0] == :split_refused(10) and done.attempts[2].origin == :backup
+  expect done.attempts[2].started_at == 230ms
+}
+
 // With two shots, each worker has one, so nothing can be split. A backup's stake is 110ms.
 const racing_pair = Tuning { ..pair, budget: 110ms }
 
