@@ -83,8 +83,53 @@ fn Replay.hear_next_reports(edit self) {
     if not @attempts.is_empty() and @is_idle(worker) { @begin_tail() }
   }
 
+  if not @attempts.is_empty() { @check_nothing_was_missed() }
+
   @now = @next_arrival() else panic("a report is on its way")
   while @next_arrival() == @now and @on_the_way.pop_front() is some(report) { @hear(report) }
+}
+
+// Each offer that's waiting for an answer may keep one worker idle. If any more are idle, no frames
+// are waiting for a worker, and no range lacks a backup that even the slowest of them should give it.
+fn Replay.check_nothing_was_missed(self) {
+  idle = List.filled_by(@workers.size, worker => worker).filter(worker => @is_idle(worker))
+  if idle.size <= @attempts.count(attempt => @is_negotiating(attempt)) { return }
+
+  slowest = idle.min_by(worker => @workers[worker].speed) else panic("a worker is idle")
+  var frames_in_hand = 0
+  for id, attempt in @attempts {
+    span = attempt.span
+    if attempt.fate is :won(_) { frames_in_hand += span.end - span.start }
+    if attempt.fate is not :running { continue }
+    racers = @racers(span)
+    if racers[0] != id { continue }
+
+    frames_in_hand += span.end - span.start
+    if racers.any(racer => @is_negotiating(@attempts[racer])) { continue }
+    if @most_waste() + @work(span) > @tuning.budget { continue }
+    worthwhile_after = @fresh_finish(slowest, span) + max(@tuning.setup, @tuning.report_every)
+    expect racers.any(racer => @reaches(racer, span.end) <= worthwhile_after)
+  }
+
+  expect frames_in_hand == @frame_costs.size
+}
+
+fn Replay.is_negotiating(self, attempt: Heard) -> Bool {
+  attempt.offered_cut is not none and not attempt.has_ended and not @is_silent(attempt.worker)
+}
+
+// All but one of the attempts in each race will lose.
+fn Replay.most_waste(self) -> Duration {
+  var waste = 0s
+  for id, attempt in @attempts {
+    if attempt.fate is :lost and attempt.has_ended {
+      waste += attempt.effort
+    } else if attempt.fate is :lost or (attempt.fate is :running and @racers(attempt.span)[0] != id) {
+      waste += @work(attempt.span)
+    }
+  }
+
+  waste
 }
 
 fn Replay.begin_tail(edit self) { @tail_start = @tail_start else @now }
@@ -160,7 +205,10 @@ fn Replay.see_order(edit self, letter: Letter) {
       @attempts[id].offered_cut = cut
     }
     :confirm => @confirmed = id
-    :withdraw => @record(id, :withdrawal(@take_promise(id).cut))
+    :withdraw => {
+      _ = @take_offer(id)
+      @record(id, :withdrawal(@take_promise(id).cut))
+    }
     :stop => @see_stop(id)
   }
 }

@@ -108,14 +108,18 @@ test "a job ends while every worker keeps going silent and coming back" (seed: I
   _ = audit.check_run(case)
 }
 
-test "with no troubles nobody is found to lag, however slow the messages are" (seed: Int) {
+test "with no troubles nobody is found to lag and no split falls through, however slow the messages are" (
+  seed: Int,
+) {
   var rng = random.new(seed)
   for _ in 0..20 {
     var case = draw_case(edit rng)
     case.troubles.clear()
     case.latency = 1ms * rng.below(100)
     printed = audit.check_run(case) else panic("healthy workers finish")
-    for words in ["left alone", "backup on", "retry"] { expect not printed.contains(words) }
+    for words in ["left alone", "backup on", "retry", "refused", "withdrawn"] {
+      expect not printed.contains(words)
+    }
   }
 }
 
