@@ -23,6 +23,7 @@
 - Help has to gain more than both `--setup` and `--report-every`.
 - A prediction allows for the messages that have to pass before a helper starts: one for a backup, and
   three for a split. Each is taken to last as long as the latest report did.
+- A split's helper is kept idle until the owner answers, finishes or goes silent.
 - A range that's being raced isn't split, but it may get another backup.
 - Each loser's work is printed as the cost of one backup: its own, or if it was the oldest attempt
   still in the race, the next oldest's. So the backups' costs add up to the waste.

@@ -19,7 +19,6 @@ data Member {
   reported_at: Duration? = none,  // when it sent the latest progress of its attempt
   offer: Offer? = none,
   waits_at: Duration? = none,           // the effort that takes it to the cut that it last promised
-  reserved_until: Duration = 0s,        // it's kept idle for a split that's being negotiated
   left_alone_for: List<NoBackup> = [],  // the reasons that are already recorded for its attempt
 }
 
@@ -122,9 +121,10 @@ fn Coordinator.is_idle(self, worker: Size) -> Bool {
 
 // Returns the workers that can be given something to do, with the best choice last.
 fn Coordinator.free_workers(self) -> List<Size> {
+  kept = @kept_helpers()
   var free = List<Size>()
-  for worker, member in reverse @crew {
-    if @is_idle(worker) and member.reserved_until <= @now { free.push(worker) }
+  for worker in reverse 0..@crew.size {
+    if @is_idle(worker) and not kept.has(worker) { free.push(worker) }
   }
 
   free.sort_by(worker => @crew[worker].speed.ratio)
@@ -282,7 +282,6 @@ fn Coordinator.start(edit self, job: Job, worker: Size, piece: Size, origin: Ori
   progress = Progress { frame: span.start, effort: 0s }
   @attempts.push(Attempt { worker, piece, span, origin, started_at: @now, progress, stake })
   @crew[worker].attempt = id
-  @crew[worker].reserved_until = @now
   @outbox.push(Letter { worker, order: :start(id, span) })
   id
 }

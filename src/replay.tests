@@ -90,7 +90,8 @@ fn Replay.hear_next_reports(edit self) {
 }
 
 // Each offer that's waiting for an answer may keep one worker idle. If any more are idle, no frames
-// are waiting for a worker, and no range lacks a backup that even the slowest of them should give it.
+// are waiting for a worker, and no range lacks a backup that even the slowest of them should give
+// it.
 fn Replay.check_nothing_was_missed(self) {
   idle = List.filled_by(@workers.size, worker => worker).filter(worker => @is_idle(worker))
   if idle.size <= @attempts.count(attempt => @is_negotiating(attempt)) { return }
@@ -124,7 +125,8 @@ fn Replay.most_waste(self) -> Duration {
   for id, attempt in @attempts {
     if attempt.fate is :lost and attempt.has_ended {
       waste += attempt.effort
-    } else if attempt.fate is :lost or (attempt.fate is :running and @racers(attempt.span)[0] != id) {
+    } else if attempt.fate is :lost
+        or (attempt.fate is :running and @racers(attempt.span)[0] != id) {
       waste += @work(attempt.span)
     }
   }

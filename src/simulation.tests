@@ -60,15 +60,34 @@ fn draw_case(edit rng: random.Rng) -> audit.Case {
   audit.Case { films, tuning, troubles, latency: [0ms, 1ms, 7ms, 30ms][rng.below(4)] }
 }
 
+// It takes a sudden spurt for an owner to pass an offered cut, so here worker 0 keeps lurching.
+fn draw_lurching_case(edit rng: random.Rng) -> audit.Case {
+  var case = draw_case(edit rng), start = 0s
+  case.tuning.allows_splits = true
+  case.latency = 1ms * rng.between(3, 15)
+  while start < 2s {
+    length = 1ms * rng.between(20, 80)
+    case.troubles.push(Trouble { worker: 0, ailment: :slow(12), start, length })
+    start += length + 1ms * rng.between(5, 30)
+  }
+
+  case
+}
+
 test "the rules hold in any run" (seed: Int) {
   var rng = random.new(seed)
   for _ in 0..5 { _ = audit.check_run(draw_case(edit rng)) }
+  for _ in 0..2 { _ = audit.check_run(draw_lurching_case(edit rng)) }
 }
 
 test "the drawn runs have every kind of decision and ending" {
   var rng = random.new(1), printed = ""
   for _ in 0..400 {
     printed.add(audit.check_run(draw_case(edit rng)) else "unfinished")
+  }
+
+  for _ in 0..400 {
+    printed.add(audit.check_run(draw_lurching_case(edit rng)) else "unfinished")
   }
 
   splits = ["with worker", "moved from", "refused", "withdrawn"]

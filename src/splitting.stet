@@ -15,8 +15,12 @@ fn Coordinator.offer_split(edit self, job: Job, id: Size, helper: Size) fails No
   cut = @situation(job, helper).best_split(outlook).cut
   owner = @attempts[id].worker
   @crew[owner].offer = Offer { cut, helper }
-  @crew[helper].reserved_until = @now + @tuning.patience()
   @send(owner, :offer(cut))
+}
+
+// A helper is kept idle until its offer is answered, or the owner finishes or goes silent.
+fn Coordinator.kept_helpers(self) -> List<Size> {
+  @crew.filter_map(owner => if @is_silent(owner) { none } else { owner.offer?.helper })
 }
 
 fn Coordinator.take_offer(edit self, worker: Size) -> Offer {
