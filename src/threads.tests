@@ -24,6 +24,16 @@ test "the threads end when every worker is silent for good" {
   expect not done.ledger.is_complete()
 }
 
+test "the threads don't wait for one endless silence to turn into another" {
+  troubles = [
+    Trouble { worker: 0, ailment: :mute, start: 50ms, length: none },
+    Trouble { worker: 0, ailment: :frozen, start: 1h, length: none },
+  ]
+  started = Clock.monotonic()
+  done = run(even_job(4), Tuning { workers: 1 }, troubles)
+  expect not done.ledger.is_complete() and Clock.monotonic() - started < 1s
+}
+
 test "in whatever order the threads run, splits, backups and retries give the same frames" {
   troubles = [
     Trouble { worker: 0, ailment: :slow(8), start: 0s, length: none },
