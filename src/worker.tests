@@ -104,3 +104,26 @@ test "a checksum doesn't depend on the cuts, and shows a missed frame" (a: u8, b
   expect convert_frames(0, cut) +% convert_frames(cut, end) == convert_frames(0, end)
   expect convert_frames(0, cut) +% convert_frames(cut + 1, end) != convert_frames(0, end)
 }
+
+type Second = Int where 0 <= it <= 5
+data Silence { is_frozen: Bool, start: Second, length: Second }  // A length of 0 is for good.
+
+test "a silent worker's next step is when it can next be heard, if it ever can" (
+  silences: List<Silence>,
+) {
+  troubles = silences.map(silence => Trouble {
+    worker: 0,
+    ailment: if silence.is_frozen { :frozen } else { :mute },
+    start: 1s * silence.start,
+    length: if silence.length == 0 { none } else { 1s * silence.length },
+  })
+
+  health = Health.of(troubles, 0)
+  seconds = List.filled_by(12, second => 1s * second)
+  for now in seconds.filter(time => health.is_silent(time)) {
+    var worker = busy_worker(troubles)
+    expect worker.news_at(now) == []
+    expect worker.next_step(even_job(10))
+      == seconds.first_where(time => time > now and not health.is_silent(time))
+  }
+}
