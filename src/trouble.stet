@@ -58,8 +58,15 @@ fn Health.phase_index(self, time: Duration) -> Int {
 
 fn Health.phase_at(self, time: Duration) -> Phase { @phases[@phase_index(time)] }
 
-pub fn Health.is_silent(self, time: Duration) -> Bool {
-  @phase_at(time).ailment is some(:frozen | :mute)
+fn Phase.is_silent(self) -> Bool { @ailment is some(:frozen | :mute) }
+
+pub fn Health.is_silent(self, time: Duration) -> Bool { @phase_at(time).is_silent() }
+
+// Returns when the worker can next be heard, or none if it's silent for good.
+pub fn Health.silence_end(self, time: Duration) -> Duration? {
+  require @is_silent(time)
+
+  @phases[@phase_index(time)..].first_where(phase => not phase.is_silent())?.start
 }
 
 pub fn Health.next_change(self, time: Duration) -> Duration? {

@@ -81,10 +81,9 @@ spec fn Worker.has_limit_of(self, was: Worker) -> Bool {
 // Returns when the next step is due, unless an order comes first, or none if the worker will never
 // be heard from again.
 pub fn Worker.next_step(self, job: Job) -> Duration? {
-  change = @health.next_change(@clock)
-  if @health.is_silent(@clock) { return change }
+  if @health.is_silent(@clock) { return @health.silence_end(@clock) }
 
-  next = min(@next_report, change else @next_report)
+  next = min(@next_report, @health.next_change(@clock) else @next_report)
   conversion = @conversion else return next
   if conversion.is_negotiating() { return next }
   min(next, @clock + @health.time_for(conversion.work_left(job), @clock))
