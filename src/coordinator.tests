@@ -33,6 +33,21 @@ test "an abandoned attempt's output is refused, though it comes before the retry
   expect done.winners() == [(0, 1, :retry), (10, 1, :planned)]
 }
 
+test "an abandoned attempt's output is refused, though it bears the retry's number" {
+  job = even_job(1)
+  var coordinator = Coordinator.new(job, pair)
+  _ = coordinator.step(job, 0s, [Report { worker: 0, sent_at: 0s, news: :idle }])
+  _ = coordinator.step(job, 1s, [Report { worker: 1, sent_at: 1s, news: :idle }])
+  expect coordinator.attempts.map(attempt => attempt.fate) == [:abandoned, :running]
+
+  progress = Progress { frame: 10, effort: 110ms }
+  output = Output { attempt: 1, span: Span { start: 0, end: 10 }, checksum: 0 }
+  _ = coordinator.step(job, 1s, [
+    Report { worker: 0, sent_at: 1s, news: :finished(progress, output) },
+  ])
+  expect coordinator.ledger.outputs() == []
+}
+
 test "a worker that comes back in time keeps its range" {
   done = run(2, pair, [trouble(0, :frozen, 55ms, 900ms)])
   expect done.winners() == [(0, 0, :planned), (10, 1, :planned)]
