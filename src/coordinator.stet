@@ -96,6 +96,7 @@ pub fn Coordinator.new(job: Job, tuning: Tuning) -> Coordinator {
 pub fn Coordinator.step(edit self, job: Job, now: Duration, reports: [Report]) -> List<Letter> {
   proved require identical(job, @job)
   claim never uses Ledger.split except [Coordinator.hear]
+  claim never uses Ledger.accept except [Coordinator.hear]
   claim never uses Ledger.enter except [Coordinator.start]
 
   @now = now
@@ -140,6 +141,15 @@ fn Coordinator.hear(edit self, job: Job, report: Report) {
       and cut == promised
       and progress.frame < cut
       and (old @crew)[report.worker].attempt is some(id)
+      and piece == (old @attempts)[id].piece
+  }
+
+  // The only output that's accepted is this report's, and only if its sender is still in the race.
+  claim before Ledger.accept(_, piece, output) {
+    report.news is :finished(_, sent)
+      and output == sent
+      and (old @crew)[report.worker].attempt is some(id)
+      and (old self).is_running(id)
       and piece == (old @attempts)[id].piece
   }
 
