@@ -174,7 +174,7 @@ fn Coordinator.hear(edit self, job: Job, report: Report) {
     :refused(_) => @hear_refusal(worker)
     :stopped(_) => @settle(job, worker)
     :finished(_, output) => {
-      @consider_output(output)
+      @consider_output(@attempt_of(worker), output)
       @settle(job, worker)
     }
   }
@@ -216,8 +216,7 @@ fn Coordinator.attempt_of(self, worker: Size) -> Size {
   @crew[worker].attempt else panic("a worker only reports on an attempt that it was given")
 }
 
-fn Coordinator.consider_output(edit self, output: Output) {
-  id = output.attempt
+fn Coordinator.consider_output(edit self, id: Size, output: Output) {
   if @attempts[id].fate is not :running { return }
 
   @stop_rivals(id)
