@@ -4,10 +4,22 @@
 - **What if a worker never comes back, and the budget can't pay for a backup?** The job would never
   end. So after a long silence the attempt is abandoned, and its range is queued again. That's a
   retry and not a race: what it loses is printed, but isn't charged to the waste budget.
+  It needs no prediction either, so it can do harm. With one 100s shot and `mute 1 at 99s for 15s`,
+  a backup "wouldn't be first", yet the range is retried, the output that arrives at 114s is thrown
+  away, and the job takes 212s. The alternative is to let the old attempt race its retry, outside
+  the budget.
 - **What is waste?** It's taken to be the work, setup included, of the attempts that lose a race,
-  measured at a healthy worker's speed. A split's extra setup is printed, but isn't waste.
+  measured at a healthy worker's speed. A split's extra setup is printed, but isn't waste. Nor is a
+  backup's work if it outlasts its rivals and is then abandoned, which is printed as a retry's cost.
+  Waiting isn't work, so a withdrawn split costs 0.000s even if its owner stood at the cut.
 - **Is the budget a hard limit?** It's taken to be. A backup has to reserve its whole range, so a
   range that's larger than the budget never gets one, even if little would really be wasted.
+  One 100s shot on a worker that's slow by 1000 takes 100,010s, though a backup would waste 0.1s.
+  The alternative is to reserve the likely waste, and sometimes go over the budget.
+- **Should an idle worker's speed be forgotten?** It isn't, and only work measures it. So a worker
+  that recovers while it's idle may never be used again: a job can take 72s that it would have ended
+  in 11s. The alternative is to take it as healthy again after a while, which would start some
+  backups on workers that are still slow.
 
 ## Rules that must always hold
 1. Every frame of every film is in exactly one accepted piece.
@@ -18,8 +30,9 @@
 6. The job finishes as long as one worker keeps answering.
 
 ## Other rules
-- Queued pieces go first, largest first, to the fastest idle workers. Help starts once none is left,
-  with the range that's predicted to finish last. A healthy worker's range may be split too.
+- Queued pieces go to the fastest idle workers: retries first, and then the largest. Help starts once
+  none is left, with the range that's predicted to finish last. A healthy worker's range may be
+  split too.
 - Help has to gain more than both `--setup` and `--report-every`.
 - A prediction allows for the messages that have to pass before a helper starts: one for a backup, and
   three for a split. Each is taken to last as long as the latest report did.
@@ -37,8 +50,9 @@
   is free to help, and once for each reason that it got no backup.
 - A worker's *share* is the job's work and planned setups, divided by the workers. By default
   reports are at least 5ms apart, and no attempt is given up in under 100ms.
-- A worker has one trouble at a time: a later one ends the one before. Random troubles start within
-  the first share, and always pass.
+- A worker has one trouble at a time: a later one ends the one before, even one that's "for good".
+  Troubles are printed as they were given. Random ones start within the first share, and always pass.
+- Times are rounded down to the microsecond, so a frame that costs `1.9us` costs 1us.
 - So that times fit in their numbers, a job has at most ten years of work, and names no longer time.
   There are at most 255 workers, since the runtime starts at most 256 threads.
 - Workers are numbered from 1, and each film's frames from 0. A printed range includes both ends.

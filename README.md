@@ -7,7 +7,7 @@ or leaves it alone. Then it prints who finished each range, and what each decisi
 
     stet build
     tmp/main examples/festival.job               # on threads, in about 3 seconds
-    tmp/main examples/festival.job --simulate    # on a simulated clock: instant, and repeatable
+    tmp/main examples/festival.job --simulate    # on a simulated clock: quick, and repeatable
     tmp/main examples/festival.job --simulate --no-splits --budget 0    # no splits or backups
     tmp/main --help
 
@@ -33,7 +33,7 @@ is done, 2 for a bad job or option, and 3 if the output can't be written.
 
     slow 1 by 8 at 50ms for 2s    # worker 1 takes 8 times as long
     freeze 2 at 100ms for 500ms   # it does nothing and says nothing
-    mute 3 at 20ms                # it works on unheard; with no `for`, for good
+    mute 3 at 20ms                # it works on unheard; with no `for`, until its next trouble
 
 A film may be cut between any two shots, and nowhere else. If the file names no troubles, some are
 drawn from `--seed`. The work is synthetic: a worker hashes each frame, and is paced to take the
@@ -45,25 +45,27 @@ frame's cost. So a film's checksum is the same however it was divided.
 |-|-|-|
 | Split | The owner is answering, and sharing what's left would finish sooner. The coordinator offers a cut, the owner promises not to pass it (or a later one, if it's already there), and the coordinator confirms or withdraws. | One more setup |
 | Backup | There's no useful split, a fresh attempt at the whole range is predicted to finish first, and the budget can pay for the worst case. The first to finish wins. | What the loser spent |
-| Retry | A range's only worker has been silent for `--give-up-after`. | What it had spent |
+| Retry | A range's only worker has been silent for `--give-up-after`, or for longer if that has already proved too soon for this range. | What it had spent |
 | Leave alone | None of those applies. The reasons are printed. | Nothing |
 
 On the example, over seeds 0 to 299, splits and backups take the mean finish from 4.25s to 2.97s,
 and the worst from 7.51s to 4.19s. With no troubles it's 2.09s. Simulating 2,000 films with 300
-million frames on 255 workers takes under a second and 50 MB.
+million frames on 255 workers takes under a second and 50 MB. A simulation still hashes every frame and
+sends every report, so it takes minutes if there are billions of reports, as when 254 idle workers
+wait for one that's slow by 1000. A longer `--report-every` makes that quick.
 
 ## How sure it is
 
 **Proved** of the coordinator, whatever reports it's given:
 - Once the job is complete, the accepted outputs have every frame exactly once.
-- Only a winner's output is accepted, for exactly its range, and it's never replaced. An attempt
-  that has lost or been abandoned never wins.
+- Only a winner's output is accepted, for exactly its range, and it's never replaced. It's what
+  that attempt's own worker sent. An attempt that has lost or been abandoned never wins.
 - Every range starts at an allowed cut. After planning, a range is only split at the cut that its
   own worker has just promised. (That this cut is allowed, and beyond the progress reported with it,
   is checked on every promise.)
 - A worker is only started on frames that another attempt may still win if it's predicted to finish
-  that whole range before every such attempt. This takes the estimates of speeds and finishing times
-  as given.
+  that whole range before every such attempt. This takes the estimates of speeds, latency and
+  finishing times as given.
 - What the losers reported spending never adds up to more than the budget, even counting the whole
   range of each one that hasn't reported its end. Once the job is complete, the coordinator's total
   of the waste is exactly that sum.
@@ -77,18 +79,24 @@ million frames on 255 workers takes under a second and 50 MB.
 The two are proved separately, and for calls that don't panic. That each message arrives unchanged
 and in order, so that both sides agree on a worker's range, is only tested.
 
-**Checked as it runs:** each promise, as above; that a winner's output is for exactly its range;
-that a worker only ends an attempt when it has finished or been stopped; and that a loser never
-reports more work than was reserved for it.
+**Checked as it runs:** each promise, as above; that a winner's output is for exactly its attempt
+and its range; that a worker only ends an attempt when it has finished or been stopped; and that a
+loser never reports more work than was reserved for it.
 
 **Only tested:** that splits and backups happen when they should; the estimates; that a worker
-doesn't understate its work; that the job ends while one worker answers; the threads; and reading
-the job and the options, and printing the report.
+doesn't understate its work, and has really converted the frames that its output names; that no
+range crosses from one film into the next; that the job ends while one worker answers; the threads;
+and reading the job and the options, and printing the report.
 - Generated runs with deaths and slow, crossing messages are audited from their messages alone
-  (src/audit.tests). A separate model of the estimates judges each backup (src/replay.tests). The
-  printed ranges, decisions, costs and totals have to match the messages, and the backups' costs
-  have to add up to the waste (src/report_audit.tests). The list of troubles and the reasons for
-  leaving a worker alone don't show in the messages, so they're only tested on examples.
+  (src/audit.tests). A separate model of the estimates judges each backup, and checks that none is
+  missed while a worker is free (src/replay.tests). The printed ranges, decisions, costs and totals
+  have to match the messages, and the backups' costs have to add up to the waste
+  (src/report_audit.tests). The list of troubles and the reasons for leaving a worker alone don't
+  show in the messages, so they're only tested on examples.
+- Other generated runs are judged by what happens, with fast and slow messages
+  (src/simulation.tests). With steady speeds a backup beats its rivals, and help never makes a job
+  later. With no troubles nobody is found to lag. A job ends even while every worker keeps going
+  silent.
 - The scripts in test/ run the built program on real threads, and simulated at the size above. They
   check the report's cuts, winners, predictions and waste against the job file (test/rules.awk). In
   two runs, an attempt that's out of the race delivers its output first.
