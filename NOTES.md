@@ -1,21 +1,6 @@
 # Notes
 
 ## Open questions about the spec
-- **What if a worker never comes back, and the budget can't pay for a backup?** The job would never
-  end. So after a long silence the attempt is abandoned, and its range is queued again. That's a
-  retry and not a race: what it loses is printed, but isn't charged to the waste budget.
-  It needs no prediction either, so it can do harm. With one 100s shot and `mute 1 at 99s for 15s`,
-  a backup "wouldn't be first", yet the range is retried, the output that arrives at 114s is thrown
-  away, and the job takes 212s. The alternative is to let the old attempt race its retry, outside
-  the budget.
-- **What is waste?** It's taken to be the work, setup included, of the attempts that lose a race,
-  measured at a healthy worker's speed. A split's extra setup is printed, but isn't waste. Nor is a
-  backup's work if it outlasts its rivals and is then abandoned, which is printed as a retry's cost.
-  Waiting isn't work, so a withdrawn split costs 0.000s even if its owner stood at the cut.
-- **Is the budget a hard limit?** It's taken to be. A backup has to reserve its whole range, so a
-  range that's larger than the budget never gets one, even if little would really be wasted.
-  One 100s shot on a worker that's slow by 1000 takes 100,010s, though a backup would waste 0.1s.
-  The alternative is to reserve the likely waste, and sometimes go over the budget.
 - **Should an idle worker's speed be forgotten?** It isn't, and only work measures it. So a worker
   that recovers while it's idle may never be used again: a job can take 72s that it would have ended
   in 11s. The alternative is to take it as healthy again after a while, which would start some
@@ -38,6 +23,12 @@
   three for a split. Each is taken to last as long as the latest report did.
 - A split's helper is kept idle until the owner answers, finishes or goes silent.
 - A range that's being raced isn't split, but it may get another backup.
+- A retry needs no prediction, and isn't charged to the budget. The attempt that was given up never
+  wins, since racing it would be a backup that nobody predicted or paid for.
+- The budget is a hard limit, so a backup reserves its worst case: a setup and its whole range.
+- Waste is the work of the attempts that lose races, setup included, at a healthy worker's speed. A
+  split's extra setup isn't waste, and an abandoned backup's work is its retry's cost.
+- Costs count work and not waiting, so a withdrawn split costs 0.000s.
 - Each loser's work is printed as the cost of one backup: its own, or if it was the oldest attempt
   still in the race, the next oldest's. So the backups' costs add up to the waste.
 - A worker is silent after three report periods with no word. A silence is predicted to last as long

@@ -48,6 +48,12 @@ frame's cost. So a film's checksum is the same however it was divided.
 | Retry | A range's only worker has been silent for `--give-up-after`, or for longer if that has already proved too soon for this range. | What it had spent |
 | Leave alone | None of those applies. The reasons are printed. | Nothing |
 
+The budget is a hard limit, so a range that's larger than the budget gets no backup, however little
+would really be wasted. Short jobs often need a larger `--budget`.
+
+An attempt that was given up never wins, even if its output arrives long before the retry's. A longer
+`--give-up-after` waits for such output.
+
 On the example, over seeds 0 to 299, splits and backups take the mean finish from 4.25s to 2.97s,
 and the worst from 7.51s to 4.19s. With no troubles it's 2.09s. Simulating 2,000 films with 300
 million frames on 255 workers takes under a second and 50 MB. A simulation still hashes every frame and
