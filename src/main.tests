@@ -97,6 +97,18 @@ test "a run prints each split and backup, with its prediction and its cost" with
   })
 }
 
+test "a tie between healthy workers goes the way that it always has" with scenarios {
+  job = "film a\nshots 7ms 25 30 63 45 2 52 66 42 51 68 61"
+  expected = """
+    a     118-162       2   0.918s    1.239s  planned
+    a     163-216       3   0.918s    1.302s  planned
+    """
+  with_tool(() => {
+    options = "--simulate --troubles 0 -w 3 --latency 3ms --setup 0s"
+    expect run_command("- {options}", input: job).stdout.contains(expected)
+  })
+}
+
 const festival: [u8] = embed "../examples/festival.job"
 
 test "a healthy worker that waits at a cut for a slow answer isn't a laggard" with scenarios {

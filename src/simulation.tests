@@ -1,3 +1,4 @@
+import crc
 import random
 import ./audit
 import ./conversion { convert_frames }
@@ -140,6 +141,17 @@ test "with no troubles nobody is found to lag and no split falls through, howeve
       expect not printed.contains(words)
     }
   }
+}
+
+// The checksum is of what these runs printed before idle workers timed themselves.
+test "runs with no troubles print what they always have" {
+  var rng = random.new(2), printed = ""
+  for _ in 0..1000 {
+    case = audit.Case { ..draw_case(edit rng), troubles: [] }
+    printed.add(audit.check_run(case) else panic("healthy workers finish"))
+  }
+
+  expect crc.crc32(0, printed) == 2_994_478_040
 }
 
 // With speeds that never change, predictions should come true. This judges the decisions by what
