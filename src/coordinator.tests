@@ -132,6 +132,17 @@ test "a helper is free again as soon as its split is refused" {
   expect done.attempts[2].started_at == 230ms
 }
 
+test "a split goes to the idle worker that's fastest by then, and allows for its speed" {
+  // Workers 1 and 2 have finished by 1010ms, and slow down. Worker 0 is back at 1500ms, in frame 9.
+  troubles = [
+    trouble(0, :frozen, 100ms, 1400ms),
+    trouble(1, :slow(10), 1100ms),
+    trouble(2, :slow(2), 1100ms),
+  ]
+  done = run(30, Tuning { ..pair, workers: 3, give_up_after: 1h }, troubles)
+  expect done.winners()[..2] == [(0, 0, :planned), (70, 2, :split)]
+}
+
 // With two shots, each worker has one, so nothing can be split. A backup's stake is 110ms.
 const racing_pair = Tuning { ..pair, budget: 110ms }
 

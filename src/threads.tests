@@ -52,3 +52,12 @@ test "in whatever order the threads run, splits, backups and retries give the sa
   expect_every_frame_once(done, 150)
   expect done.budget.committed <= 320ms
 }
+
+test "on threads, a backup goes to the idle worker that's fastest by then" {
+  troubles = [
+    Trouble { worker: 0, ailment: :slow(100), start: 50ms, length: none },
+    Trouble { worker: 1, ailment: :slow(10), start: 0s, length: none },
+  ]
+  done = run(even_job(1), Tuning { workers: 3, budget: 110ms }, troubles)
+  expect done.attempts[done.ledger.outputs()[0].attempt].worker == 2
+}
