@@ -1,6 +1,10 @@
-// Small runs whose every step can be worked out by hand. simulation.tests has the generated ones.
+// Small runs whose every step can be worked out by hand, and generated ones that look at the
+// estimates of speed. simulation.tests has the other generated ones.
+import random
+import ./job { Shot }
 import ./samples { even_job }
 import ./simulation
+import ./threads
 import ./trouble { Ailment, Trouble }
 
 fn run(shot_count: Size, tuning: Tuning, troubles: [Trouble]) -> Coordinator {
@@ -209,4 +213,61 @@ test "a loser's output is refused when it comes after the winner's" {
   ])
   expect done.attempts[0].is_settled and done.attempts[0].progress.frame == 10
   expect done.winners()[0] == (0, 1, :backup)
+}
+
+// One film that outlasts the test, and short ones that the other workers soon finish.
+fn lopsided_job() -> Job {
+  var job = even_job(1)
+  job.add_film("short", [Shot { frames: 1, frame_cost: 3ms }])
+  job.add_film("endless", [Shot { frames: 1, frame_cost: 1h }])
+  job
+}
+
+test "an idle worker is judged at the speed that it has kept for twenty periods, even after a silence" (
+  seed: Int,
+) {
+  var rng = random.new(seed)
+  period = 1us * rng.between(1000, 20_000)
+  steady_from = 1us * rng.below(30 * period.micros())
+  steady_until = steady_from + period * 20
+  silence = each(0s, period * rng.between(4, 40))
+
+  // Anything may happen to a worker before its speed is steady. In the end they all freeze, which
+  // stops the run.
+  slowdowns = List.filled_by(4, _ => [1, 1, 2, 7, 1000][rng.below(5)])
+  var troubles = List<Trouble>()
+  for worker, slowdown in slowdowns {
+    for _ in 0..rng.below(5) {
+      ailment = [Ailment.frozen, :mute, :slow(3), :slow(1000)][rng.below(4)]
+      start = steady_from / 100 * rng.below(100)
+      if start < steady_from {
+        troubles.push(trouble(worker, ailment, start, steady_from - start))
+      }
+    }
+
+    if slowdown > 1 { troubles.push(trouble(worker, :slow(slowdown), steady_from)) }
+    if silence > 0s {
+      troubles.push(trouble(worker, [Ailment.frozen, :mute][rng.below(2)], steady_until, silence))
+    }
+
+    troubles.push(trouble(worker, :frozen, steady_until + silence + 1us))
+  }
+
+  tuning = Tuning { workers: 4, report_every: period, give_up_after: period * rng.between(4, 60) }
+  on_threads = each(true, false)
+  done = if on_threads {
+    threads.run(lopsided_job(), tuning, troubles)
+  } else {
+    simulation.run(lopsided_job(), tuning, troubles, period / 2 * rng.below(8), (_, _) => {})
+  }
+
+  for worker, slowdown in slowdowns {
+    // A thread may be woken late to finish a range, and then it hasn't been idle for long enough.
+    has_just_finished = done.attempts.any(attempt => {
+      attempt.worker == worker and attempt.fate is :won(at) and at > steady_from
+    })
+
+    if on_threads and has_just_finished { continue }
+    expect (done.crew[worker].speed.ratio - 1.0 / F64(slowdown)).abs() <= 0.01
+  }
 }
