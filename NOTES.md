@@ -1,10 +1,7 @@
 # Notes
 
 ## Open questions about the spec
-- **Should an idle worker's speed be forgotten?** It isn't, and only work measures it. So a worker
-  that recovers while it's idle may never be used again: a job can take 72s that it would have ended
-  in 11s. The alternative is to take it as healthy again after a while, which would start some
-  backups on workers that are still slow.
+None.
 
 ## Rules that must always hold
 1. Every frame of every film is in exactly one accepted piece.
@@ -13,6 +10,9 @@
 4. A backup only starts if it's predicted to finish before every attempt that it races.
 5. Races never waste more than the budget, even if a loser works on unheard.
 6. The job finishes as long as one worker keeps answering.
+7. An idle worker that has answered at one steady speed for twenty report periods is judged at that
+   speed, to within 1% of full speed, whatever happened to it before.
+8. Idle workers' timings change nothing that a simulated run with no troubles prints.
 
 ## Other rules
 - Queued pieces go to the fastest idle workers: retries first, and then the largest. Help starts once
@@ -35,8 +35,9 @@
   again. A racer that's silent for `--give-up-after` loses.
 - If a worker whose attempt was abandoned comes back, that range's later attempts are allowed twice
   its silence in place of `--give-up-after`. So silences that keep coming can't restart it for ever.
-- A worker is taken to be healthy until it's measured, and keeps its last speed while it's idle.
-  Waiting at a cut that it has promised doesn't count against its speed.
+- A worker is taken to be healthy until it's measured. An idle one is timed from its last report of
+  any kind, so its very first measures nothing. Neither a silence nor waiting at a promised cut
+  changes its estimate. A freeze that's too short to be a silence counts as slowness, idle or not.
 - "Left alone" is only printed for a worker that's silent or below 70% of full speed, while another
   is free to help, and once for each reason that it got no backup.
 - A worker's *share* is the job's work and planned setups, divided by the workers. By default

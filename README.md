@@ -48,6 +48,10 @@ frame's cost. So a film's checksum is the same however it was divided.
 | Retry | A range's only worker has been silent for `--give-up-after`, or for longer if that has already proved too soon for this range. | What it had spent |
 | Leave alone | None of those applies. The reasons are printed. | Nothing |
 
+An idle worker times itself: each of its reports says how fast it could have worked since its last.
+Every choice of a worker and every prediction goes by the estimate that follows these reports, so one
+that recovers is used again, and one that slows down is passed over. The timing costs nothing.
+
 The budget is a hard limit, so a range that's larger than the budget gets no backup, however little
 would really be wasted. Short jobs often need a larger `--budget`.
 
@@ -95,7 +99,8 @@ range crosses from one film into the next; that the job ends while one worker an
 and reading the job and the options, and printing the report.
 - Generated runs with deaths and slow, crossing messages are audited from their messages alone
   (src/audit.tests). A separate model of the estimates judges each backup, and checks that none is
-  missed while a worker is free (src/replay.tests). The printed ranges, decisions, costs and totals
+  missed while a worker is free, and that backups and queued pieces go to the fastest free worker
+  (src/replay.tests). The printed ranges, decisions, costs and totals
   have to match the messages, and the backups' costs have to add up to the waste
   (src/report_audit.tests). The list of troubles and the reasons for leaving a worker alone don't
   show in the messages, so they're only tested on examples.
@@ -103,6 +108,8 @@ and reading the job and the options, and printing the report.
   (src/simulation.tests). With steady speeds a backup beats its rivals, and help never makes a job
   later. With no troubles nobody is found to lag. A job ends even while every worker keeps going
   silent.
+- After any troubles and then twenty report periods at one speed, an idle worker's estimate is within
+  1% of full speed of the truth, on threads and in a simulation (src/coordinator.tests).
 - The scripts in test/ run the built program on real threads, and simulated at the size above. They
   check the report's cuts, winners, predictions and waste against the job file (test/rules.awk). In
   two runs, an attempt that's out of the race delivers its output first.

@@ -4,7 +4,7 @@ import ./forecast { Outlook, Speed }
 import ./history { Action, Attempt, Decision, Origin }
 import ./job { Job, Span, work_grows }
 import ./ledger { Ledger, Output }
-import ./messages { Letter, Order, Progress, Report }
+import ./messages { Letter, Order, Progress, Report, Timing }
 import ./plan
 import ./policy { NoBackup, NoSplit, Situation, Split }
 import ./tuning { Tuning }
@@ -169,7 +169,8 @@ fn Coordinator.hear(edit self, job: Job, report: Report) {
   @crew[worker].heard_at = @now
   if report.news.progress() is some(progress) { @note_progress(worker, report.sent_at, progress) }
   match report.news {
-    :idle | :working(_) => {}
+    :idle(timing) => @note_timing(worker, timing)
+    :working(_) => {}
     :promised(progress, cut) => @hear_promise(job, worker, progress, cut)
     :refused(_) => @hear_refusal(worker)
     :stopped(_) => @settle(job, worker)
@@ -210,6 +211,12 @@ fn Coordinator.note_progress(edit self, worker: Size, sent_at: Duration, progres
 
   member.reported_at = sent_at
   attempt.progress = progress
+}
+
+// As with progress, a timing that spans a silence says nothing about a worker's speed now.
+fn Coordinator.note_timing(edit self, worker: Size, timing: Timing) {
+  if timing.elapsed > @tuning.patience() { return }
+  @crew[worker].speed.observe_idle(timing, @tuning.report_every)
 }
 
 fn Coordinator.attempt_of(self, worker: Size) -> Size {

@@ -40,8 +40,8 @@ test "an abandoned attempt's output is refused, though it comes before the retry
 test "an abandoned attempt's output is refused, though it bears the retry's number" {
   job = even_job(1)
   var coordinator = Coordinator.new(job, pair)
-  _ = coordinator.step(job, 0s, [Report { worker: 0, sent_at: 0s, news: :idle }])
-  _ = coordinator.step(job, 1s, [Report { worker: 1, sent_at: 1s, news: :idle }])
+  _ = coordinator.step(job, 0s, [Report { worker: 0, sent_at: 0s, news: :idle(Timing {}) }])
+  _ = coordinator.step(job, 1s, [Report { worker: 1, sent_at: 1s, news: :idle(Timing {}) }])
   expect coordinator.attempts.map(attempt => attempt.fate) == [:abandoned, :running]
 
   progress = Progress { frame: 10, effort: 110ms }

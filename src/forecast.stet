@@ -1,10 +1,13 @@
-// Estimates speeds and finishing times from progress reports.
+// Estimates speeds and finishing times from reports.
 import ./job { Job, Span }
-import ./messages { Progress }
+import ./messages { Progress, Timing }
 import ./trouble { max_slowdown }
 
 // Work done for each unit of time, so a healthy worker's is 1.
-pub type Speed { pub readonly ratio: F64 = 1.0 }
+pub type Speed {
+  pub readonly ratio: F64 = 1.0,
+  has_slowed: Bool = false,  // whether anything has ever been measured below full speed
+}
 
 pub fn Speed.healthy() -> Speed { Speed {} }
 
@@ -17,6 +20,14 @@ pub fn Speed.observe(edit self, work: Duration, elapsed: Duration, memory: Durat
 
   // A worker that measures as stopped would otherwise seem never to finish.
   @ratio = max(blended, 1.0 / F64(max_slowdown))
+  if work < elapsed { @has_slowed = true }
+}
+
+// Full speed is no news of a worker that has never had any other. Blending it in would only change
+// how the ratio is rounded, but that decides ties between healthy workers, which idling mustn't
+// move.
+pub fn Speed.observe_idle(edit self, timing: Timing, memory: Duration) {
+  if @has_slowed or timing.work < timing.elapsed { @observe(timing.work, timing.elapsed, memory) }
 }
 
 pub fn Speed.time_for(self, work: Duration) -> Duration {

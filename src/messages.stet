@@ -18,8 +18,12 @@ pub data Progress {
   effort: Duration,  // the work done so far, with the setup and any part of a frame
 }
 
+// The work that an idle worker could have done in the time since its last report. Its first report
+// covers no time.
+pub data Timing { work: Duration = 0s, elapsed: Duration = 0s }
+
 pub type News =
-  | idle  // there's no attempt in hand
+  | idle(Timing)  // there's no attempt in hand
   | working(Progress)
   | promised(Progress, cut: Size)  // the offered cut, or the next one if that's been reached
   | refused(Progress)              // there's no cut left to promise
@@ -28,7 +32,7 @@ pub type News =
 
 pub fn News.progress(self) -> Progress? {
   match self {
-    :idle => none
+    :idle(_) => none
     :working(progress) | :promised(progress, _) | :refused(progress) => progress
     :finished(progress, _) | :stopped(progress) => progress
   }

@@ -23,8 +23,9 @@ pub data Heard {
   charged_loser: Size? = none,  // for a backup, the attempt whose loss is its cost
 }
 
-// A promised cut, and when its worker was then predicted to reach it and the end of its range.
-pub data Promise { cut: Size, reaches_cut: Duration, reaches_end: Duration }
+// A promised cut, when its worker was then predicted to reach it and the end of its range, and
+// every worker's speed as it was then known.
+pub data Promise { cut: Size, reaches_cut: Duration, reaches_end: Duration, speeds: List<F64> }
 
 // The decisions that show in the messages.
 pub type Move =
@@ -36,7 +37,13 @@ pub type Move =
 
 pub data Event { at: Duration, laggard: Size, span: Span, move: Move }
 
-pub data Contact { latest_attempt: Size? = none, speed: F64 = 1.0, heard_at: Duration = 0s }
+pub data Contact {
+  latest_attempt: Size? = none,
+  speed: F64 = 1.0,
+  was_always_healthy: Bool = true,
+  heard_at: Duration = 0s,
+  sent_at: Duration? = none,
+}
 
 pub data Replay {
   tuning: Tuning,
@@ -93,10 +100,11 @@ fn Replay.hear_next_reports(edit self) {
 // are waiting for a worker, and no range lacks a backup that even the slowest of them should give
 // it.
 fn Replay.check_nothing_was_missed(self) {
-  idle = List.filled_by(@workers.size, worker => worker).filter(worker => @is_idle(worker))
-  if idle.size <= @attempts.count(attempt => @is_negotiating(attempt)) { return }
+  idle = @idle_workers()
+  if idle.size <= @open_offers() { return }
 
-  slowest = idle.min_by(worker => @workers[worker].speed) else panic("a worker is idle")
+  slowest =
+    idle.map(worker => @workers[worker].speed).min_by(speed => speed) else panic("a worker is idle")
   var frames_in_hand = 0
   for id, attempt in @attempts {
     span = attempt.span
@@ -114,6 +122,8 @@ fn Replay.check_nothing_was_missed(self) {
 
   expect frames_in_hand == @frame_costs.size
 }
+
+fn Replay.open_offers(self) -> Size { @attempts.count(attempt => @is_negotiating(attempt)) }
 
 fn Replay.is_negotiating(self, attempt: Heard) -> Bool {
   attempt.offered_cut is not none and not attempt.has_ended and not @is_silent(attempt.worker)
@@ -141,15 +151,23 @@ fn Replay.record(edit self, laggard: Size, move: Move) {
 }
 
 fn Replay.hear(edit self, report: Report) {
+  if report.news is :idle(timing) and @workers[report.worker].sent_at is some(before) {
+    elapsed = report.sent_at - before
+    is_still_healthy = @workers[report.worker].was_always_healthy and timing.work == elapsed
+    if not is_still_healthy { @blend(report.worker, timing.work, elapsed) }
+  }
+
   @workers[report.worker].heard_at = @now
+  @workers[report.worker].sent_at = report.sent_at
   progress = report.news.progress() else return
   id = @latest_attempt(report.worker)
   @measure(id, report.sent_at, progress)
   match report.news {
-    :idle | :working(_) => {}
+    :idle(_) | :working(_) => {}
     :promised(_, cut) => {
       reaches_end = @reaches(id, @attempts[id].span.end)
-      @attempts[id].promise = Promise { cut, reaches_cut: @reaches(id, cut), reaches_end }
+      speeds = @workers.map(contact => contact.speed)
+      @attempts[id].promise = Promise { cut, reaches_cut: @reaches(id, cut), reaches_end, speeds }
       @attempts[id].last_promised_cut = cut
     }
     :refused(_) => @record(id, :refusal(@take_offer(id)))
@@ -176,24 +194,30 @@ fn Replay.lose(edit self, id: Size) {
   @attempts[id].fate = :lost
 }
 
-// A speed is the work in the latest period over its length, as if one report period at the speed
-// that was known had come just before. A period that was a silence isn't counted, and nor is one in
-// which the worker was at a cut that it had promised.
+// A period in which the worker was at a cut that it had promised isn't counted.
 fn Replay.measure(edit self, id: Size, sent_at: Duration, progress: Progress) {
   was_at_cut = @attempts[id].last_promised_cut is some(cut)
     and @attempts[id].effort
       <= @work(Span { start: @attempts[id].span.start, end: cut })
       <= progress.effort
-  edit attempt = @attempts[id]
-  edit speed = @workers[attempt.worker].speed
-  period = @tuning.report_every
-  if attempt.reported_at is some(before) and sent_at - before <= period * 3 and not was_at_cut {
-    work = speed * period.float_seconds() + (progress.effort - attempt.effort).float_seconds()
-    speed = max(work / (period + sent_at - before).float_seconds(), 0.001)
+  if @attempts[id].reported_at is some(before) and not was_at_cut {
+    @blend(@attempts[id].worker, progress.effort - @attempts[id].effort, sent_at - before)
   }
 
-  attempt.reported_at = sent_at
-  attempt.effort = progress.effort
+  @attempts[id].reported_at = sent_at
+  @attempts[id].effort = progress.effort
+}
+
+// A speed is the work that was or could have been done in the latest period over its length, as if
+// one report period at the speed that was known had come just before. A silence isn't counted.
+fn Replay.blend(edit self, worker: Size, work: Duration, elapsed: Duration) {
+  period = @tuning.report_every
+  if elapsed > period * 3 { return }
+
+  edit contact = @workers[worker]
+  total = contact.speed * period.float_seconds() + work.float_seconds()
+  contact.speed = max(total / (period + elapsed).float_seconds(), 0.001)
+  if work != elapsed { contact.was_always_healthy = false }
 }
 
 fn Replay.see_order(edit self, letter: Letter) {
@@ -240,13 +264,18 @@ fn Replay.see_start(edit self, worker: Size, span: Span) {
     :retry
   }
 
+  // A faster idle worker is only passed over if it's kept for an offer. A split's helper was chosen
+  // earlier, when its offer was made.
+  faster = @idle_workers().count(other => @workers[other].speed > @workers[worker].speed)
+  expect origin is :split or faster <= @open_offers()
+
   @workers[worker].latest_attempt = @attempts.size
   @attempts.push(Heard { worker, span, origin, started_at: @now })
 }
 
 fn Replay.see_backup(edit self, helper: Size, span: Span) {
   rivals = @racers(span)
-  helped = @fresh_finish(helper, span)
+  helped = @fresh_finish(@workers[helper].speed, span)
   least_gain = max(@tuning.setup, @tuning.report_every)
   for rival in rivals {
     expect @attempts[rival].span == span and helped + least_gain < @reaches(rival, span.end)
@@ -262,7 +291,7 @@ fn Replay.see_split(edit self, owner: Size, helper: Size, rest: Span) {
   promise = @take_promise(owner)
   expect @racers(whole) == [owner] and rest == Span { start: promise.cut, end: whole.end }
 
-  helped = max(promise.reaches_cut, @fresh_finish(helper, rest))
+  helped = max(promise.reaches_cut, @fresh_finish(promise.speeds[helper], rest))
   prediction = Prediction { alone: promise.reaches_end, helped }
   @record(owner, :split(@attempts.size, @take_offer(owner), prediction))
   @attempts[owner].span = Span { start: whole.start, end: promise.cut }
@@ -304,6 +333,10 @@ fn Replay.is_idle(self, worker: Size) -> Bool {
   not @is_silent(worker) and @attempts.all(attempt => attempt.worker != worker or attempt.has_ended)
 }
 
+fn Replay.idle_workers(self) -> List<Int> {
+  List.filled_by(@workers.size, worker => worker).filter(worker => @is_idle(worker))
+}
+
 // The work of an attempt at this span, with its setup.
 pub fn Replay.work(self, span: Span) -> Duration {
   var work = @tuning.setup
@@ -311,13 +344,12 @@ pub fn Replay.work(self, span: Span) -> Duration {
   work
 }
 
-fn Replay.time_for(self, worker: Size, work: Duration) -> Duration {
-  Duration.from_float_seconds(work.float_seconds() / @workers[worker].speed)
-    else panic("the job is small")
+fn time_for(speed: F64, work: Duration) -> Duration {
+  Duration.from_float_seconds(work.float_seconds() / speed) else panic("the job is small")
 }
 
-fn Replay.fresh_finish(self, worker: Size, span: Span) -> Duration {
-  @now + @latency + @time_for(worker, @work(span))
+fn Replay.fresh_finish(self, speed: F64, span: Span) -> Duration {
+  @now + @latency + time_for(speed, @work(span))
 }
 
 // When an attempt should have converted the frames before `end`.
@@ -329,5 +361,6 @@ fn Replay.reaches(self, id: Size, end: Size) -> Duration {
     attempt.reported_at else (attempt.started_at + @latency)
   }
 
-  since + @time_for(attempt.worker, @work(Span { start: attempt.span.start, end }) - attempt.effort)
+  work_left = @work(Span { start: attempt.span.start, end }) - attempt.effort
+  since + time_for(@workers[attempt.worker].speed, work_left)
 }

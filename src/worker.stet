@@ -2,7 +2,7 @@
 // thread and in a simulation.
 import ./conversion { Conversion }
 import ./job { Job, work_grows }
-import ./messages { News, Order, Report }
+import ./messages { News, Order, Report, Timing }
 import ./trouble { Health }
 import ./tuning { Tuning }
 
@@ -11,6 +11,7 @@ pub type Worker {
   tuning: Tuning,
   health: Health,
   clock: Duration = 0s,  // the time up to which it has worked
+  last_report: Duration? = none,
   next_report: Duration = 0s,
   inbox: Deque<Order> = Deque(),
   conversion: Conversion? = none,
@@ -137,7 +138,15 @@ fn Worker.obey(edit self, job: Job, order: Order) -> News? {
 }
 
 fn Worker.status(self) -> News {
-  if @conversion is some(conversion) { :working(conversion.progress()) } else { :idle }
+  if @conversion is some(conversion) { :working(conversion.progress()) } else { :idle(@timing()) }
 }
 
-fn Worker.report(self, news: News) -> Report { Report { worker: @id, sent_at: @clock, news } }
+fn Worker.timing(self) -> Timing {
+  since = @last_report else return Timing {}
+  Timing { work: @health.work_between(since, @clock), elapsed: @clock - since }
+}
+
+fn Worker.report(edit self, news: News) -> Report {
+  @last_report = @clock
+  Report { worker: @id, sent_at: @clock, news }
+}

@@ -35,12 +35,12 @@ test "a worker reports its progress on time, and then its output" {
   expect worker.news_at(400ms) == [:working(Progress { frame: 49, effort: 400ms })]
   expect worker.next_step(even_job(10)) == 410ms
   expect worker.news_at(410ms) == [finished_at(50)]
-  expect worker.news_at(450ms) == [:idle]
+  expect worker.news_at(450ms) == [:idle(Timing { work: 40ms, elapsed: 40ms })]
 }
 
 test "a worker that's woken late doesn't go past its range" {
   var worker = busy_worker()
-  expect worker.news_at(1h) == [finished_at(50), :idle]
+  expect worker.news_at(1h) == [finished_at(50), :idle(Timing {})]
 }
 
 test "a worker stops when it's told to, unless it has finished" {
@@ -48,7 +48,7 @@ test "a worker stops when it's told to, unless it has finished" {
   early.deliver(:stop)
   late.deliver(:stop)
   expect early.news_at(30ms) == [:stopped(Progress { frame: 12, effort: 30ms })]
-  expect late.news_at(410ms) == [finished_at(50), :idle]
+  expect late.news_at(410ms) == [finished_at(50), :idle(Timing {})]
 }
 
 fn answer_to(offered: Size, now: Duration) -> Size? {
@@ -87,7 +87,7 @@ test "a worker waits at a promised cut until the split is confirmed or withdrawn
 test "a slow worker keeps reporting" {
   var worker = busy_worker([Trouble { worker: 0, ailment: :slow(10), start: 400ms, length: none }])
   expect worker.news_at(460ms) == [:working(Progress { frame: 49, effort: 406ms })]
-  expect worker.news_at(500ms) == [finished_at(50), :idle]
+  expect worker.news_at(500ms) == [finished_at(50), :idle(Timing {})]
 }
 
 test "a silent worker says nothing until it's back, and only a mute one has worked meanwhile" {
@@ -95,8 +95,24 @@ test "a silent worker says nothing until it's back, and only a mute one has work
   var frozen = busy_worker([Trouble { worker: 0, ailment: :frozen, start: 20ms, length: 1s }])
   expect mute.news_at(1s) == [] and frozen.news_at(1s) == []
   expect mute.next_step(even_job(10)) == 1020ms
-  expect mute.news_at(1020ms) == [finished_at(50), :idle]
+  expect mute.news_at(1020ms) == [finished_at(50), :idle(Timing {})]
   expect frozen.news_at(1020ms) == [:working(Progress { frame: 11, effort: 20ms })]
+}
+
+test "an idle worker reports what it could have done since its last report" {
+  troubles = [
+    Trouble { worker: 0, ailment: :frozen, start: 0s, length: 20ms },
+    Trouble { worker: 0, ailment: :slow(10), start: 60ms, length: none },
+  ]
+  var worker = Worker.new(0, one_worker, Health.of(troubles, 0))
+  expect worker.news_at(20ms) == [:idle(Timing {})]
+  expect worker.news_at(50ms) == [:idle(Timing { work: 30ms, elapsed: 30ms })]
+  expect worker.news_at(70ms) == [] and worker.next_step(even_job(10)) == 100ms
+  expect worker.news_at(100ms) == [:idle(Timing { work: 14ms, elapsed: 50ms })]
+
+  // None of that is work on its next attempt.
+  worker.deliver(:start(7, Span { start: 10, end: 50 }))
+  expect worker.news_at(120ms) == [:working(Progress { frame: 10, effort: 0s })]
 }
 
 test "a checksum doesn't depend on the cuts, and shows a missed frame" (a: u8, b: u8) {
