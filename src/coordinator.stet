@@ -128,7 +128,8 @@ fn Coordinator.free_workers(self) -> List<Size> {
     if @is_idle(worker) and not kept.has(worker) { free.push(worker) }
   }
 
-  free.sort_by(worker => @crew[worker].speed.ratio)
+  // Positive floats are in the same order as their bits, which are quicker to sort.
+  free.sort_by_int(worker => Int(@crew[worker].speed.ratio.bits()))
   free
 }
 
@@ -271,6 +272,7 @@ fn Coordinator.abandon(edit self, id: Size) {
 fn Coordinator.hand_out_queue(edit self, job: Job) {
   proved require identical(job, @job)
 
+  if @queue.is_empty() { return }
   for worker in reverse @free_workers() {
     waiting = @queue.pop_front() else return
     _ = @start(job, worker, waiting.piece, waiting.origin)
