@@ -1,5 +1,7 @@
+import time
 import ./job_file
 import ./simulation
+import ./trouble { Ailment, Health }
 import ./tuning { Tuning }
 
 // Describes a run in which worker 1 has film a, worker 2 has film b, and the films are alike.
@@ -29,4 +31,60 @@ test "a backup costs what the loser of its race spent" {
   unheard = describe_pair("10", "mute 2 at 15ms")
   expect unheard.contains("<=0.110s  backup on worker 1") and unheard.contains(": it won")
   expect unheard.contains("Backups wasted at most 0.110s of a budget of 0.110s.")
+}
+
+type Second = Int where 0 <= it <= 5
+type OneOfThree = Int where 0 <= it <= 2
+
+// A length of 0 is for good.
+data Mishap { worker: OneOfThree, kind: OneOfThree, start: Second, length: Second }
+
+// A row of the list of troubles, as a reader would take it.
+data Listed { worker: Int, start: Duration, end: Duration, what: Text }
+
+fn read_time(word: Str) -> Duration { time.parse_duration(word) else panic("not a time: {word}") }
+
+fn read_row(row: Str) -> Listed {
+  words = row.words().list()
+  start = read_time(words[0])
+  Listed {
+    worker: (words[1].to_int() else panic("not a worker: {row}")) - 1,
+    start,
+    end: if words[2] == "good" { forever } else { start + read_time(words[2]) },
+    what: words[3..].join(" "),
+  }
+}
+
+// Tells from a second of a worker's behavior what's wrong with it, if anything.
+fn symptoms(health: Health, now: Duration) -> List<Text> {
+  work = health.work_between(now, now + 1s)
+  if health.is_silent(now) {
+    return [if work == 0s { "freezes" } else { "goes mute, but works on" }]
+  }
+
+  if work == 1s { [] } else { ["slows down {1s / work} times"] }
+}
+
+test "at every moment, the list has just the trouble that each worker really has" (
+  mishaps: List<Mishap>,
+) {
+  troubles = mishaps.map(mishap => Trouble {
+    worker: mishap.worker,
+    ailment: [Ailment.frozen, :mute, :slow(4)][mishap.kind],
+    start: 1s * mishap.start,
+    length: if mishap.length == 0 { none } else { 1s * mishap.length },
+  })
+
+  rows = trouble_table(troubles).lines()[1..].map(read_row)
+  expect rows.map(row => (row.start, row.worker))
+    == troubles.sorted_by(each => each.start).map(each => (each.start, Int(each.worker)))
+  expect rows.all(row => row.start <= row.end)
+
+  for worker in 0..3 {
+    health = Health.of(troubles, worker)
+    for now in List.filled_by(12, second => 1s * second) {
+      listed = rows.filter(row => row.worker == worker and row.start <= now < row.end)
+      expect listed.map(row => row.what) == symptoms(health, now)
+    }
+  }
 }
