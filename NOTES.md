@@ -13,6 +13,8 @@ None.
 7. An idle worker that has answered at one steady speed for twenty report periods is judged at that
    speed, to within 1% of full speed, whatever happened to it before.
 8. Idle workers' timings change nothing that a simulated run with no troubles prints.
+9. The list of troubles says what really happens to each worker, so no two of a worker's troubles
+   overlap, apart from rounding.
 
 ## Other rules
 - Queued pieces go to the fastest idle workers: retries first, and then the largest. Help starts once
@@ -43,7 +45,9 @@ None.
 - A worker's *share* is the job's work and planned setups, divided by the workers. By default
   reports are at least 5ms apart, and no attempt is given up in under 100ms.
 - A worker has one trouble at a time: a later one ends the one before, even one that's "for good".
-  Troubles are printed as they were given. Random ones start within the first share, and always pass.
+  Of those that start together, the last one given takes effect, and the others are listed as 0.000s.
+  The job's end shortens none. Random ones are given after the file's, start within the first share,
+  and always pass.
 - Times are rounded down to the microsecond, so a frame that costs `1.9us` costs 1us.
 - So that times fit in their numbers, a job has at most ten years of work, and names no longer time.
   There are at most 255 workers, since the runtime starts at most 256 threads.

@@ -21,6 +21,9 @@ The second run's output includes these lines. The third takes 7.509s, with a tai
     Finished 15.870s of work on 8 workers in 3.469s, with a tail of 0.802s.
     Backups wasted 0.656s of a budget of 1.587s.
 
+The report begins with the troubles. FOR is how long each really lasts: its own length, or the time
+until that worker's next trouble, whichever is shorter. It's "good" if there's neither.
+
 The tail runs from when a worker first had nothing to do. A cost with `<=` is that of a worker who
 was never heard from again. The exit code is 1 if every worker goes silent for good before the job
 is done, 2 for a bad job or option, and 3 if the output can't be written.
@@ -89,6 +92,9 @@ wait for one that's slow by 1000. A longer `--report-every` makes that quick.
 The two are proved separately, and for calls that don't panic. That each message arrives unchanged
 and in order, so that both sides agree on a worker's range, is only tested.
 
+**Proved** of the troubles' lengths: each is over by the time that any later trouble of its worker
+starts. That none is cut too short or outlasts its own length, and printing them, are only tested.
+
 **Checked as it runs:** each promise, as above; that a winner's output is for exactly its attempt
 and its range; that a worker only ends an attempt when it has finished or been stopped; and that a
 loser never reports more work than was reserved for it.
@@ -102,8 +108,10 @@ and reading the job and the options, and printing the report.
   missed while a worker is free, and that backups and queued pieces go to the fastest free worker
   (src/replay.tests). The printed ranges, decisions, costs and totals
   have to match the messages, and the backups' costs have to add up to the waste
-  (src/report_audit.tests). The list of troubles and the reasons for leaving a worker alone don't
-  show in the messages, so they're only tested on examples.
+  (src/report_audit.tests). The reasons for leaving a worker alone don't show in the messages, so
+  they're only tested on examples.
+- Generated lists of troubles are read back as printed, and have to name just what's wrong with each
+  worker in each second (src/summary.tests).
 - Other generated runs are judged by what happens, with fast and slow messages
   (src/simulation.tests). With steady speeds a backup beats its rivals, and help never makes a job
   later. With no troubles nobody is found to lag. A job ends even while every worker keeps going

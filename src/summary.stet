@@ -4,7 +4,7 @@ import ./coordinator { Coordinator }
 import ./history { Attempt, Decision }
 import ./job { Film, Job, Span }
 import ./policy { Prediction }
-import ./trouble { Trouble }
+import ./trouble { Trouble, real_lengths }
 
 pub fn describe(job: Job, troubles: [Trouble], run: Coordinator) -> Text {
   require run.ledger.is_complete()
@@ -20,8 +20,10 @@ pub fn describe(job: Job, troubles: [Trouble], run: Coordinator) -> Text {
 
 fn trouble_table(troubles: [Trouble]) -> Text {
   var rows: List<List<Text>> = [["AT", "WORKER", "FOR", "TROUBLE"]]
-  for trouble in troubles.sorted_by(each => each.start) {
-    length = if trouble.length is some(time) { seconds(time) } else { "good" }
+  in_order = troubles.sorted_by(each => each.start)
+  lengths = real_lengths(in_order)
+  for index, trouble in in_order {
+    length = if lengths[index] is some(time) { seconds(time) } else { "good" }
     what = match trouble.ailment {
       :slow(slowdown) => "slows down {slowdown} times"
       :frozen => "freezes"

@@ -32,6 +32,42 @@ pub fn draw(seed: Int, count: Size, workers: Size, share: Duration) -> List<Trou
   })
 }
 
+// Returns how long each trouble really lasts, or none for good, given them in the order they start.
+pub fn real_lengths(troubles: [Trouble]) -> List<Duration?> {
+  require troubles.map(each => each.start).is_sorted()
+
+  claim result.size == troubles.size
+  claim every index in 0..troubles.size { ends_in_time(troubles, index, result[index]) }
+
+  var lengths = troubles.map(each => each.length), next_starts = Map<Size, Duration>()
+  for index, trouble in reverse troubles {
+    invariant lengths.size == troubles.size
+    invariant every done in index..troubles.size { ends_in_time(troubles, done, lengths[done]) }
+    invariant every done in index..troubles.size {
+      next_starts.get(troubles[done].worker) is some(start) and start <= troubles[done].start
+    }
+
+    if next_starts.get(trouble.worker) is some(next_start) {
+      gap = next_start - trouble.start
+      lengths[index] = min(trouble.length else gap, gap)
+    }
+
+    next_starts[trouble.worker] = trouble.start
+  }
+
+  lengths
+}
+
+// Whether a trouble of this length is over by the time that any later one of its worker starts.
+spec fn ends_in_time(troubles: [Trouble], index: Int, length: Duration?) -> Bool {
+  trouble = troubles.get(index) else return false
+  every later in index + 1..troubles.size {
+    if troubles[later].worker == trouble.worker {
+      length is some(time) and time <= troubles[later].start - trouble.start
+    }
+  }
+}
+
 // A phase lasts until the next one starts.
 data Phase { start: Duration, ailment: Ailment? }
 
