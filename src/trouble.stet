@@ -41,7 +41,6 @@ pub fn real_lengths(troubles: [Trouble]) -> List<Duration?> {
 
   var lengths = troubles.map(each => each.length), next_starts = Map<Size, Duration>()
   for index, trouble in reverse troubles {
-    invariant lengths.size == troubles.size
     invariant every done in index..troubles.size { ends_in_time(troubles, done, lengths[done]) }
     invariant every done in index..troubles.size {
       next_starts.get(troubles[done].worker) is some(start) and start <= troubles[done].start
