@@ -52,14 +52,15 @@ frame's cost. So a film's checksum is the same however it was divided.
 | Leave alone | None of those applies. The reasons are printed. | Nothing |
 
 An idle worker times itself: each of its reports says how fast it could have worked since its last.
-Every choice of a worker and every prediction goes by the estimate that follows these reports, so one
-that recovers is used again, and one that slows down is passed over. The timing costs nothing.
+Every choice of a worker and every prediction goes by the estimate that follows these reports. So
+one that recovers is used again, and one that slows down is passed over if a faster one is free. The
+timing isn't work, and costs nothing.
 
 The budget is a hard limit, so a range that's larger than the budget gets no backup, however little
 would really be wasted. Short jobs often need a larger `--budget`.
 
-An attempt that was given up never wins, even if its output arrives long before the retry's. A longer
-`--give-up-after` waits for such output.
+An attempt that was given up never wins, even if its output arrives long before the retry's. A
+longer `--give-up-after` waits for such output.
 
 On the example, over seeds 0 to 299, splits and backups take the mean finish from 4.25s to 2.97s,
 and the worst from 7.51s to 4.19s. With no troubles it's 2.09s. Simulating 2,000 films with 300
@@ -106,10 +107,9 @@ and reading the job and the options, and printing the report.
 - Generated runs with deaths and slow, crossing messages are audited from their messages alone
   (src/audit.tests). A separate model of the estimates judges each backup, and checks that none is
   missed while a worker is free, and that backups and queued pieces go to the fastest free worker
-  (src/replay.tests). The printed ranges, decisions, costs and totals
-  have to match the messages, and the backups' costs have to add up to the waste
-  (src/report_audit.tests). The reasons for leaving a worker alone don't show in the messages, so
-  they're only tested on examples.
+  (src/replay.tests). The printed ranges, decisions, costs and totals have to match the messages,
+  and the backups' costs have to add up to the waste (src/report_audit.tests). The reasons for
+  leaving a worker alone don't show in the messages, so they're only tested on examples.
 - Generated lists of troubles are read back as printed, and have to name just what's wrong with each
   worker in each second (src/summary.tests).
 - Other generated runs are judged by what happens, with fast and slow messages
