@@ -4,8 +4,10 @@
 None.
 
 ## Rules that must always hold
-1. Every frame of every film is in exactly one accepted piece.
-2. The output of an attempt that lost, or was abandoned, is never used, however late it arrives.
+1. Every frame of every film is accepted exactly once, from output that its worker really sent, and
+   an accepted frame is never handed out again.
+2. Once an attempt has lost or been abandoned, nothing more of its output is ever accepted, however
+   late it arrives, held saves included. The saves that were accepted before then stay so.
 3. A range is only split at an allowed cut that its worker hadn't reached when it agreed to it.
 4. A backup only starts if it's predicted to finish before every attempt that it races.
 5. Races never waste more than the budget, even if a loser works on unheard.
@@ -15,6 +17,7 @@ None.
 8. Idle workers' timings change nothing that a simulated run with no troubles prints.
 9. The list of troubles says what really happens to each worker, so no two of a worker's troubles
    overlap, apart from rounding.
+10. Without `--save-every`, saving changes nothing that a simulated run prints.
 
 ## Other rules
 - Queued pieces go to the fastest idle workers: retries first, and then the largest. Help starts once
@@ -27,16 +30,30 @@ None.
 - A range that's being raced isn't split, but it may get another backup.
 - A retry needs no prediction, and isn't charged to the budget. The attempt that was given up never
   wins, since racing it would be a backup that nobody predicted or paid for.
-- The budget is a hard limit, so a backup reserves its worst case: a setup and its whole range.
-- Waste is the work of the attempts that lose races, setup included, at a healthy worker's speed. A
-  split's extra setup isn't waste, and an abandoned backup's work is its retry's cost.
+- The budget is a hard limit, so a backup reserves its worst case: a setup, and the frames and saves
+  of its range as it now stands. A `<=` cost is the same sum, even if a save has covered the setup.
+- Waste is the work of the attempts that lose races, at a healthy worker's speed: what each did since
+  its last accepted save, or all of it, setup included, if it has none. A split's extra setup isn't
+  waste, and an abandoned backup's work is its retry's cost.
 - Costs count work and not waiting, so a withdrawn split costs 0.000s.
 - Each loser's work is printed as the cost of one backup: its own, or if it was the oldest attempt
   still in the race, the next oldest's. So the backups' costs add up to the waste.
+- A film's save points are fixed, wherever its ranges start, and its end isn't one. Saves don't change
+  the plan, a worker's share or the budget's size.
+- At a cut that it has promised, a worker saves only if the split is withdrawn. One that has begun a
+  save has reached that cut, so it can only promise a later one.
+- A save is also a report of its worker's progress, as that is when the save is sent.
+- A save is accepted on arrival if its sender has no rival, and otherwise once it has none left. An
+  older rival whose save of that point hasn't arrived loses at once. Reports that arrive together in
+  a simulation are heard in the order of the workers' numbers, which settles a tie.
+- A backup that overtakes its rivals has only "won" if it goes on to finish its range.
+- A decision's FRAMES is the range as it stood then, or for a late answer to an offer, as it stood
+  when the attempt lost or was abandoned.
 - A worker is silent after three report periods with no word. A silence is predicted to last as long
   again. A racer that's silent for `--give-up-after` loses.
 - If a worker whose attempt was abandoned comes back, that range's later attempts are allowed twice
-  its silence in place of `--give-up-after`. So silences that keep coming can't restart it for ever.
+  its silence in place of `--give-up-after`, even once saves have shortened the range. So silences
+  that keep coming can't restart it for ever.
 - A worker is taken to be healthy until it's measured. An idle one is timed from its last report of
   any kind, so its very first measures nothing. Neither a silence nor waiting at a promised cut
   changes its estimate. A freeze that's too short to be a silence counts as slowness, idle or not.
@@ -49,6 +66,7 @@ None.
   The job's end shortens none. Random ones are given after the file's, start within the first share,
   and always pass.
 - Times are rounded down to the microsecond, so a frame that costs `1.9us` costs 1us.
-- So that times fit in their numbers, a job has at most ten years of work, and names no longer time.
-  There are at most 255 workers, since the runtime starts at most 256 threads.
+- So that times fit in their numbers, a job has at most ten years of work, counting one save at each
+  save point, and names no longer time. There are at most 255 workers, since the runtime starts at
+  most 256 threads.
 - Workers are numbered from 1, and each film's frames from 0. A printed range includes both ends.
