@@ -154,6 +154,17 @@ test "runs with no troubles print what they always have" {
   expect crc.crc32(0, printed) == 2_994_478_040
 }
 
+// The checksum is of what these runs printed before workers could save.
+test "troubled runs with no saves print what they always have" {
+  var rng = random.new(3), printed = ""
+  for _ in 0..300 {
+    printed.add(audit.check_run(draw_case(edit rng)) else "unfinished")
+    printed.add(audit.check_run(draw_lurching_case(edit rng)) else "unfinished")
+  }
+
+  expect crc.crc32(0, printed) == 1_340_517_310
+}
+
 // With speeds that never change, predictions should come true. This judges the decisions by what
 // happens, and not by the forecasts that they were made from.
 test "with steady speeds, a backup beats its rivals, and help never makes a job later" (seed: Int) {
