@@ -1,5 +1,6 @@
 // The films to convert. They're laid end to end, so that one number names any frame of the job.
 // *Work* is measured in the time that a healthy worker takes to do it.
+import ./saves { SavePoints, Saving }
 
 part proofs/job
 
@@ -20,7 +21,9 @@ pub data Shot { frames: Size, frame_cost: Duration } where frames > 0 and frame_
 pub type Job {
   pub readonly films: List<Film> = [],
   pub readonly frames: Size = 0,
-  pub readonly work: Duration = 0s,
+  pub readonly work: Duration = 0s,  // of the frames alone
+  pub readonly saving: Saving?,
+  pub readonly saves: SavePoints,
   // The allowed cuts, in order. Each is the first frame of a shot.
   pub readonly cuts: List<Size> = [],
   // These two have an item for each cut.
@@ -51,7 +54,9 @@ spec fn Job.frame_cost(self, frame: Int) -> Int {
 
 pub data TooMuchWork {}
 
-pub fn Job.new() -> Job { Job {} }
+pub fn Job.new(saving: Saving? = none) -> Job {
+  Job { saving, saves: SavePoints.new(saving?.cost else 0s) }
+}
 
 pub fn Job.add_film(edit self, name: Str, shots: [Shot]) {
   require shots.size > 0
@@ -75,7 +80,21 @@ pub fn Job.add_film(edit self, name: Str, shots: [Shot]) {
     @work += shot.frame_cost * shot.frames
   }
 
-  @films.push(Film { name, span: Span { start, end: @frames } })
+  span = Span { start, end: @frames }
+  @films.push(Film { name, span })
+  @add_save_points(span)
+  if @saves.work > ten_years - @work { fail TooMuchWork {} }
+}
+
+// Each is the film's first cut with an interval's work since its start, or since the point before.
+fn Job.add_save_points(edit self, film: Span) {
+  saving = @saving else return
+  var last = film.start
+  for cut in copy @cuts_between(film.start, film.end) {
+    if @work_before(cut) - @work_before(last) < saving.interval { continue }
+    @saves.add(cut)
+    last = cut
+  }
 }
 
 // Returns the work in all the frames before this one.
@@ -94,6 +113,11 @@ pub fn Job.work_in(self, span: Span) -> Duration {
   claim result.micros() == @work_up_to(span.end) - @work_up_to(span.start)
 
   @work_before(span.end) - @work_before(span.start)
+}
+
+// Returns the work of a span's frames, and of the saves strictly inside it.
+pub fn Job.work_with_saves(self, span: Span) -> Duration {
+  @work_in(span) + @saves.work_before(span.end) - @saves.work_before(span.start + 1)
 }
 
 // Returns how many whole frames this much work converts, from the start of the job.

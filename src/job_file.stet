@@ -1,6 +1,7 @@
 // Reads a job file. README.md describes the format.
 import time
 import ./job { Job, Shot, ten_years }
+import ./saves { Saving }
 import ./trouble { Ailment, Slowdown, Trouble }
 
 pub table Problem   | message: LogLine {
@@ -30,7 +31,7 @@ type Draft {
   troubles: List<Trouble> = [],
 }
 
-pub fn parse(text: Str, workers: Size) -> JobFile {
+pub fn parse(text: Str, workers: Size, saving: Saving? = none) -> JobFile {
   var draft = Draft { workers }
   for index, line in text.lines() {
     line_number = index + 1
@@ -40,7 +41,7 @@ pub fn parse(text: Str, workers: Size) -> JobFile {
     }
   }
 
-  JobFile { job: draft.job(), troubles: draft.troubles }
+  JobFile { job: draft.job(saving), troubles: draft.troubles }
 }
 
 fn Draft.add_line(edit self, words: [Str], line_number: Int) {
@@ -78,10 +79,10 @@ fn Draft.add_trouble(edit self, worker: Str, ailment: Ailment, when: When) {
   @troubles.push(Trouble { worker: number - 1, ailment, start: when.start, length: when.length })
 }
 
-fn Draft.job(self) -> Job {
+fn Draft.job(self, saving: Saving?) -> Job {
   if @films.is_empty() { fail InvalidLine { line_number: 1, problem: :no_films } }
 
-  var job = Job.new()
+  var job = Job.new(saving)
   for name, film in @films {
     line_number = film.line_number
     if film.shots.is_empty() { fail InvalidLine { line_number, problem: :empty_film } }
