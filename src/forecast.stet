@@ -53,9 +53,9 @@ pub fn Outlook.after_silence(self, now: Duration, silence: Duration) -> Outlook 
 // Whether the worker is silent, or is clearly slower than a healthy one.
 pub fn Outlook.is_lagging(self) -> Bool { @is_silent or @speed.ratio < 0.7 }
 
-// Returns when the attempt should have converted the frames before `end`.
+// Returns when the attempt should have converted the frames before `end`, saving on the way.
 pub fn Outlook.reaches(self, job: Job, setup: Duration, end: Size) -> Duration {
-  work = setup + job.work_before(end) - job.work_before(@span.start)
+  work = setup + job.work_with_saves(Span { start: @span.start, end })
   @since + @speed.time_for(work - @progress.effort)
 }
 

@@ -1,4 +1,4 @@
-import ./samples { even_job }
+import ./samples { even_job, every_other_shot }
 
 test "an estimate follows a change of speed within a few reports" {
   var speed = Speed.healthy()
@@ -26,4 +26,20 @@ test "a finishing time counts the setup, the work left and any silence" {
   expect outlook.reaches(even_job(5), 10ms, 30) == 1s + 60ms * 2
   expect outlook.finish(even_job(5), 10ms) == 1s + 260ms * 2
   expect outlook.after_silence(3s, 2s).finish(even_job(5), 10ms) == 5s + 260ms * 2
+}
+
+test "a finishing time counts the saves that are still to be made, and none at either end" {
+  job = even_job(10, every_other_shot)
+
+  // It's 10ms into its save at frame 40.
+  progress = Progress { frame: 40, effort: 220ms }
+  outlook = Outlook {
+    span: Span { start: 20, end: 80 },
+    progress,
+    since: 1s,
+    speed: Speed.healthy(),
+  }
+
+  expect outlook.reaches(job, 10ms, 60) == 1s + 20ms + 200ms
+  expect outlook.finish(job, 10ms) == 1s + 20ms + 200ms + 30ms + 200ms
 }

@@ -40,9 +40,7 @@ fn Situation.is_worthwhile(self, prediction: Prediction) -> Bool {
 }
 
 fn Situation.helper_finish(self, start: Size, end: Size) -> Duration {
-  @now
-    + @latency
-    + @helper.time_for(@tuning.setup + @job.work_before(end) - @job.work_before(start))
+  @now + @latency + @helper.time_for(@tuning.setup + @job.work_with_saves(Span { start, end }))
 }
 
 fn Situation.predict_split(self, owner: Outlook, cut: Size) -> Prediction {

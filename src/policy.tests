@@ -1,6 +1,6 @@
 import ./job { Shot }
 import ./messages { Progress }
-import ./samples { even_job }
+import ./samples { even_job, every_other_shot }
 
 const usual = Tuning { workers: 2, setup: 10ms, report_every: 10ms }
 
@@ -55,6 +55,17 @@ test "a backup has to be clearly first, so a tie isn't enough" {
 test "a backup has to beat every rival, and to make up the frames that they've done" {
   expect backup_against([attempt_at(50, 9), attempt_at(0, 3)]).alone == 3s
   expect backup_against([attempt_at(50, 9), attempt_at(90, 9)]) fails :not_first
+}
+
+test "a helper's prediction counts the saves inside its own range" {
+  job = even_job(10, every_other_shot)
+  situation = Situation { job, tuning: usual, now: 0s, helper: slowed(1) }
+  laggard = attempt_at(0, 4)
+  expect situation.backup(laggard.span, [laggard]) == Prediction { alone: 4480ms, helped: 1130ms }
+
+  // Nobody saves at the cut.
+  expect situation.best_split(laggard)
+    == Split { cut: 20, prediction: Prediction { alone: 4480ms, helped: 900ms } }
 }
 
 type Small = Int where 1 <= it <= 9

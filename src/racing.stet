@@ -7,7 +7,7 @@ part of coordinator
 fn Coordinator.price(self, job: Job, span: Span) -> Duration {
   claim result.micros() == whole_work(span, job, @tuning.setup)
 
-  @tuning.setup + job.work_in(span)
+  @tuning.setup + job.work_with_saves(span)
 }
 
 fn Coordinator.back_up(edit self, job: Job, id: Size, helper: Size) fails NoBackup {

@@ -58,7 +58,8 @@ spec fn Coordinator.is_staked_if_running(self, id: Int) -> Bool {
 
 // The most that an attempt at this span can spend, as Worker.step proves.
 spec fn whole_work(span: Span, job: Job, setup: Duration) -> Int {
-  setup.micros() + job.work_up_to(span.end) - job.work_up_to(span.start)
+  frames = job.work_up_to(span.end) - job.work_up_to(span.start)
+  setup.micros() + frames + job.saves.work_up_to(span.end) - job.saves.work_up_to(span.start + 1)
 }
 
 // A loser that hasn't reported its end may do all of its range.
@@ -81,7 +82,7 @@ spec fn charge(attempt: Attempt, job: Job, setup: Duration) -> Int {
 spec fn Coordinator.would_be_first(self, job: Job, worker: Size, piece: Size) -> Bool {
   every id, rival in @attempts {
     if rival.fate is :running and rival.piece == piece {
-      work = @tuning.setup + job.work_in(@ledger.pieces[piece].span)
+      work = @tuning.setup + job.work_with_saves(@ledger.pieces[piece].span)
       worker < @crew.size
         and @now + @latency + @crew[worker].speed.time_for(work) < @predicted_finish(job, id)
     }

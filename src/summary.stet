@@ -121,7 +121,7 @@ fn predicted(prediction: Prediction) -> Text {
 // A worker that never answered may have done all of its range.
 fn spent_by(job: Job, run: Coordinator, attempt: Attempt) -> Text {
   if attempt.is_settled { return seconds(attempt.progress.effort) }
-  "<={seconds(run.tuning.setup + job.work_in(attempt.span))}"
+  "<={seconds(run.tuning.setup + job.work_with_saves(attempt.span))}"
 }
 
 fn film_table(job: Job, run: Coordinator) -> Text {
