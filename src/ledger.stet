@@ -2,7 +2,8 @@
 // output was accepted. Nothing else can accept output, whatever the coordinator decides.
 import ./job { Span }
 
-// What an attempt made. Attempts are numbered from 0, in the order that they start.
+// What an attempt made since it started, or since its last save. Attempts are numbered from 0, in
+// the order that they start.
 pub data Output { attempt: Size, span: Span, checksum: u64 }
 
 pub data Piece {
@@ -14,12 +15,14 @@ pub data Piece {
 pub type Ledger {
   pub readonly frames: Size,
   pub readonly pieces: List<Piece>,
-  pub readonly open_count: Int,  // how many pieces have no accepted output
+  pub readonly saves: List<Output> = [],  // the accepted ones, whose frames have left their pieces
+  pub readonly open_count: Int,           // how many pieces have no accepted output
   pub readonly attempt_count: Size,
 }
-  // Every frame is in exactly one piece, and no piece has any other frames.
+  // Every frame is in exactly one piece or save, and none of those has any other frames.
   claim every frame: Int {
-    @pieces.count(piece => piece.span.has(frame)) == if 0 <= frame < @frames { 1 } else { 0 }
+    @pieces.count(piece => piece.span.has(frame)) + @saves.count(save => save.span.has(frame))
+      == if 0 <= frame < @frames { 1 } else { 0 }
   }
   claim @open_count == @pieces.count(piece => piece.accepted is none)
   claim every piece in @pieces {
@@ -37,11 +40,14 @@ pub type Ledger {
   claim every method except [accept] {
     every id in 0..@pieces.size { @pieces[id].accepted == (old @pieces).get(id)?.accepted }
   }
+  claim every method except [accept_save] { @saves == old @saves }
 
 spec fn is_later_ledger(was: Ledger, now: Ledger) -> Bool {
   now.frames == was.frames
     and now.attempt_count >= was.attempt_count
     and now.pieces.size >= was.pieces.size
+    and now.saves.size >= was.saves.size
+    and (every place, save in was.saves { now.saves[place] == save })
     and every id in 0..was.pieces.size {
       was.pieces[id].accepted is none or now.pieces[id].accepted == was.pieces[id].accepted
     }
@@ -112,23 +118,45 @@ pub fn Ledger.accept(edit self, id: Size, output: Output) -> Bool {
   true
 }
 
+// Accepts the save if it's from an open piece's only racer, and has the piece's first frames but
+// not all of them. The piece is then just the rest. Returns whether it did.
+pub fn Ledger.accept_save(edit self, id: Size, save: Output) -> Bool {
+  require id < @pieces.size
+  claim result
+    == (old @pieces[id].accepted is none
+      and old @pieces[id].racers == [save.attempt]
+      and old @pieces[id].span.start == save.span.start
+      and old @pieces[id].span.end > save.span.end)
+  claim if result { @saves == old @saves + [save] } else { identical(self, old self) }
+
+  edit piece = @pieces[id]
+  if piece.accepted is not none or piece.racers != [save.attempt] { return false }
+  if save.span.start != piece.span.start or save.span.end >= piece.span.end { return false }
+  piece.span = Span { start: save.span.end, end: piece.span.end }
+  @saves.push(save)
+  true
+}
+
 pub fn Ledger.is_complete(self) -> Bool { @open_count == 0 }
 
-// Returns the accepted outputs, in the order of their frames.
+// Returns the accepted outputs, saves included, in the order of their frames.
 pub fn Ledger.outputs(self) -> List<Output> {
   // Once the ledger is complete, they have every frame exactly once.
   claim if @is_complete() {
     every frame in 0..@frames { result.count(output => output.span.has(frame)) == 1 }
   }
 
-  claim every output in result { @pieces.any(piece => piece.accepted == output) }
+  claim every output in result {
+    @saves.has(output) or @pieces.any(piece => piece.accepted == output)
+  }
 
-  var outputs = List<Output>()
+  var outputs = @saves
   for id, piece in @pieces {
     invariant if @is_complete() {
       every frame: Int {
         outputs.count(output => output.span.has(frame))
-          == @pieces[..id].count(each => each.span.has(frame))
+          == @saves.count(save => save.span.has(frame))
+            + @pieces[..id].count(each => each.span.has(frame))
       }
     }
 
