@@ -1,5 +1,5 @@
 // One attempt at a range of frames, as its worker sees it.
-import ./job { Job, Span, work_grows }
+import ./job { Job, Span }
 import ./ledger { Output }
 import ./messages { Progress }
 
@@ -12,20 +12,22 @@ pub type Conversion {
   // a split is being negotiated.
   pub readonly limit: Size,
   effort: Duration = 0s,
-  checksum: u64 = 0,
+  saved_to: Size,     // the first frame that isn't in a save
+  checksum: u64 = 0,  // of the frames from there on
+  unsent_saves: Deque<Output> = Deque(),
 } where setup >= 0s
-  claim @span.start <= @frame <= @limit <= @span.end
+  claim @span.start <= @saved_to <= @frame <= @limit <= @span.end and @saved_to < @limit
   claim every method except [promise, withdraw] { @limit == old @limit }
 
 // Whether the effort so far is too little for the next frame, and no more than the setup and the
-// frames before the limit take.
+// frames and saves before the limit take.
 pub spec fn Conversion.is_within_limit(self, job: Job) -> Bool {
-  reached = job.work_up_to(@span.start) + @effort.micros() - @setup.micros()
-  reached < job.work_up_to(@frame + 1) and reached <= job.work_up_to(@limit)
+  work = @effort.micros() - @setup.micros()
+  work < job.work_between(@span.start, @frame + 1) and work <= job.work_between(@span.start, @limit)
 }
 
 pub fn Conversion.new(attempt: Size, span: Span, setup: Duration) -> Conversion {
-  Conversion { attempt, setup, span, frame: span.start, limit: span.end }
+  Conversion { attempt, setup, span, frame: span.start, limit: span.end, saved_to: span.start }
 }
 
 pub fn Conversion.progress(self) -> Progress {
@@ -36,15 +38,36 @@ pub fn Conversion.progress(self) -> Progress {
 
 pub fn Conversion.output(self) -> Output? {
   if @frame < @span.end { return none }
-  Output { attempt: @attempt, span: @span, checksum: @checksum }
+  @unsaved_output()
+}
+
+fn Conversion.unsaved_output(self) -> Output {
+  Output { attempt: @attempt, span: Span { start: @saved_to, end: @frame }, checksum: @checksum }
+}
+
+// Returns the oldest save that's done and hasn't been taken.
+pub fn Conversion.take_save(edit self) -> Output? { @unsent_saves.pop_front() }
+
+// Returns the work that's left before there's a save or an output to send, or none if it will have
+// to wait at a promised cut first.
+pub fn Conversion.work_until_output(self, job: Job) -> Duration? {
+  if @next_save_point(job) is some(point) { return @effort_through_save(job, point) - @effort }
+  if @limit < @span.end { none } else { @work_left(job) }
 }
 
 // Returns the work that's left before the limit.
-pub fn Conversion.work_left(self, job: Job) -> Duration {
-  @setup + job.work_before(@limit) - job.work_before(@span.start) - @effort
+fn Conversion.work_left(self, job: Job) -> Duration {
+  @setup + job.work_with_saves(Span { start: @span.start, end: @limit }) - @effort
 }
 
-pub fn Conversion.is_negotiating(self) -> Bool { @limit < @span.end }
+// There's no save at the limit, since the range may end there.
+fn Conversion.next_save_point(self, job: Job) -> Size? {
+  job.saves.first_between(@saved_to, @limit)
+}
+
+fn Conversion.effort_through_save(self, job: Job, point: Size) -> Duration {
+  @setup + job.work_through_save(@span.start, point)
+}
 
 // Promises not to pass the first allowed cut from `offered` on that hasn't been reached, and
 // returns that cut.
@@ -75,21 +98,27 @@ pub fn Conversion.advance(edit self, job: Job, work: Duration) {
   claim @is_within_limit(job)
 
   @effort += min(work, @work_left(job))
-  proof work_grows(job, @span.start, @frame + 1)
-  proof work_grows(job, @span.start, @limit)
-  if @effort <= @setup { return }
-
-  reached = job.frames_within(job.work_before(@span.start) + @effort - @setup)
-  prove reached <= @limit by {
-    if reached > @limit { work_grows(job, @limit, reached) }
+  while @next_save_point(job) is some(point) and @effort >= @effort_through_save(job, point) {
+    @convert_up_to(point)
+    @unsent_saves.push_back(@unsaved_output())
+    @saved_to = point
+    @checksum = 0
   }
 
-  prove reached >= @span.start by {
-    if reached < @span.start { work_grows(job, reached + 1, @span.start) }
-  }
+  since_save = @effort - @effort_through_save(job, @saved_to)
+  if since_save <= 0s { return }
 
-  @checksum = @checksum +% convert_frames(@frame, reached)
-  @frame = reached
+  // Any work beyond the next save point has gone into its save, which isn't done yet.
+  stop = @next_save_point(job) else @limit
+  reached = job.frames_within(min(job.work_before(@saved_to) + since_save, job.work_before(stop)))
+  @convert_up_to(reached)
+}
+
+fn Conversion.convert_up_to(edit self, end: Size) {
+  proved require @saved_to <= end <= @limit
+
+  @checksum = @checksum +% convert_frames(@frame, end)
+  @frame = end
 }
 
 // The synthetic work: hashes each frame's number. The hashes are added, so that a film's checksum

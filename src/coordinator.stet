@@ -171,7 +171,7 @@ fn Coordinator.hear(edit self, job: Job, report: Report) {
   if report.news.progress() is some(progress) { @note_progress(worker, report.sent_at, progress) }
   match report.news {
     :idle(timing) => @note_timing(worker, timing)
-    :working(_) => {}
+    :working(_) | :saved(_, _) => {}
     :promised(progress, cut) => @hear_promise(job, worker, progress, cut)
     :refused(_) => @hear_refusal(worker)
     :stopped(_) => @settle(job, worker)

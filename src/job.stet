@@ -45,6 +45,11 @@ pub spec fn Job.work_up_to(self, end: Int) -> Int {
   if end <= 0 { 0 } else { @work_up_to(end - 1) + @frame_cost(end - 1) }
 }
 
+// The work of the frames from `start` up to `end`, and of the saves strictly between those two.
+pub spec fn Job.work_between(self, start: Int, end: Int) -> Int {
+  @work_up_to(end) - @work_up_to(start) + @saves.work_up_to(end) - @saves.work_up_to(start + 1)
+}
+
 // A frame costs what the last shot to start by then says. The 1 only saves the lemmas from having
 // to leave out an empty job.
 spec fn Job.frame_cost(self, frame: Int) -> Int {
@@ -118,6 +123,14 @@ pub fn Job.work_in(self, span: Span) -> Duration {
 // Returns the work of a span's frames, and of the saves strictly inside it.
 pub fn Job.work_with_saves(self, span: Span) -> Duration {
   @work_in(span) + @saves.work_before(span.end) - @saves.work_before(span.start + 1)
+}
+
+// Returns the work from `start` until the save at `point` is done.
+pub fn Job.work_through_save(self, start: Size, point: Size) -> Duration {
+  @work_before(point)
+    - @work_before(start)
+    + @saves.work_before(point + 1)
+    - @saves.work_before(start + 1)
 }
 
 // Returns how many whole frames this much work converts, from the start of the job.

@@ -27,6 +27,7 @@ pub type News =
   | working(Progress)
   | promised(Progress, cut: Size)  // the offered cut, or the next one if that's been reached
   | refused(Progress)              // there's no cut left to promise
+  | saved(Progress, Output)        // the progress is as it's sent, and may be past the save
   | finished(Progress, Output)
   | stopped(Progress)
 
@@ -34,7 +35,7 @@ pub fn News.progress(self) -> Progress? {
   match self {
     :idle(_) => none
     :working(progress) | :promised(progress, _) | :refused(progress) => progress
-    :finished(progress, _) | :stopped(progress) => progress
+    :saved(progress, _) | :finished(progress, _) | :stopped(progress) => progress
   }
 }
 

@@ -163,7 +163,7 @@ fn Replay.hear(edit self, report: Report) {
   id = @latest_attempt(report.worker)
   @measure(id, report.sent_at, progress)
   match report.news {
-    :idle(_) | :working(_) => {}
+    :idle(_) | :working(_) | :saved(_, _) => {}
     :promised(_, cut) => {
       reaches_end = @reaches(id, @attempts[id].span.end)
       speeds = @workers.map(contact => contact.speed)

@@ -58,8 +58,7 @@ spec fn Coordinator.is_staked_if_running(self, id: Int) -> Bool {
 
 // The most that an attempt at this span can spend, as Worker.step proves.
 spec fn whole_work(span: Span, job: Job, setup: Duration) -> Int {
-  frames = job.work_up_to(span.end) - job.work_up_to(span.start)
-  setup.micros() + frames + job.saves.work_up_to(span.end) - job.saves.work_up_to(span.start + 1)
+  setup.micros() + job.work_between(span.start, span.end)
 }
 
 // A loser that hasn't reported its end may do all of its range.

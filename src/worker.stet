@@ -45,6 +45,7 @@ pub fn Worker.step(edit self, job: Job, now: Duration, edit reports: List<Report
   @clock = now
   if @health.is_silent(now) { return }
 
+  while @next_save() is some(news) { reports.push(@report(news)) }
   if @finish() is some(news) { reports.push(@report(news)) }
   while @inbox.pop_front() is some(order) {
     invariant @is_within_limit(job)
@@ -86,8 +87,14 @@ pub fn Worker.next_step(self, job: Job) -> Duration? {
 
   next = min(@next_report, @health.next_change(@clock) else @next_report)
   conversion = @conversion else return next
-  if conversion.is_negotiating() { return next }
-  min(next, @clock + @health.time_for(conversion.work_left(job), @clock))
+  work = conversion.work_until_output(job) else return next
+  min(next, @clock + @health.time_for(work, @clock))
+}
+
+fn Worker.next_save(edit self) -> News? {
+  edit conversion = @conversion else return none
+  save = try conversion.take_save()
+  :saved(conversion.progress(), save)
 }
 
 fn Worker.finish(edit self) -> News? {

@@ -2,14 +2,14 @@ import ./conversion { convert_frames }
 import ./job { Span }
 import ./ledger { Output }
 import ./messages { Progress }
-import ./samples { even_job }
+import ./samples { even_job, every_other_shot }
 import ./trouble { Trouble }
 
 const one_worker = Tuning { workers: 1, setup: 10ms, report_every: 50ms }
 
-fn Worker.news_at(edit self, now: Duration) -> List<News> {
+fn Worker.news_at(edit self, now: Duration, job: Job = even_job(10)) -> List<News> {
   var reports = List<Report>()
-  @step(even_job(10), now, edit reports)
+  @step(job, now, edit reports)
   reports.map(report => report.news)
 }
 
@@ -113,6 +113,73 @@ test "an idle worker reports what it could have done since its last report" {
   // None of that is work on its next attempt.
   worker.deliver(:start(7, Span { start: 10, end: 50 }))
   expect worker.news_at(120ms) == [:working(Progress { frame: 10, effort: 0s })]
+}
+
+// A busy worker saves at frames 20 and 40 of this, when it has done 140ms and 370ms of work.
+const saving_job = even_job(10, every_other_shot)
+
+fn output_of(start: Size, end: Size) -> Output {
+  Output { attempt: 7, span: Span { start, end }, checksum: convert_frames(start, end) }
+}
+
+test "a worker saves before its next frame, and sends the save as soon as it's done" {
+  var worker = busy_worker()
+  expect worker.news_at(139ms, saving_job) == [:working(Progress { frame: 20, effort: 139ms })]
+  expect worker.next_step(saving_job) == 140ms
+  expect worker.news_at(140ms, saving_job)
+    == [:saved(Progress { frame: 20, effort: 140ms }, output_of(10, 20))]
+  expect worker.news_at(150ms, saving_job) == [:working(Progress { frame: 21, effort: 150ms })]
+}
+
+test "a trouble slows or freezes a save" {
+  var slow = busy_worker([Trouble { worker: 0, ailment: :slow(2), start: 130ms, length: none }])
+  _ = slow.news_at(130ms, saving_job)
+  expect slow.news_at(149ms, saving_job) == []
+  expect slow.news_at(150ms, saving_job)[0] is :saved(_, _)
+
+  var frozen = busy_worker([Trouble { worker: 0, ailment: :frozen, start: 130ms, length: 1s }])
+  expect frozen.news_at(1130ms, saving_job) == [:working(Progress { frame: 20, effort: 130ms })]
+  expect frozen.next_step(saving_job) == 1140ms
+}
+
+test "a mute worker's saves come in order when it's back, and then the rest of its output" {
+  var worker = busy_worker([Trouble { worker: 0, ailment: :mute, start: 20ms, length: 1s }])
+  expect worker.news_at(500ms, saving_job) == []
+
+  done = Progress { frame: 50, effort: 470ms }
+  expect worker.news_at(1020ms, saving_job) == [
+    :saved(done, output_of(10, 20)),
+    :saved(done, output_of(20, 40)),
+    :finished(done, output_of(40, 50)),
+    :idle(Timing {}),
+  ]
+}
+
+test "a worker saves at a promised cut only if the split is withdrawn" {
+  var worker = busy_worker()
+  worker.deliver(:offer(40))
+  _ = worker.news_at(100ms, saving_job)
+  expect worker.next_step(saving_job) == 140ms
+
+  at_cut = Progress { frame: 40, effort: 340ms }
+  expect worker.news_at(1s, saving_job) == [:saved(at_cut, output_of(10, 20)), :working(at_cut)]
+
+  is_confirmed = each(true, false)
+  worker.deliver(if is_confirmed { :confirm } else { :withdraw })
+  expect worker.news_at(1s, saving_job) == []
+  expect worker.news_at(1030ms, saving_job)
+    == if is_confirmed {
+      [:finished(at_cut, output_of(20, 40))]
+    } else {
+      [:saved(Progress { frame: 40, effort: 370ms }, output_of(20, 40))]
+    }
+}
+
+test "a worker that has begun a save can only promise a later cut" {
+  var worker = busy_worker()
+  worker.deliver(:offer(20))
+  expect worker.news_at(120ms, saving_job)[0]
+    == :promised(Progress { frame: 20, effort: 120ms }, 30)
 }
 
 test "a checksum doesn't depend on the cuts, and shows a missed frame" (a: u8, b: u8) {
