@@ -9,7 +9,7 @@ import ./plan
 import ./policy { NoBackup, NoSplit, Situation, Split }
 import ./tuning { Tuning }
 
-part racing, rescuing, rules, splitting
+part racing, rescuing, rules, saving, splitting
 
 // What the coordinator knows of a worker.
 data Member {
@@ -171,9 +171,10 @@ fn Coordinator.hear(edit self, job: Job, report: Report) {
   if report.news.progress() is some(progress) { @note_progress(worker, report.sent_at, progress) }
   match report.news {
     :idle(timing) => @note_timing(worker, timing)
-    :working(_) | :saved(_, _) => {}
+    :working(_) => {}
     :promised(progress, cut) => @hear_promise(job, worker, progress, cut)
     :refused(_) => @hear_refusal(worker)
+    :saved(_, save) => @hear_save(job, @attempt_of(worker), save)
     :stopped(_) => @settle(job, worker)
     :finished(_, output) => {
       @consider_output(@attempt_of(worker), output)
@@ -228,6 +229,7 @@ fn Coordinator.consider_output(edit self, id: Size, output: Output) {
   if @attempts[id].fate is not :running { return }
 
   @stop_rivals(id)
+  @accept_held_saves(@attempts[id].piece)
   if not @ledger.accept(@attempts[id].piece, output) { panic("a racer converts exactly its piece") }
   @attempts[id].fate = :won(@now)
 }
@@ -239,7 +241,10 @@ fn Coordinator.settle(edit self, job: Job, worker: Size) {
   id = @attempt_of(worker)
   match @attempts[id].fate {
     :running => panic("a worker only ends an attempt when it has finished or been stopped")
-    :lost => @budget.settle(@price(job, @attempts[id].span), @attempts[id].progress.effort)
+    :lost => {
+      spent = @attempts[id].unsaved_effort(job, @tuning.setup)
+      @budget.settle(@price(job, @attempts[id].span), spent)
+    }
     :won(_) | :abandoned => {}
   }
 
@@ -254,7 +259,12 @@ fn Coordinator.abandon_the_long_silent(edit self) {
     if not @is_silent(member) or @attempts[id].fate is not :running { continue }
     if @now - member.heard_at < @allowed_silence(@attempts[id].piece) { continue }
 
-    if @is_raced(id) { @lose(id) } else { @abandon(id) }
+    if @is_raced(id) {
+      @lose(id)
+      @accept_held_saves(@attempts[id].piece)
+    } else {
+      @abandon(id)
+    }
   }
 }
 
@@ -298,7 +308,17 @@ fn Coordinator.start(edit self, job: Job, worker: Size, piece: Size, origin: Ori
   id = @ledger.enter(piece)
   stake = if origin is :backup { id } else { none }
   progress = Progress { frame: span.start, effort: 0s }
-  @attempts.push(Attempt { worker, piece, span, origin, started_at: @now, progress, stake })
+  @attempts.push(Attempt {
+    worker,
+    piece,
+    first_frame: span.start,
+    span,
+    origin,
+    started_at: @now,
+    progress,
+    stake,
+  })
+
   @crew[worker].attempt = id
   @outbox.push(Letter { worker, order: :start(id, span) })
   id

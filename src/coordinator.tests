@@ -1,8 +1,10 @@
 // Small runs whose every step can be worked out by hand, and generated ones that look at the
 // estimates of speed. simulation.tests has the other generated ones.
 import random
+import ./history { Fate }
 import ./job { Shot }
-import ./samples { even_job }
+import ./messages { News }
+import ./samples { even_job, every_other_shot }
 import ./simulation
 import ./threads
 import ./trouble { Ailment, Trouble }
@@ -213,6 +215,87 @@ test "a loser's output is refused when it comes after the winner's" {
   ])
   expect done.attempts[0].is_settled and done.attempts[0].progress.frame == 10
   expect done.winners()[0] == (0, 1, :backup)
+}
+
+// With this, an attempt's saves are done after 240ms, 470ms and 700ms of work.
+fn run_saving(shot_count: Size, tuning: Tuning, troubles: [Trouble]) -> Coordinator {
+  simulation.run(even_job(shot_count, every_other_shot), tuning, troubles, 0s, (_, _) => {})
+}
+
+// The first frame and the attempt of each accepted output.
+fn Coordinator.accepted(self) -> List<(Size, Size)> {
+  @ledger.outputs().map(output => (output.span.start, output.attempt))
+}
+
+test "a lone attempt's saves are accepted as they arrive, and it goes on with no new setup" {
+  done = run_saving(6, Tuning { workers: 1, pieces_per_worker: 1 }, [])
+  expect done.accepted() == [(0, 0), (20, 0), (40, 0)]
+  expect done.attempts[0].saved_at == 470ms and done.attempts[0].fate == :won(670ms)
+}
+
+test "a retry is for what wasn't saved, and the abandoned attempt's later saves are ignored" {
+  tuning = Tuning { ..pair, allows_splits: false, give_up_after: 500ms }
+  done = run_saving(12, tuning, [trouble(0, :mute, 255ms, 600ms)])
+  expect done.attempts[0].fate == :abandoned and done.attempts[0].progress.frame == 60
+  expect done.accepted()[..3] == [(0, 0), (20, 2), (40, 2)]
+  expect done.attempts[0].unsaved_effort(even_job(12, every_other_shot), 10ms) == 670ms - 240ms
+}
+
+// Plays the part of the workers, for a job of one piece that has 80 frames. Worker 0 starts on it
+// and then seems to stop, so each of the others gets a backup as soon as it's heard from.
+type Race { job: Job, coordinator: Coordinator, now: Duration = 0s }
+
+fn Race.new(racer_count: Size) -> Race {
+  job = even_job(8, every_other_shot)
+  tuning = Tuning { workers: 1, pieces_per_worker: 1, give_up_after: 1m, budget: 1h }
+  var race = Race { job, coordinator: Coordinator.new(job, tuning) }
+  race.coordinator.crew.grow_to(racer_count, Member {})
+  for worker in 0..racer_count {
+    race.now = 1s * worker
+    race.hear(worker, :idle(Timing {}))
+  }
+
+  expect race.coordinator.ledger.pieces[0].racers.size == racer_count
+  race
+}
+
+fn Race.hear(edit self, worker: Size, news: News) {
+  _ = @coordinator.step(@job, @now, [Report { worker, sent_at: @now, news }])
+}
+
+// Each worker has the attempt with its own number.
+fn Race.hear_save(edit self, worker: Size, point: Size) {
+  progress = Progress { frame: point, effort: 10ms + 230ms * (point / 20) }
+  save = Output { attempt: worker, span: Span { start: point - 20, end: point }, checksum: 0 }
+  @hear(worker, :saved(progress, save))
+}
+
+fn Race.fates(self) -> List<Fate> { @coordinator.attempts.map(attempt => attempt.fate) }
+
+test "in a race saves are held, and the winner's are accepted with its output" {
+  var race = Race.new(2)
+  for point in [20, 40, 60] { race.hear_save(0, point) }
+  race.hear_save(1, 20)
+  expect race.coordinator.accepted() == []
+
+  output = Output { attempt: 0, span: Span { start: 60, end: 80 }, checksum: 0 }
+  race.hear(0, :finished(Progress { frame: 80, effort: 900ms }, output))
+  expect race.coordinator.accepted() == [(0, 0), (20, 0), (40, 0), (60, 0)]
+}
+
+test "when a racer is silent for too long, its held saves are dropped and the other's accepted" {
+  var race = Race.new(2)
+  for point in [20, 40] { race.hear_save(0, point) }
+  race.hear_save(1, 20)
+  race.now = 2m
+  race.hear(1, :working(Progress { frame: 21, effort: 250ms }))
+  expect race.fates() == [:lost, :running] and race.coordinator.accepted() == [(0, 1)]
+  expect race.coordinator.attempts[1].saved_at == 2m
+
+  // All that the loser did is waste.
+  race.hear_save(0, 60)
+  race.hear(0, :stopped(Progress { frame: 60, effort: 700ms }))
+  expect race.coordinator.accepted() == [(0, 1)] and race.coordinator.budget.committed == 700ms
 }
 
 // One film that outlasts the test, and short ones that the other workers soon finish.

@@ -1,5 +1,6 @@
 // What the coordinator records about a run.
-import ./job { Span }
+import ./job { Job, Span }
+import ./ledger { Output }
 import ./messages { Progress }
 import ./policy { NoBackup, NoSplit, Prediction }
 
@@ -15,13 +16,25 @@ pub type Fate =
 pub data Attempt {
   worker: Size,
   piece: Size,
-  span: Span,
+  first_frame: Size,
+  span: Span,  // the frames that it may still win, which those in its accepted saves have left
   origin: Origin,
   started_at: Duration,
   progress: Progress,  // as it was last reported
   fate: Fate = :running,
-  stake: Size? = none,       // the backup whose reservation pays for this attempt if it loses
-  is_settled: Bool = false,  // whether the worker has reported its end, so `progress` is final
+  stake: Size? = none,            // the backup whose reservation pays for this attempt if it loses
+  is_settled: Bool = false,       // whether the worker has reported its end, so `progress` is final
+  held_saves: List<Output> = [],  // those that have arrived during a race, in order
+  saved_at: Duration? = none,     // when its last save was accepted
+}
+
+// The frames that its reported effort is for.
+pub fn Attempt.whole_span(self) -> Span { Span { start: @first_frame, end: @span.end } }
+
+// Returns the work that it has reported since its last accepted save, or all of it if it has none.
+pub fn Attempt.unsaved_effort(self, job: Job, setup: Duration) -> Duration {
+  if @span.start == @first_frame { return @progress.effort }
+  @progress.effort - setup - job.work_through_save(@first_frame, @span.start)
 }
 
 pub type Action =

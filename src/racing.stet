@@ -58,6 +58,7 @@ fn Coordinator.lose(edit self, id: Size) {
 
   @ledger.disqualify(@attempts[id].piece, id)
   @attempts[id].fate = :lost
+  @attempts[id].held_saves.clear()
   if @attempts[id].stake is none {
     racers = @ledger.pieces[@attempts[id].piece].racers
     backup = racers.first() else panic("an attempt only loses to another")

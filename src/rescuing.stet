@@ -67,7 +67,13 @@ fn Coordinator.outlook(self, id: Size) -> Outlook {
   attempt = @attempts[id]
   member = @crew[attempt.worker]
   since = member.reported_at else (attempt.started_at + @latency)
-  outlook = Outlook { span: attempt.span, progress: attempt.progress, since, speed: member.speed }
+  outlook = Outlook {
+    span: attempt.whole_span(),
+    progress: attempt.progress,
+    since,
+    speed: member.speed,
+  }
+
   if @is_silent(member) { outlook.after_silence(@now, @now - member.heard_at) } else { outlook }
 }
 

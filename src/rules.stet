@@ -61,11 +61,19 @@ spec fn whole_work(span: Span, job: Job, setup: Duration) -> Int {
   setup.micros() + job.work_between(span.start, span.end)
 }
 
+// What an attempt had spent when it finished the last of its saves that was accepted.
+spec fn saved_work(attempt: Attempt, job: Job, setup: Duration) -> Int {
+  (first, point) = (attempt.first_frame, attempt.span.start)
+  if point == first { return 0 }
+  frames = job.work_up_to(point) - job.work_up_to(first)
+  setup.micros() + frames + job.saves.work_up_to(point + 1) - job.saves.work_up_to(first + 1)
+}
+
 // A loser that hasn't reported its end may do all of its range.
 spec fn waste(attempt: Attempt, job: Job, setup: Duration) -> Int {
   if attempt.fate is not :lost { return 0 }
   if attempt.is_settled {
-    attempt.progress.effort.micros()
+    attempt.progress.effort.micros() - saved_work(attempt, job, setup)
   } else {
     whole_work(attempt.span, job, setup)
   }

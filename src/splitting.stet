@@ -43,7 +43,7 @@ fn Coordinator.hear_promise(edit self, job: Job, worker: Size, progress: Progres
 
   offer = @take_offer(worker)
   id = @attempt_of(worker)
-  @crew[worker].waits_at = @price(job, Span { start: @attempts[id].span.start, end: cut })
+  @crew[worker].waits_at = @price(job, Span { start: @attempts[id].first_frame, end: cut })
   split = @situation(job, offer.helper).split_at(@outlook(id), cut)
   is_sole_racer = @attempts[id].fate is :running and not @is_raced(id)
   if is_sole_racer and @is_idle(offer.helper) and split is some(agreed) {

@@ -1,0 +1,25 @@
+// Takes in saves. One is held for as long as its attempt has a rival, and is then accepted, which
+// leaves the piece and the attempt with just the rest of the range.
+part of coordinator
+
+fn Coordinator.hear_save(edit self, job: Job, id: Size, save: Output) {
+  proved require identical(job, @job)
+
+  if @attempts[id].fate is not :running { return }
+  if save.attempt != id or not job.is_cut(save.span.end) {
+    panic("a worker only saves its own attempt, at an allowed cut")
+  }
+
+  @attempts[id].held_saves.push(save)
+  @accept_held_saves(@attempts[id].piece)
+}
+
+// Does nothing unless just one attempt is left in the race for this piece.
+fn Coordinator.accept_held_saves(edit self, piece: Size) {
+  [id] = @ledger.pieces[piece].racers else return
+  for save in replace(edit @attempts[id].held_saves, []) {
+    if not @ledger.accept_save(piece, save) { panic("a racer saves its piece's frames in order") }
+    @attempts[id].span = @ledger.pieces[piece].span
+    @attempts[id].saved_at = @now
+  }
+}
