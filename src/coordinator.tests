@@ -298,6 +298,36 @@ test "when a racer is silent for too long, its held saves are dropped and the ot
   expect race.coordinator.accepted() == [(0, 1)] and race.coordinator.budget.committed == 700ms
 }
 
+test "a backup overtakes an older rival at the first point that it saves first" {
+  var race = Race.new(2)
+  race.hear_save(0, 20)
+  race.hear_save(1, 20)
+  expect race.fates() == [:running, :running]
+
+  race.hear_save(1, 40)
+  expect race.fates() == [:lost, :running] and race.coordinator.accepted() == [(0, 1), (20, 1)]
+  race.hear_save(0, 40)
+  expect race.coordinator.accepted() == [(0, 1), (20, 1)]
+}
+
+test "a younger rival is never overtaken, and saves are held while any rival is left" {
+  var race = Race.new(3)
+  race.hear_save(1, 20)
+  race.hear_save(1, 40)
+  expect race.fates() == [:lost, :running, :running] and race.coordinator.accepted() == []
+
+  for point in [20, 40, 60] { race.hear_save(2, point) }
+  expect race.fates() == [:lost, :lost, :running]
+  expect race.coordinator.accepted() == [(0, 2), (20, 2), (40, 2)]
+}
+
+test "one save overtakes each older rival that lacks it, and no other" {
+  var race = Race.new(4)
+  race.hear_save(0, 20)
+  race.hear_save(3, 20)
+  expect race.fates() == [:running, :lost, :lost, :running] and race.coordinator.accepted() == []
+}
+
 // One film that outlasts the test, and short ones that the other workers soon finish.
 fn lopsided_job() -> Job {
   var job = even_job(1)

@@ -31,6 +31,11 @@ pub data Attempt {
 // The frames that its reported effort is for.
 pub fn Attempt.whole_span(self) -> Span { Span { start: @first_frame, end: @span.end } }
 
+// Whether this racer's save of the point has arrived. Saves arrive in order.
+pub fn Attempt.has_saved(self, point: Size) -> Bool {
+  @held_saves.last() is some(save) and save.span.end >= point
+}
+
 // Returns the work that it has reported since its last accepted save, or all of it if it has none.
 pub fn Attempt.unsaved_effort(self, job: Job, setup: Duration) -> Duration {
   if @span.start == @first_frame { return @progress.effort }

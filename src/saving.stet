@@ -11,7 +11,18 @@ fn Coordinator.hear_save(edit self, job: Job, id: Size, save: Output) {
   }
 
   @attempts[id].held_saves.push(save)
+  @overtake(id, save.span.end)
   @accept_held_saves(@attempts[id].piece)
+}
+
+// Each older rival whose save of this point hasn't arrived loses.
+fn Coordinator.overtake(edit self, id: Size, point: Size) {
+  proved require @is_running(id)
+
+  racers = copy @ledger.pieces[@attempts[id].piece].racers
+  for rival in racers {
+    if rival < id and not @attempts[rival].has_saved(point) { @lose(rival) }
+  }
 }
 
 // Does nothing unless just one attempt is left in the race for this piece.
