@@ -2,6 +2,7 @@
 import cli
 import ./job { Job }
 import ./job_file { JobFile }
+import ./saves { Saving }
 import ./trouble { Trouble }
 import ./tuning { Tuning, WorkerCount }
 
@@ -21,11 +22,13 @@ pub data Options {
   give_up_after: Period?,    // the silence that ends an attempt (default: a worker's share)
   budget: Percent = 10,      // the most that backups may waste, as a percentage of the work
   no_splits: Bool,           // never split a range
+  save_every: Period?,       // the work between a worker's saves (default: it never saves)
+  save_cost: Delay?,         // the work that one save takes (default: 0s)
   troubles: TroubleCount?,   // random troubles (default: half of --workers, if the job has none)
   seed: Int = 1,             // chooses the random troubles
   simulate: Bool,            // use a simulated clock and no threads, for a quick run that repeats
   latency: Delay = 100us,    // how long a simulated message takes
-}
+} where save_cost is none or save_every is not none, "--save-cost needs --save-every"
 
 pub Options is cli.Cli { job as "JOB", workers as "-w --workers" }
 
@@ -34,6 +37,10 @@ pub Options is cli.Cli { job as "JOB", workers as "-w --workers" }
 fn Options.share(self, job: Job) -> Duration {
   piece_count = min(job.cuts.size, max(job.films.size, @workers * @pieces))
   (job.work + @setup * piece_count) / @workers
+}
+
+pub fn Options.saving(self) -> Saving? {
+  Saving { interval: try @save_every, cost: @save_cost else 0s }
 }
 
 pub fn Options.tuning(self, job: Job) -> Tuning {

@@ -14,7 +14,7 @@ pub fn describe(job: Job, troubles: [Trouble], run: Coordinator) -> Text {
   sections.push(range_table(job, run))
   if not run.decisions.is_empty() { sections.push(decision_table(job, run)) }
   sections.push(film_table(job, run))
-  sections.push(totals(job, run))
+  sections.push(totals(job, run) + if job.saving is none { "" } else { save_totals(job, run) })
   sections.join("\n")
 }
 
@@ -38,17 +38,23 @@ fn trouble_table(troubles: [Trouble]) -> Text {
 
 fn range_table(job: Job, run: Coordinator) -> Text {
   var rows: List<List<Text>> = [["FILM", "FRAMES", "WORKER", "STARTED", "FINISHED", "AS"]]
-  for output in run.ledger.outputs() {
-    attempt = run.attempts[output.attempt]
-    :won(at) = attempt.fate else panic("accepted output is a winner's")
-    film = film_of(job, output.span)
+  for outputs in run.ledger.outputs().chunks_by(output => output.attempt) {
+    attempt = run.attempts[outputs[0].attempt]
+    span = Span { start: outputs[0].span.start, end: outputs[outputs.size - 1].span.end }
+    (finished_at, label) = if attempt.fate is :won(at) {
+      (at, attempt.origin.name)
+    } else {
+      (attempt.saved_at else panic("accepted output is a winner's or a save"), "saved")
+    }
+
+    film = film_of(job, span)
     rows.push([
       film.name,
-      frames(film, output.span),
+      frames(film, span),
       "{attempt.worker + 1}",
       seconds(attempt.started_at),
-      seconds(at),
-      attempt.origin.name,
+      seconds(finished_at),
+      label,
     ])
   }
 
@@ -90,7 +96,7 @@ fn explain(
   match decision.action {
     :split(helper_attempt, offered, prediction) => {
       helper = run.attempts[helper_attempt]
-      cut = helper.span.start
+      cut = helper.first_frame
       moved = if cut == offered { "" } else { " (moved from {offered - film_start})" }
       what = "split at {cut - film_start}{moved} with worker {helper.worker + 1}"
       (seconds(run.tuning.setup), "{what}, {predicted(prediction)}")
@@ -120,7 +126,10 @@ fn predicted(prediction: Prediction) -> Text {
 
 // A worker that never answered may have done all of its range.
 fn spent_by(job: Job, run: Coordinator, attempt: Attempt) -> Text {
-  if attempt.is_settled { return seconds(attempt.progress.effort) }
+  if attempt.is_settled {
+    return seconds(attempt.unsaved_effort(job, run.tuning.setup))
+  }
+
   "<={seconds(run.tuning.setup + job.work_with_saves(attempt.span))}"
 }
 
@@ -154,6 +163,17 @@ fn totals(job: Job, run: Coordinator) -> Text {
     Backups wasted {waste} of a budget of {seconds(run.budget.limit)}.
 
     """
+}
+
+// A winner's saves kept nothing, since its frames would have been accepted anyway.
+fn save_totals(job: Job, run: Coordinator) -> Text {
+  var kept = 0s
+  for save in run.ledger.saves {
+    if run.attempts[save.attempt].fate is not :won(_) { kept += job.work_in(save.span) }
+  }
+
+  cost = job.saves.cost * run.ledger.saves.size
+  "Saves cost {seconds(cost)}, and kept {seconds(kept)} of work.\n"
 }
 
 fn film_index(job: Job, span: Span) -> Int {
