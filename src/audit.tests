@@ -4,8 +4,9 @@ import ./conversion { convert_frames }
 import ./job { Job, Shot, Span }
 import ./ledger { Output }
 import ./messages { News, Progress }
-import ./replay { Replay }
+import ./replay { Contact, Replay }
 import ./report_audit
+import ./saves { Saving }
 import ./simulation { Sent }
 import ./summary
 import ./trouble { Trouble }
@@ -16,6 +17,7 @@ pub data Case {
   tuning: Tuning,
   troubles: List<Trouble>,
   latency: Duration,
+  saving: Saving? = none,
 }
 
 // An attempt, as its messages show it.
@@ -24,13 +26,16 @@ data Seen {
   promised_cut: Size? = none,
   final_effort: Duration? = none,
   was_told_to_stop: Bool = false,
-  has_lost: Bool = false,  // whether it had a rival when it was told
-  output: Output? = none,
+  has_lost: Bool = false,      // whether it had a rival when it was told
+  outputs: List<Output> = [],  // the saves and the final output that it sent before it was told
+  sent_up_to: Size,            // the first frame that it hasn't sent, whether it was told or not
 }
 
 type Audit {
   setup: Duration,
+  save_cost: Duration,
   frame_costs: List<Duration> = [],
+  save_points: List<Size> = [],
   cuts: Set<Int> = Set(),
   attempts: List<Seen> = [],
   latest_attempts: Map<Int, Int> = Map(),  // by worker
@@ -38,16 +43,22 @@ type Audit {
 
 // Returns the report that the run prints, if it finishes.
 pub fn check_run(case: Case) -> Text? {
-  var job = Job.new(), audit = Audit { setup: case.tuning.setup }
+  var job = Job.new(case.saving)
+  var audit = Audit { setup: case.tuning.setup, save_cost: case.saving?.cost else 0s }
   for index, shots in case.films {
     job.add_film("film{index}", shots)
-    for shot in shots {
-      audit.cuts.add(audit.frame_costs.size)
-      audit.frame_costs.grow_by(shot.frames, shot.frame_cost)
-    }
+    audit.add_film(shots, case.saving)
   }
 
-  var replay = Replay.new(case.tuning, case.latency, audit.frame_costs)
+  var replay = Replay {
+    tuning: case.tuning,
+    latency: case.latency,
+    frame_costs: audit.frame_costs,
+    save_points: audit.save_points,
+    save_cost: case.saving?.cost,
+    workers: List.filled(case.tuning.workers, Contact {}),
+  }
+
   done = simulation.run(job, case.tuning, case.troubles, case.latency, (now, sent) => {
     audit.see(sent)
     replay.see(now, sent)
@@ -55,7 +66,7 @@ pub fn check_run(case: Case) -> Text? {
 
   if has_a_survivor(case) { expect done.ledger.is_complete() }
   audit.check_outputs(done.ledger.outputs(), done.ledger.is_complete())
-  expect audit.most_waste() <= case.tuning.budget
+  expect audit.most_waste(done.ledger.outputs()) <= case.tuning.budget
   if not done.ledger.is_complete() { return none }
 
   replay.finish()
@@ -73,6 +84,20 @@ fn has_a_survivor(case: Case) -> Bool {
   doomed.size < case.tuning.workers
 }
 
+fn Audit.add_film(edit self, shots: [Shot], saving: Saving?) {
+  var unsaved = 0s
+  for shot in shots {
+    if saving is some(rule) and unsaved >= rule.interval {
+      @save_points.push(@frame_costs.size)
+      unsaved = 0s
+    }
+
+    @cuts.add(@frame_costs.size)
+    @frame_costs.grow_by(shot.frames, shot.frame_cost)
+    unsaved += shot.frame_cost * shot.frames
+  }
+}
+
 fn Audit.latest(self, worker: Int) -> edit Seen { @attempts[@latest_attempts[worker]] }
 
 fn Audit.see(edit self, sent: Sent) {
@@ -81,7 +106,7 @@ fn Audit.see(edit self, sent: Sent) {
       :start(attempt, span) => {
         expect attempt == @attempts.size and @cuts.has(span.start)
         @latest_attempts[letter.worker] = attempt
-        @attempts.push(Seen { span })
+        @attempts.push(Seen { span, sent_up_to: span.start })
       }
       :offer(_) => {}
       :confirm => {
@@ -91,8 +116,8 @@ fn Audit.see(edit self, sent: Sent) {
       }
       :withdraw => @latest(letter.worker).promised_cut = none
       :stop => {
-        start = @latest(letter.worker).span.start
-        racers = @attempts.count(seen => seen.span.start == start and not seen.was_told_to_stop)
+        end = @latest(letter.worker).span.end
+        racers = @attempts.count(seen => seen.span.end == end and not seen.was_told_to_stop)
         @latest(letter.worker).was_told_to_stop = true
         @latest(letter.worker).has_lost = racers > 1
       }
@@ -106,6 +131,7 @@ fn Audit.see_news(edit self, worker: Int, news: News) {
   if news is :promised(_, cut) { expect @cuts.has(cut) and progress.frame < cut }
 
   @check_effort(@latest(worker), progress)
+  @check_saving(@latest(worker), news, progress)
   edit seen = @latest(worker)
   expect progress.frame <= (seen.promised_cut else seen.span.end)
   if news is :promised(_, cut) {
@@ -114,7 +140,28 @@ fn Audit.see_news(edit self, worker: Int, news: News) {
   }
 
   if news is :finished(_, _) | :stopped(_) { seen.final_effort = progress.effort }
-  if news is :finished(_, output) { seen.output = output }
+  if news is :saved(_, output) | :finished(_, output) {
+    seen.sent_up_to = output.span.end
+    if not seen.was_told_to_stop { seen.outputs.push(output) }
+  }
+}
+
+// A worker saves at each point inside its range, in order, and sends each save before it reports
+// any later frame in another way. It doesn't save at a cut while it has promised that cut.
+fn Audit.check_saving(self, seen: Seen, news: News, progress: Progress) {
+  limit = seen.promised_cut else seen.span.end
+  next_point = @save_points.first_where(point => seen.sent_up_to < point < limit)
+  if news is :saved(_, output) | :finished(_, output) {
+    expect output.span == Span { start: seen.sent_up_to, end: next_point else seen.span.end }
+    expect (news is :saved(_, _)) == (next_point is not none)
+  }
+
+  point = next_point else return
+  if news is :saved(_, _) {
+    expect progress.effort >= @work(seen.span.start, point) + @save_cost
+  } else {
+    expect progress.frame <= point
+  }
 }
 
 // Waste is counted from these reports, so they mustn't understate the frames that were converted.
@@ -126,7 +173,7 @@ fn Audit.check_effort(self, seen: Seen, progress: Progress) {
 }
 
 fn Audit.work(self, start: Size, end: Size) -> Duration {
-  var work = @setup
+  var work = @setup + @save_cost * @save_points.count(point => start < point < end)
   for cost in @frame_costs[start..end] { work += cost }
   work
 }
@@ -135,7 +182,8 @@ fn Audit.check_outputs(self, outputs: [Output], is_complete: Bool) {
   var uses = List.filled(@frame_costs.size, 0)
   for output in outputs {
     seen = @attempts[output.attempt]
-    expect seen.output == output and seen.span == output.span and not seen.was_told_to_stop
+    expect seen.outputs.has(output) and output.span.end <= seen.span.end
+    expect output.span.end < seen.span.end or not seen.was_told_to_stop
     expect output.checksum == convert_frames(output.span.start, output.span.end)
     for frame in output.span.start..output.span.end { uses[frame] += 1 }
   }
@@ -144,11 +192,14 @@ fn Audit.check_outputs(self, outputs: [Output], is_complete: Bool) {
 }
 
 // A loser that never reported its end may have done all of its range.
-fn Audit.most_waste(self) -> Duration {
+fn Audit.most_waste(self, outputs: [Output]) -> Duration {
   var waste = 0s
-  for seen in @attempts {
+  for id, seen in @attempts {
     if not seen.has_lost { continue }
     waste += seen.final_effort else @work(seen.span.start, seen.span.end)
+    if outputs.last_where(output => output.attempt == id) is some(save) {
+      waste -= @work(seen.span.start, save.span.end) + @save_cost
+    }
   }
 
   waste

@@ -10,7 +10,8 @@ import ./tuning { Tuning }
 // An attempt, as far as the coordinator has heard.
 pub data Heard {
   worker: Size,
-  span: Span,
+  first_frame: Size,
+  span: Span,  // without the frames of its accepted saves
   origin: Origin,
   started_at: Duration,
   effort: Duration = 0s,
@@ -21,11 +22,27 @@ pub data Heard {
   last_promised_cut: Size? = none,  // kept after the answer, which its worker may be waiting for
   fate: Fate = :running,
   charged_loser: Size? = none,  // for a backup, the attempt whose loss is its cost
+  was_told_to_stop: Bool = false,
+  arrived_saves: List<Size> = [],  // their points
+  accepted_saves: Size = 0,
+  saved_at: Duration = 0s,
 }
 
-// A promised cut, when its worker was then predicted to reach it and the end of its range, and
+// Returns the frames of its that have been accepted.
+pub fn Heard.accepted_span(self) -> Span? {
+  end = if @fate is :won(_) { @span.end } else { @span.start }
+  if end > @first_frame { Span { start: @first_frame, end } } else { none }
+}
+
+// A promised cut, its worker's range then, when it was predicted to reach the cut and the end, and
 // every worker's speed as it was then known.
-pub data Promise { cut: Size, reaches_cut: Duration, reaches_end: Duration, speeds: List<F64> }
+pub data Promise {
+  cut: Size,
+  span: Span,
+  reaches_cut: Duration,
+  reaches_end: Duration,
+  speeds: List<F64>,
+}
 
 // The decisions that show in the messages.
 pub type Move =
@@ -49,6 +66,8 @@ pub data Replay {
   tuning: Tuning,
   latency: Duration,
   frame_costs: List<Duration>,
+  save_points: List<Size>,
+  save_cost: Duration?,  // none if saving is off
   workers: List<Contact>,
   attempts: List<Heard> = [],
   on_the_way: Deque<Report> = Deque(),
@@ -56,10 +75,6 @@ pub data Replay {
   confirmed: Size? = none,  // the attempt that the next start takes frames from
   tail_start: Duration? = none,
   now: Duration = 0s,
-}
-
-pub fn Replay.new(tuning: Tuning, latency: Duration, frame_costs: [Duration]) -> Replay {
-  Replay { tuning, latency, frame_costs, workers: List.filled(tuning.workers, Contact {}) }
 }
 
 pub fn Replay.see(edit self, now: Duration, sent: Sent) {
@@ -78,9 +93,12 @@ pub fn Replay.finish(edit self) {
 }
 
 fn Replay.is_over(self) -> Bool {
-  won = @attempts.filter(attempt => attempt.fate is :won(_))
-  won.sum(attempt => attempt.span.end - attempt.span.start) == @frame_costs.size
+  @accepted_frames() == @frame_costs.size
     and @attempts.all(attempt => attempt.has_ended or @is_silent(attempt.worker))
+}
+
+fn Replay.accepted_frames(self) -> Int {
+  @attempts.filter_map(attempt => attempt.accepted_span()).sum(span => span.end - span.start)
 }
 
 fn Replay.next_arrival(self) -> Duration? { (try @on_the_way.first()).sent_at + @latency }
@@ -91,6 +109,7 @@ fn Replay.hear_next_reports(edit self) {
   }
 
   if not @attempts.is_empty() { @check_nothing_was_missed() }
+  expect @attempts.all(attempt => attempt.fate is not :lost or attempt.was_told_to_stop)
 
   @now = @next_arrival() else panic("a report is on its way")
   while @next_arrival() == @now and @on_the_way.pop_front() is some(report) { @hear(report) }
@@ -105,10 +124,9 @@ fn Replay.check_nothing_was_missed(self) {
 
   slowest =
     idle.map(worker => @workers[worker].speed).min_by(speed => speed) else panic("a worker is idle")
-  var frames_in_hand = 0
+  var frames_in_hand = @accepted_frames()
   for id, attempt in @attempts {
     span = attempt.span
-    if attempt.fate is :won(_) { frames_in_hand += span.end - span.start }
     if attempt.fate is not :running { continue }
     racers = @racers(span)
     if racers[0] != id { continue }
@@ -134,7 +152,7 @@ fn Replay.most_waste(self) -> Duration {
   var waste = 0s
   for id, attempt in @attempts {
     if attempt.fate is :lost and attempt.has_ended {
-      waste += attempt.effort
+      waste += @unsaved_effort(attempt)
     } else if attempt.fate is :lost
         or (attempt.fate is :running and @racers(attempt.span)[0] != id) {
       waste += @work(attempt.span)
@@ -144,10 +162,18 @@ fn Replay.most_waste(self) -> Duration {
   waste
 }
 
+// Returns the work that an attempt has reported since its last accepted save.
+pub fn Replay.unsaved_effort(self, attempt: Heard) -> Duration {
+  if attempt.accepted_saves == 0 { return attempt.effort }
+  saved = Span { start: attempt.first_frame, end: attempt.span.start }
+  attempt.effort - @work(saved) - (@save_cost else panic("it has saved"))
+}
+
 fn Replay.begin_tail(edit self) { @tail_start = @tail_start else @now }
 
-fn Replay.record(edit self, laggard: Size, move: Move) {
-  @events.push(Event { at: @now, laggard, span: @attempts[laggard].span, move })
+// The decision was for the range as it stands, unless it's given.
+fn Replay.record(edit self, laggard: Size, move: Move, span: Span? = none) {
+  @events.push(Event { at: @now, laggard, span: span else @attempts[laggard].span, move })
 }
 
 fn Replay.hear(edit self, report: Report) {
@@ -163,11 +189,19 @@ fn Replay.hear(edit self, report: Report) {
   id = @latest_attempt(report.worker)
   @measure(id, report.sent_at, progress)
   match report.news {
-    :idle(_) | :working(_) | :saved(_, _) => {}
+    :idle(_) | :working(_) => {}
+    :saved(_, save) => if @attempts[id].fate is :running { @hear_save(id, save.span.end) }
     :promised(_, cut) => {
       reaches_end = @reaches(id, @attempts[id].span.end)
       speeds = @workers.map(contact => contact.speed)
-      @attempts[id].promise = Promise { cut, reaches_cut: @reaches(id, cut), reaches_end, speeds }
+      @attempts[id].promise = Promise {
+        cut,
+        span: @attempts[id].span,
+        reaches_cut: @reaches(id, cut),
+        reaches_end,
+        speeds,
+      }
+
       @attempts[id].last_promised_cut = cut
     }
     :refused(_) => @record(id, :refusal(@take_offer(id)))
@@ -176,6 +210,29 @@ fn Replay.hear(edit self, report: Report) {
       @attempts[id].has_ended = true
       if @attempts[id].fate is :running { @win(id) }
     }
+  }
+}
+
+fn Replay.hear_save(edit self, id: Size, point: Size) {
+  @attempts[id].arrived_saves.push(point)
+  for rival in @racers(@attempts[id].span) {
+    if rival < id and not @attempts[rival].arrived_saves.has(point) { @lose(rival) }
+  }
+
+  @accept_saves(@attempts[id].span)
+}
+
+// Accepts every save that has arrived from the only attempt at these frames, if there's just one.
+fn Replay.accept_saves(edit self, span: Span) {
+  [id] = @racers(span) else return
+  edit attempt = @attempts[id]
+  if attempt.accepted_saves == attempt.arrived_saves.size { return }
+
+  attempt.accepted_saves = attempt.arrived_saves.size
+  attempt.saved_at = @now
+  attempt.span = Span {
+    start: attempt.arrived_saves[attempt.accepted_saves - 1],
+    end: attempt.span.end,
   }
 }
 
@@ -192,13 +249,14 @@ fn Replay.lose(edit self, id: Size) {
   racers = @racers(@attempts[id].span)
   @attempts[if id == racers[0] { racers[1] } else { id }].charged_loser = id
   @attempts[id].fate = :lost
+  @accept_saves(@attempts[id].span)
 }
 
 // A period in which the worker was at a cut that it had promised isn't counted.
 fn Replay.measure(edit self, id: Size, sent_at: Duration, progress: Progress) {
   was_at_cut = @attempts[id].last_promised_cut is some(cut)
     and @attempts[id].effort
-      <= @work(Span { start: @attempts[id].span.start, end: cut })
+      <= @work(Span { start: @attempts[id].first_frame, end: cut })
       <= progress.effort
   if @attempts[id].reported_at is some(before) and not was_at_cut {
     @blend(@attempts[id].worker, progress.effort - @attempts[id].effort, sent_at - before)
@@ -233,7 +291,8 @@ fn Replay.see_order(edit self, letter: Letter) {
     :confirm => @confirmed = id
     :withdraw => {
       _ = @take_offer(id)
-      @record(id, :withdrawal(@take_promise(id).cut))
+      promise = @take_promise(id)
+      @record(id, :withdrawal(promise.cut), promise.span)
     }
     :stop => @see_stop(id)
   }
@@ -250,7 +309,8 @@ fn Replay.take_promise(edit self, id: Size) -> Promise {
 // A start counts as a backup if any of its frames is being converted, whatever step sent it.
 fn Replay.see_start(edit self, worker: Size, span: Span) {
   earlier = @attempts.filter(attempt => overlap(attempt.span, span))
-  expect @is_idle(worker) and earlier.all(attempt => attempt.fate is not :won(_))
+  accepted = @attempts.filter_map(attempt => attempt.accepted_span())
+  expect @is_idle(worker) and not accepted.any(each => overlap(each, span))
 
   origin: Origin = if @confirmed.take() is some(owner) {
     @see_split(owner, worker, span)
@@ -270,7 +330,7 @@ fn Replay.see_start(edit self, worker: Size, span: Span) {
   expect origin is :split or faster <= @open_offers()
 
   @workers[worker].latest_attempt = @attempts.size
-  @attempts.push(Heard { worker, span, origin, started_at: @now })
+  @attempts.push(Heard { worker, first_frame: span.start, span, origin, started_at: @now })
 }
 
 fn Replay.see_backup(edit self, helper: Size, span: Span) {
@@ -293,12 +353,14 @@ fn Replay.see_split(edit self, owner: Size, helper: Size, rest: Span) {
 
   helped = max(promise.reaches_cut, @fresh_finish(promise.speeds[helper], rest))
   prediction = Prediction { alone: promise.reaches_end, helped }
-  @record(owner, :split(@attempts.size, @take_offer(owner), prediction))
+  @record(owner, :split(@attempts.size, @take_offer(owner), prediction), promise.span)
   @attempts[owner].span = Span { start: whole.start, end: promise.cut }
 }
 
-// An attempt is stopped because a rival has won, or else because it's been silent for too long.
+// An attempt is stopped because a rival has won or overtaken it, or else because it's been silent
+// for too long.
 fn Replay.see_stop(edit self, id: Size) {
+  @attempts[id].was_told_to_stop = true
   attempt = @attempts[id]
   if attempt.fate is :lost { return }
 
@@ -337,10 +399,14 @@ fn Replay.idle_workers(self) -> List<Int> {
   List.filled_by(@workers.size, worker => worker).filter(worker => @is_idle(worker))
 }
 
-// The work of an attempt at this span, with its setup.
+// The work of an attempt at this span, with its setup and its saves.
 pub fn Replay.work(self, span: Span) -> Duration {
   var work = @tuning.setup
   for cost in @frame_costs[span.start..span.end] { work += cost }
+  if @save_cost is some(cost) {
+    work += cost * @save_points.count(point => span.start < point < span.end)
+  }
+
   work
 }
 
@@ -361,6 +427,6 @@ fn Replay.reaches(self, id: Size, end: Size) -> Duration {
     attempt.reported_at else (attempt.started_at + @latency)
   }
 
-  work_left = @work(Span { start: attempt.span.start, end }) - attempt.effort
+  work_left = @work(Span { start: attempt.first_frame, end }) - attempt.effort
   since + time_for(@workers[attempt.worker].speed, work_left)
 }

@@ -7,7 +7,7 @@ import ./replay { Event, Heard, Replay }
 pub fn check(printed: Str, films: [Film], run: Replay) {
   expect rows(printed, "FILM FRAMES WORKER") == range_rows(films, run)
   expect rows(printed, "FILM FRAMES CHECKSUM") == films.map(film_row)
-  expect printed.ends_with("\n\n{finish_line(run)}\n{waste_line(run)}\n")
+  expect printed.ends_with("\n\n{finish_line(run)}\n{waste_line(run)}\n{saves_line(run)}")
 
   // The messages don't say in what order the decisions of one moment were made.
   decisions = rows(printed, "AT WORKER FILM")
@@ -20,7 +20,8 @@ pub fn check(printed: Str, films: [Film], run: Replay) {
 
 // This uses nothing but the report. Each printed time may be half a millisecond out.
 fn check_backups_add_up(printed: Str, decisions: [Text]) {
-  total = printed.lines().last() else panic("a report has lines")
+  total = printed.lines().first_where(line => line.starts_with("Backups wasted"))
+    else panic("a report has its totals")
   waste = milliseconds(total.replace("at most ", ""), 2)
   backups = decisions.filter(row => row.contains("backup on worker"))
   expect (backups.sum(row => milliseconds(row, 4)) - waste).abs() * 2 <= backups.size + 1
@@ -44,11 +45,17 @@ fn milliseconds(row: Str, column: Size) -> Int {
 
 fn range_rows(films: [Film], run: Replay) -> List<Text> {
   var expected = List<Text>()
-  for attempt in run.attempts.sorted_by(each => each.span.start) {
-    :won(at) = attempt.fate else continue
-    times = "{seconds(attempt.started_at)} {seconds(at)}"
-    origin = attempt.origin.name
-    expected.push("{range(films, attempt.span)} {attempt.worker + 1} {times} {origin}")
+  for attempt in run.attempts.sorted_by(each => each.first_frame) {
+    span = attempt.accepted_span() else continue
+    ending = if attempt.fate is :won(at) {
+      "{seconds(at)} {attempt.origin.name}"
+    } else {
+      "{seconds(attempt.saved_at)} saved"
+    }
+
+    expected.push(
+      "{range(films, span)} {attempt.worker + 1} {seconds(attempt.started_at)} {ending}"
+    )
   }
 
   expected
@@ -65,7 +72,7 @@ fn event_row(films: [Film], run: Replay, event: Event) -> Text {
   cost_and_decision = match event.move {
     :split(id, offered, prediction) => {
       helper = run.attempts[id]
-      cut = helper.span.start
+      cut = helper.first_frame
       moved = if cut == offered { "" } else { " (moved from {offered - first})" }
       what = "split at {cut - first}{moved} with worker {helper.worker + 1}"
       "{seconds(run.tuning.setup)} {what}, {predicted(prediction)}"
@@ -98,7 +105,7 @@ fn predicted(prediction: Prediction) -> Text {
 }
 
 fn most_spent(run: Replay, attempt: Heard) -> Duration {
-  if attempt.has_ended { attempt.effort } else { run.work(attempt.span) }
+  if attempt.has_ended { run.unsaved_effort(attempt) } else { run.work(attempt.span) }
 }
 
 fn cost(run: Replay, attempt: Heard) -> Text {
@@ -123,6 +130,20 @@ fn waste_line(run: Replay) -> Text {
   for loser in losers { waste += most_spent(run, loser) }
   bound = if losers.all(loser => loser.has_ended) { "" } else { "at most " }
   "Backups wasted {bound}{seconds(waste)} of a budget of {seconds(run.tuning.budget)}."
+}
+
+fn saves_line(run: Replay) -> Text {
+  save_cost = run.save_cost else return ""
+  var kept = 0s
+  for attempt in run.attempts {
+    if attempt.fate is :won(_) { continue }
+    for frame_cost in run.frame_costs[attempt.first_frame..attempt.span.start] {
+      kept += frame_cost
+    }
+  }
+
+  spent = save_cost * run.attempts.sum(attempt => attempt.accepted_saves)
+  "Saves cost {seconds(spent)}, and kept {seconds(kept)} of work.\n"
 }
 
 fn film_with(films: [Film], span: Span) -> read Film {

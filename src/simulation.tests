@@ -4,6 +4,7 @@ import ./audit
 import ./conversion { convert_frames }
 import ./job { Shot }
 import ./samples { even_job }
+import ./saves { Saving }
 import ./trouble { Ailment }
 
 test "four healthy workers each convert a quarter" {
@@ -75,6 +76,24 @@ fn draw_lurching_case(edit rng: random.Rng) -> audit.Case {
   case
 }
 
+// Saves may come at every cut or hardly at all, and may be free or take longer than a shot.
+fn draw_saving(edit rng: random.Rng) -> Saving {
+  Saving {
+    interval: [1ms, 20ms, 50ms, 150ms][rng.below(4)],
+    cost: [0ms, 1ms, 6ms, 40ms][rng.below(4)],
+  }
+}
+
+fn draw_saving_case(edit rng: random.Rng) -> audit.Case {
+  case = if rng.chance(0.3) { draw_lurching_case(edit rng) } else { draw_case(edit rng) }
+  audit.Case { ..case, saving: draw_saving(edit rng) }
+}
+
+test "the rules hold in any run with saves" (seed: Int) {
+  var rng = random.new(seed)
+  for _ in 0..7 { _ = audit.check_run(draw_saving_case(edit rng)) }
+}
+
 test "the rules hold in any run" (seed: Int) {
   var rng = random.new(seed)
   for _ in 0..5 { _ = audit.check_run(draw_case(edit rng)) }
@@ -83,18 +102,18 @@ test "the rules hold in any run" (seed: Int) {
 
 test "the drawn runs have every kind of decision and ending" {
   var rng = random.new(1), printed = ""
-  for _ in 0..400 {
-    printed.add(audit.check_run(draw_case(edit rng)) else "unfinished")
-  }
-
-  for _ in 0..400 {
-    printed.add(audit.check_run(draw_lurching_case(edit rng)) else "unfinished")
+  saves = each(false, true)
+  for index in 0..800 {
+    var case = if index < 400 { draw_case(edit rng) } else { draw_lurching_case(edit rng) }
+    if saves { case.saving = draw_saving(edit rng) }
+    printed.add(audit.check_run(case) else "unfinished")
   }
 
   splits = ["with worker", "moved from", "refused", "withdrawn"]
   backups = ["it won", "it lost", "it was abandoned", "over the budget", "wouldn't be first"]
   others = ["retry:", "<=", "at most", "unfinished"]
   for words in splits[..] + backups + others { expect printed.contains(words) }
+  expect printed.contains(" saved\n") == saves
 }
 
 // Any list of troubles runs out in the end, so a job that waits for that would still pass the
@@ -121,7 +140,8 @@ test "a job ends while every worker keeps going silent and coming back" (seed: I
     }
   }
 
-  var job = Job.new()
+  case.saving = each(none, draw_saving(edit rng))
+  var job = Job.new(case.saving)
   for shots in case.films { job.add_film("film", shots) }
   done = run(job, case.tuning, case.troubles, case.latency, (_, _) => {})
   expect done.ledger.is_complete() and last_win(done) < 1m
@@ -132,10 +152,12 @@ test "with no troubles nobody is found to lag and no split falls through, howeve
   seed: Int,
 ) {
   var rng = random.new(seed)
+  saves = each(false, true)
   for _ in 0..20 {
     var case = draw_case(edit rng)
     case.troubles.clear()
     case.latency = 1ms * rng.below(100)
+    if saves { case.saving = draw_saving(edit rng) }
     printed = audit.check_run(case) else panic("healthy workers finish")
     for words in ["left alone", "backup on", "retry", "refused", "withdrawn"] {
       expect not printed.contains(words)
@@ -168,7 +190,8 @@ test "troubled runs with no saves print what they always have" {
 // With speeds that never change, predictions should come true. This judges the decisions by what
 // happens, and not by the forecasts that they were made from.
 test "with steady speeds, a backup beats its rivals, and help never makes a job later" (seed: Int) {
-  var rng = random.new(seed), job = Job.new()
+  var rng = random.new(seed)
+  var job = Job.new(each(none, draw_saving(edit rng)))
   workers = rng.between(2, 5)
   for film in 0..workers {
     job.add_film("film {film}", List.filled_by(rng.between(1, 5), _ => {
