@@ -1,5 +1,5 @@
 import ./conversion { convert_frames }
-import ./samples { even_job }
+import ./samples { even_job, every_other_shot }
 
 fn expect_every_frame_once(done: Coordinator, frame_count: Size) {
   var frame = 0
@@ -60,4 +60,38 @@ test "on threads, a backup goes to the idle worker that's fastest by then" {
   ]
   done = run(even_job(1), Tuning { workers: 3, budget: 110ms }, troubles)
   expect done.attempts[done.ledger.outputs()[0].attempt].worker == 2
+}
+
+test "in whatever order the threads run, saves are kept and no frame is accepted twice" {
+  troubles = [
+    Trouble { worker: 0, ailment: :slow(8), start: 300ms, length: none },
+    Trouble { worker: 1, ailment: :mute, start: 300ms, length: 900ms },
+    Trouble { worker: 2, ailment: :frozen, start: 300ms, length: none },
+  ]
+  tuning = Tuning {
+    workers: 5,
+    pieces_per_worker: 1,
+    report_every: 40ms,
+    give_up_after: 600ms,
+    budget: 500ms,
+  }
+
+  job = even_job(30, every_other_shot)
+  done = simulate(only: [], () => run(job, tuning, troubles))
+  var frame = 0
+  for output in done.ledger.outputs() {
+    expect output.span.start == frame and output.checksum == convert_frames(frame, output.span.end)
+    frame = output.span.end
+  }
+
+  expect frame == 300 and done.budget.committed <= 500ms
+}
+
+test "on threads, a retry starts from the last save" {
+  troubles = [Trouble { worker: 0, ailment: :frozen, start: 600ms, length: none }]
+  tuning = Tuning { workers: 2, pieces_per_worker: 1, allows_splits: false }
+  done = run(even_job(16, every_other_shot), tuning, troubles)
+  frozen =
+    done.attempts.first_where(attempt => attempt.worker == 0) else panic("it was given a piece")
+  expect frozen.fate == :abandoned and done.attempts[2].first_frame == frozen.first_frame + 40
 }

@@ -11,6 +11,7 @@ FILENAME == ARGV[1] {
   if ($1 == "film") film = $2
   if ($1 == "shots") for (i = 3; i <= NF; i++) {
     is_cut[film, frames[film] + 0] = 1
+    work_before[film, frames[film] + 0] = work
     frames[film] += $i
     work += $i * ms($2)
   }
@@ -18,7 +19,7 @@ FILENAME == ARGV[1] {
 }
 
 # FILM FRAMES WORKER STARTED FINISHED AS
-/ (planned|split|backup|retry)$/ {
+/ (planned|split|backup|retry|saved)$/ {
   split($2, range, "-")
   need(range[1] == covered[$1] + 0, "each range starts where the last one ended")
   need(($1, range[1]) in is_cut, "each range starts at an allowed cut")
@@ -26,6 +27,7 @@ FILENAME == ARGV[1] {
   winner[$1, range[1]] = $3 " " $4 " " $6
   started[$1, range[1]] = ms($4)
   if ($6 == "backup") backups_used++
+  if ($6 == "saved") kept += work_before[$1, range[2] + 1] - work_before[$1, range[1]]
   next
 }
 
@@ -60,10 +62,13 @@ $6 == "retry:" {
   has_totals = 1
 }
 
+/^Saves cost/ { printed_kept = ms($6) }
+
 END {
   $0 = ""
   for (film in frames) need(covered[film] == frames[film], "the ranges cover " film)
   need(backups_used == backups_won, "each backup that's used has a decision")
+  need(printed_kept == kept, "the work that was kept is that of the saved rows")
   need(has_totals, "the report has its totals")
   exit is_broken
 }

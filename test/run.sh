@@ -44,6 +44,16 @@ check late 110 --workers 2 --report-every 200ms --give-up-after 1500ms
 printed late '^a +0-1999 +2 .* backup$'
 printed late ' 2\.010s  backup on worker 2'
 
+# The same troubles, with saves.
+for seed in 1 2 3; do check film 30 --seed "$seed" --troubles 8 --save-every 20ms --save-cost 1ms; done
+
+# Worker 1 saves the first shot of its film, and freezes half a second into the other.
+{ printf 'film %s\nshots 1ms 200 1000\n' a b; echo 'freeze 1 at 700ms'; } > saving
+check saving 0 --workers 2 --pieces 1 --report-every 200ms --give-up-after 1s --save-every 200ms
+printed saving '^[ab] +0-199 +1 .* saved$'
+printed saving '^[ab] +200-1199 +2 .* retry$'
+printed saving '^Saves cost 0.000s, and kept 0.200s of work'
+
 # Only one worker is left, and it has to take over the others' ranges.
 { cat film; echo 'freeze 1 at 20ms'; echo 'mute 2 at 30ms'; } > deaths
 check deaths 10 --workers 3
