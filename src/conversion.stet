@@ -1,7 +1,8 @@
 // One attempt at a range of frames, as its worker sees it.
-import ./job { Job, Span }
+import ./job { Job, Span, work_grows }
 import ./ledger { Output }
 import ./messages { Progress }
+import ./saves { saves_grow }
 
 pub type Conversion {
   attempt: Size,
@@ -99,6 +100,8 @@ pub fn Conversion.advance(edit self, job: Job, work: Duration) {
 
   @effort += min(work, @work_left(job))
   while @next_save_point(job) is some(point) and @effort >= @effort_through_save(job, point) {
+    invariant @effort.micros() - @setup.micros() <= job.work_between(@span.start, @limit)
+
     @convert_up_to(point)
     @unsent_saves.push_back(@unsaved_output())
     @saved_to = point
@@ -106,11 +109,29 @@ pub fn Conversion.advance(edit self, job: Job, work: Duration) {
   }
 
   since_save = @effort - @effort_through_save(job, @saved_to)
+  proof work_grows(job, @saved_to, @frame + 1)
+  proof saves_grow(job.saves, @saved_to + 1, @frame + 1)
   if since_save <= 0s { return }
 
   // Any work beyond the next save point has gone into its save, which isn't done yet.
   stop = @next_save_point(job) else @limit
   reached = job.frames_within(min(job.work_before(@saved_to) + since_save, job.work_before(stop)))
+  proof work_grows(job, @saved_to, stop)
+  prove reached <= stop by {
+    if reached > stop { work_grows(job, stop, reached) }
+  }
+
+  prove reached >= @saved_to by {
+    if reached < @saved_to { work_grows(job, reached + 1, @saved_to) }
+  }
+
+  prove if reached < stop { job.work_up_to(reached + 1) <= job.work_up_to(stop) } by {
+    work_grows(job, reached + 1, stop)
+  }
+
+  proof work_grows(job, stop, stop + 1)
+  proof saves_grow(job.saves, @saved_to + 1, reached + 1)
+  proof saves_grow(job.saves, @limit, @limit + 1)
   @convert_up_to(reached)
 }
 

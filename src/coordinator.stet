@@ -48,6 +48,7 @@ pub type Coordinator {
   claim @queue_is_unstarted()
   claim every worker in 0..@crew.size { @holds_own_attempt(worker) }
   claim every id in 0..@attempts.size { @is_staked_if_running(id) }
+  claim every id in 0..@attempts.size { @holds_fair_saves(id) }
   // The budget holds exactly what the losers spent or may yet spend, and the stakes of open races.
   claim @budget.limit == @tuning.budget
   claim @budget.committed.micros() == @attempts.sum(attempt => charge(attempt, @job, @tuning.setup))
@@ -55,6 +56,20 @@ pub type Coordinator {
   claim every method {
     @attempts.size >= old @attempts.size
       and every id, was in old @attempts { was.fate is :running or @attempts[id].fate == was.fate }
+  }
+  // Nor is another of its saves accepted, even one that was being held.
+  claim every method {
+    every save in @ledger.saves {
+      (old @ledger).saves.has(save)
+        or save.attempt >= old @attempts.size
+        or (old self).is_running(save.attempt)
+    }
+  }
+  // Only a report brings a save.
+  claim every method except [step, hear, hear_save] {
+    every save: Output {
+      if @has_save(save) { (old self).has_save(save) }
+    }
   }
   // Only a report changes what an attempt is taken to have spent.
   claim every method except [step, hear, note_progress, settle] {
@@ -97,6 +112,7 @@ pub fn Coordinator.step(edit self, job: Job, now: Duration, reports: [Report]) -
   proved require identical(job, @job)
   claim never uses Ledger.split except [Coordinator.hear]
   claim never uses Ledger.accept except [Coordinator.hear]
+  claim never uses Coordinator.hear_save except [Coordinator.hear]
   claim never uses Ledger.enter except [Coordinator.start]
 
   @now = now
@@ -152,6 +168,16 @@ fn Coordinator.hear(edit self, job: Job, report: Report) {
       and (old @crew)[report.worker].attempt is some(id)
       and (old self).is_running(id)
       and piece == (old @attempts)[id].piece
+  }
+
+  // The same goes for a save that it holds or accepts.
+  claim every save: Output {
+    if @has_save(save) and not (old self).has_save(save) {
+      report.news is :saved(_, sent)
+        and save == sent
+        and (old @crew)[report.worker].attempt == save.attempt
+        and (old self).is_running(save.attempt)
+    }
   }
 
   // What an attempt is taken to have spent is what its worker said, and is only final at its end.

@@ -50,6 +50,11 @@ pub spec fn Job.work_between(self, start: Int, end: Int) -> Int {
   @work_up_to(end) - @work_up_to(start) + @saves.work_up_to(end) - @saves.work_up_to(start + 1)
 }
 
+// The same, with any save at `point` itself.
+pub spec fn Job.work_through(self, start: Int, point: Int) -> Int {
+  @work_between(start, point) + @saves.work_up_to(point + 1) - @saves.work_up_to(point)
+}
+
 // A frame costs what the last shot to start by then says. The 1 only saves the lemmas from having
 // to leave out an empty job.
 spec fn Job.frame_cost(self, frame: Int) -> Int {
@@ -122,11 +127,15 @@ pub fn Job.work_in(self, span: Span) -> Duration {
 
 // Returns the work of a span's frames, and of the saves strictly inside it.
 pub fn Job.work_with_saves(self, span: Span) -> Duration {
+  claim result.micros() == @work_between(span.start, span.end)
+
   @work_in(span) + @saves.work_before(span.end) - @saves.work_before(span.start + 1)
 }
 
 // Returns the work from `start` until the save at `point` is done.
 pub fn Job.work_through_save(self, start: Size, point: Size) -> Duration {
+  claim result.micros() == @work_through(start, point)
+
   @work_before(point)
     - @work_before(start)
     + @saves.work_before(point + 1)

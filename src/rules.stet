@@ -27,6 +27,18 @@ spec fn Coordinator.attempts_agree_with(self, piece_id: Int) -> Bool {
     }
 }
 
+// The saves that are held for an attempt are its own, and end at allowed cuts.
+spec fn Coordinator.holds_fair_saves(self, id: Int) -> Bool {
+  attempt = @attempts.get(id) else return false
+  every save in attempt.held_saves { save.attempt == id and @job.cuts.has(save.span.end) }
+}
+
+// Whether this save is accepted, or is held and so may yet be.
+spec fn Coordinator.has_save(self, save: Output) -> Bool {
+  @ledger.saves.has(save)
+    or (save.attempt < @attempts.size and @attempts[save.attempt].held_saves.has(save))
+}
+
 spec fn Coordinator.is_queued(self, piece: Int) -> Bool {
   @queue.items().any(waiting => waiting.piece == piece)
 }
@@ -63,10 +75,8 @@ spec fn whole_work(span: Span, job: Job, setup: Duration) -> Int {
 
 // What an attempt had spent when it finished the last of its saves that was accepted.
 spec fn saved_work(attempt: Attempt, job: Job, setup: Duration) -> Int {
-  (first, point) = (attempt.first_frame, attempt.span.start)
-  if point == first { return 0 }
-  frames = job.work_up_to(point) - job.work_up_to(first)
-  setup.micros() + frames + job.saves.work_up_to(point + 1) - job.saves.work_up_to(first + 1)
+  if attempt.span.start == attempt.first_frame { return 0 }
+  setup.micros() + job.work_through(attempt.first_frame, attempt.span.start)
 }
 
 // A loser that hasn't reported its end may do all of its range.
@@ -105,10 +115,24 @@ pub proof fn only_racers_overlap(run: Coordinator, a: Size, b: Size, frame: Int)
   prove run.ledger.pieces.count(piece => piece.span.has(frame)) <= 1
 }
 
-pub proof fn only_winners_are_used(run: Coordinator) {
+pub proof fn only_winners_and_saves_are_used(run: Coordinator) {
   claim every output in run.ledger.outputs() {
-    output.attempt < run.attempts.size and run.attempts[output.attempt].fate is :won(_)
+    run.ledger.saves.has(output)
+      or (output.attempt < run.attempts.size and run.attempts[output.attempt].fate is :won(_))
   }
+}
+
+// An attempt is only ever started on its piece's frames, so none that's accepted is handed out
+// again.
+pub proof fn accepted_frames_are_not_in_hand(run: Coordinator, id: Size, frame: Int) {
+  require run.is_running(id), run.attempts[id].span.has(frame)
+  claim every output in run.ledger.outputs() { not output.span.has(frame) }
+
+  prove run.ledger.pieces[run.attempts[id].piece].span.has(frame)
+  prove run.ledger.pieces.count(piece => piece.span.has(frame)) == 1
+  prove run.ledger.saves.count(save => save.span.has(frame)) == 0
+  prove every save in run.ledger.saves { not save.span.has(frame) }
+  prove every piece in run.ledger.pieces { piece.accepted is none or not piece.span.has(frame) }
 }
 
 pub proof fn waste_is_within_budget(run: Coordinator) {

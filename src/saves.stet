@@ -41,6 +41,14 @@ pub fn SavePoints.work_before(self, end: Int) -> Duration {
 pub fn SavePoints.first_between(self, after: Int, before: Int) -> Size? {
   claim if result is some(point) { after < point < before }
 
+  // It misses no save's work.
+  claim if after < before { @work_up_to(result else before) == @work_up_to(after + 1) }
+
   next = try @points.get(@points.partition_point(point => point <= after))
   if next < before { next } else { none }
+}
+
+pub proof fn saves_grow(saves: SavePoints, start: Int, end: Int) {
+  require start <= end
+  claim saves.work_up_to(start) <= saves.work_up_to(end)
 }

@@ -4,6 +4,11 @@ part of coordinator
 
 fn Coordinator.hear_save(edit self, job: Job, id: Size, save: Output) {
   proved require identical(job, @job)
+  claim every other: Output {
+    if @has_save(other) and not (old self).has_save(other) {
+      other == save and save.attempt == id and (old self).is_running(id)
+    }
+  }
 
   if @attempts[id].fate is not :running { return }
   if save.attempt != id or not job.is_cut(save.span.end) {
