@@ -49,6 +49,10 @@ pub type Coordinator {
   claim every worker in 0..@crew.size { @holds_own_attempt(worker) }
   claim every id in 0..@attempts.size { @is_staked_if_running(id) }
   claim every id in 0..@attempts.size { @holds_fair_saves(id) }
+  claim every id in 0..@attempts.size { @starts_after_own_save(id) }
+  claim every method {
+    every id, was in old @attempts { @attempts.get(id)?.first_frame == was.first_frame }
+  }
   // The budget holds exactly what the losers spent or may yet spend, and the stakes of open races.
   claim @budget.limit == @tuning.budget
   claim @budget.committed.micros() == @attempts.sum(attempt => charge(attempt, @job, @tuning.setup))

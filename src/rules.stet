@@ -33,6 +33,13 @@ spec fn Coordinator.holds_fair_saves(self, id: Int) -> Bool {
   every save in attempt.held_saves { save.attempt == id and @job.cuts.has(save.span.end) }
 }
 
+// An attempt's range starts at its first frame, or else where an accepted save of its own ends.
+spec fn Coordinator.starts_after_own_save(self, id: Int) -> Bool {
+  attempt = @attempts.get(id) else return false
+  attempt.span.start == attempt.first_frame
+    or @ledger.saves.any(save => save.attempt == id and save.span.end == attempt.span.start)
+}
+
 // Whether this save is accepted, or is held and so may yet be.
 spec fn Coordinator.has_save(self, save: Output) -> Bool {
   @ledger.saves.has(save)
