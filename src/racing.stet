@@ -36,7 +36,6 @@ fn Coordinator.stop_rivals(edit self, id: Size) {
   piece = @attempts[id].piece
   racers = copy @ledger.pieces[piece].racers
   for place, rival in racers {
-    invariant @is_running(id) and @attempts[id].piece == piece
     invariant every later in place..racers.size {
       @is_running(racers[later]) and @attempts[racers[later]].piece == piece
     }

@@ -135,11 +135,7 @@ pub proof fn accepted_frames_are_not_in_hand(run: Coordinator, id: Size, frame: 
   require run.is_running(id), run.attempts[id].span.has(frame)
   claim every output in run.ledger.outputs() { not output.span.has(frame) }
 
-  prove run.ledger.pieces[run.attempts[id].piece].span.has(frame)
   prove run.ledger.pieces.count(piece => piece.span.has(frame)) == 1
-  prove run.ledger.saves.count(save => save.span.has(frame)) == 0
-  prove every save in run.ledger.saves { not save.span.has(frame) }
-  prove every piece in run.ledger.pieces { piece.accepted is none or not piece.span.has(frame) }
 }
 
 pub proof fn waste_is_within_budget(run: Coordinator) {
