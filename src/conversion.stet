@@ -108,14 +108,19 @@ pub fn Conversion.advance(edit self, job: Job, work: Duration) {
     @checksum = 0
   }
 
-  since_save = @effort - @effort_through_save(job, @saved_to)
+  has_saved = @saved_to > @span.start
+  since_save = @effort - if has_saved { @effort_through_save(job, @saved_to) } else { @setup }
   proof work_grows(job, @saved_to, @frame + 1)
   proof saves_grow(job.saves, @saved_to + 1, @frame + 1)
   if since_save <= 0s { return }
 
   // Any work beyond the next save point has gone into its save, which isn't done yet.
-  stop = @next_save_point(job) else @limit
-  reached = job.frames_within(min(job.work_before(@saved_to) + since_save, job.work_before(stop)))
+  var position = job.work_before(@saved_to) + since_save
+  next_point = @next_save_point(job)
+  if next_point is some(point) { position = min(position, job.work_before(point)) }
+  reached = job.frames_within(position)
+
+  spec stop = next_point else @limit
   proof work_grows(job, @saved_to, stop)
   prove reached <= stop by {
     if reached > stop { work_grows(job, stop, reached) }
