@@ -9,6 +9,7 @@ or leaves it alone. Then it prints who finished each range, and what each decisi
     tmp/main examples/festival.job               # on threads, in about 3 seconds
     tmp/main examples/festival.job --simulate    # on a simulated clock: quick, and repeatable
     tmp/main examples/festival.job --simulate --no-splits --budget 0    # no splits or backups
+    tmp/main examples/festival.job --simulate --save-every 100ms        # workers save as they go
     tmp/main --help
 
 The second run's output includes these lines. The third takes 7.509s, with a tail of 4.841s.
@@ -68,27 +69,74 @@ million frames on 255 workers takes under a second and 50 MB. A simulation still
 sends every report, so it takes minutes if there are billions of reports, as when 254 idle workers
 wait for one that's slow by 1000. A longer `--report-every` makes that quick.
 
+## Saving
+
+With `--save-every TIME`, workers save the shots that they've finished, so that a retry, a split or
+a backup is only for what's left. A film's *save points* are fixed: each is the first cut with at
+least that much work since the film's start, or since the point before. A worker saves at each one
+inside its range. That takes `--save-cost` of work (0s by default), and it then sends the save.
+
+- A save from a range's only attempt is accepted at once, and its frames are finished for good.
+- In a race, saves are held until one attempt is left. That one's are accepted, and the losers' are
+  dropped. A racer that saves a point before an older rival does has *overtaken* it, and the rival
+  loses at once. So a race can end early, and its backup can then be split.
+- An attempt that loses or is given up only costs what it did since its last accepted save. The
+  frames that it had saved get a row of their own, whose AS is `saved`, and whose FINISHED is when
+  the last of those saves was accepted. Any later save of its is ignored.
+- Predictions, and what a backup reserves, include the saves that are still to be made.
+
+The report then ends with a line like `Saves cost 1.500s, and kept 4.000s of work.` The first figure
+is for all the accepted saves, and the second is the work in the `saved` rows.
+
+### Choosing `--save-every`
+
+Start at about 50 times `--save-cost`, so that saves add about 2% to a run with no troubles. Keep it
+to a quarter of a planned piece or less if you can, since a piece with no save point inside it gains
+nothing. If saves are free, save often, though there's little more to gain below a tenth of a piece.
+
+This is the mean finish over seeds 0 to 299, for one film of 1,400 shots and 24 hours of work. On
+the default 8 workers, a piece is 45 minutes. With no saves it's 15,057s. Each row's best is in bold.
+
+| `--save-cost` | every cut | 2m | 5m | 10m | 20m | 1h |
+|-|-:|-:|-:|-:|-:|-:|
+| 0s | **13,959s** | 13,977s | 14,008s | 14,069s | 14,230s | 14,768s |
+| 1s | 14,202s | 14,070s | **14,051s** | 14,092s | 14,238s | 14,799s |
+| 10s | 16,374s | 14,937s | 14,449s | **14,303s** | 14,343s | 14,809s |
+| 1m | 27,079s | 19,431s | 16,606s | 15,474s | 14,951s | **14,925s** |
+
+Saving too seldom only loses the gain, but saving too often can be far worse than not saving. With
+1s saves every 5m, the backups' mean waste falls from 3.2% of the work to 1.8%, and the worst finish
+from 21,783s to 18,398s. On the example, 2ms saves every 100ms take the mean finish from 2.97s to
+2.84s, while 20ms saves gain next to nothing at any interval.
+
+Each save is one more report to simulate. The 2,000 films above take 2s with a save every minute,
+and 14s and 140 MB with one at each of their million cuts.
+
 ## How sure it is
 
 **Proved** of the coordinator, whatever reports it's given:
 - Once the job is complete, the accepted outputs have every frame exactly once.
-- Only a winner's output is accepted, for exactly its range, and it's never replaced. It's what
-  that attempt's own worker sent. An attempt that has lost or been abandoned never wins.
+- All that's accepted is a winner's output, for exactly the rest of its range, or a save from a
+  range's only running attempt, for the first frames of that range. It's what that attempt's own
+  worker sent, and it's never replaced. No accepted frame is in any running attempt's range.
+- Once an attempt has lost or been abandoned, it never wins, and no more of its saves are accepted,
+  held or not.
 - Every range starts at an allowed cut. After planning, a range is only split at the cut that its
   own worker has just promised. (That this cut is allowed, and beyond the progress reported with it,
-  is checked on every promise.)
+  is checked on every promise. That a save ends at an allowed cut is checked on every save.)
 - A worker is only started on frames that another attempt may still win if it's predicted to finish
-  that whole range before every such attempt. This takes the estimates of speeds, latency and
-  finishing times as given.
-- What the losers reported spending never adds up to more than the budget, even counting the whole
-  range of each one that hasn't reported its end. Once the job is complete, the coordinator's total
+  that whole range, saves included, before every such attempt. This takes the estimates of speeds,
+  latency and finishing times as given.
+- What the losers reported spending, less the work up to each one's last accepted save, never adds
+  up to more than the budget. That's so even counting a setup and all the frames and saves that were
+  left, for each one that hasn't reported its end. Once the job is complete, the coordinator's total
   of the waste is exactly that sum.
 
 **Proved** of a worker, whatever orders it's given:
 - A cut that it promises is an allowed one, and is beyond its progress.
 - It doesn't pass that cut, unless the split is withdrawn or it's given another offer or range.
-- It never reports more work than its setup and its frames take, up to the end of its range or to a
-  cut that it has promised.
+- It never reports more work than its setup, its frames and its saves take, up to the end of its
+  range or to a cut that it has promised.
 
 The two are proved separately, and for calls that don't panic. That each message arrives unchanged
 and in order, so that both sides agree on a worker's range, is only tested.
@@ -97,25 +145,28 @@ and in order, so that both sides agree on a worker's range, is only tested.
 starts. That none is cut too short or outlasts its own length, and printing them, are only tested.
 
 **Checked as it runs:** each promise, as above; that a winner's output is for exactly its attempt
-and its range; that a worker only ends an attempt when it has finished or been stopped; and that a
-loser never reports more work than was reserved for it.
+and its range; that a save is for its own attempt, and follows on from the one before; that a worker
+only ends an attempt when it has finished or been stopped; and that a loser never reports more work
+than was reserved for it.
 
-**Only tested:** that splits and backups happen when they should; the estimates; that a worker
-doesn't understate its work, and has really converted the frames that its output names; that no
-range crosses from one film into the next; that the job ends while one worker answers; the threads;
-and reading the job and the options, and printing the report.
-- Generated runs with deaths and slow, crossing messages are audited from their messages alone
-  (src/audit.tests). A separate model of the estimates judges each backup, and checks that none is
-  missed while a worker is free, and that backups and queued pieces go to the fastest free worker
-  (src/replay.tests). The printed ranges, decisions, costs and totals have to match the messages,
-  and the backups' costs have to add up to the waste (src/report_audit.tests). The reasons for
-  leaving a worker alone don't show in the messages, so they're only tested on examples.
+**Only tested:** that splits and backups happen when they should; where the save points are; that
+saves are made, accepted and overtake when they should; the estimates; that a worker doesn't
+understate its work, and has really converted the frames that its output names; that no range
+crosses from one film into the next; that the job ends while one worker answers; the threads; and
+reading the job and the options, and printing the report.
+- Generated runs with deaths and slow, crossing messages, with saves and without, are audited from
+  their messages alone (src/audit.tests). A separate model of the saves and the estimates judges
+  each backup, and checks that none is missed while a worker is free, and that backups and queued
+  pieces go to the fastest free worker (src/replay.tests). The printed ranges, decisions, costs and
+  totals have to match the messages, and the backups' costs have to add up to the waste
+  (src/report_audit.tests). The reasons for leaving a worker alone don't show in the messages, so
+  they're only tested on examples.
 - Generated lists of troubles are read back as printed, and have to name just what's wrong with each
   worker in each second (src/summary.tests).
 - Other generated runs are judged by what happens, with fast and slow messages
   (src/simulation.tests). With steady speeds a backup beats its rivals, and help never makes a job
   later. With no troubles nobody is found to lag. A job ends even while every worker keeps going
-  silent.
+  silent. Checksums pin what 1,600 runs with no saves print.
 - After any troubles and then twenty report periods at one speed, an idle worker's estimate is within
   1% of full speed of the truth, on threads and in a simulation (src/coordinator.tests).
 - The scripts in test/ run the built program on real threads, and simulated at the size above. They
