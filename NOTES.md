@@ -1,7 +1,11 @@
 # Notes
 
 ## Open questions about the spec
-None.
+- What should happen to queued work once every worker is drained or silent for good? The ticket for
+  drains gives a drained worker nothing new, so the job would never end, though that worker keeps
+  answering. That breaks rule 6, which the ticket doesn't name. So for now, in just that case, queued
+  pieces and retries go to the drained workers, and their FREE is later. The other choice is to fail
+  the job, which would need an exception to rule 6.
 
 ## Rules that must always hold
 1. Every frame of every film is accepted exactly once, from output that its worker really sent, and
@@ -11,13 +15,17 @@ None.
 3. A range is only split at an allowed cut that its worker hadn't reached when it agreed to it.
 4. A backup only starts if it's predicted to finish before every attempt that it races.
 5. Races never waste more than the budget, even if a loser works on unheard.
-6. The job finishes as long as one worker keeps answering.
+6. The job finishes as long as one worker keeps answering, even a drained one.
 7. An idle worker that has answered at one steady speed for twenty report periods is judged at that
    speed, to within 1% of full speed, whatever happened to it before.
 8. Idle workers' timings change nothing that a simulated run with no troubles prints.
 9. The list of troubles says what really happens to each worker, so no two of a worker's troubles
    overlap, apart from rounding.
 10. Without `--save-every`, saving changes nothing that a simulated run prints.
+11. From the instant of its drain, a worker is given no split or backup. Nor is it given a queued
+    piece or a retry, unless every worker is drained or silent for good.
+12. A drain never stops an attempt or throws its work away.
+13. Without a `drain` line, draining changes nothing that a simulated run prints.
 
 ## Other rules
 - Queued pieces go to the fastest idle workers: retries first, and then the largest. Help starts once
@@ -65,6 +73,11 @@ None.
   Of those that start together, the last one given takes effect, and the others are listed as 0.000s.
   The job's end shortens none. Random ones are given after the file's, start within the first share,
   and always pass.
+- Queued work waits for an undrained worker whose silence will end, however long that takes. Which
+  silences are for good is known from the troubles, as it is for exit code 1, and decides nothing else.
+- A drain goes by when an order is sent, so one that was sent just before it is still carried out.
+- A drain that comes after the job's end still has its row. The run waits neither for a drain, nor
+  for a silent worker's FREE to be known.
 - Times are rounded down to the microsecond, so a frame that costs `1.9us` costs 1us.
 - So that times fit in their numbers, a job has at most ten years of work, counting one save at each
   save point, and names no longer time. There are at most 255 workers, since the runtime starts at
