@@ -30,7 +30,7 @@ pub type Coordinator {
   pub readonly budget: Budget,
   pub readonly attempts: List<Attempt> = [],
   pub readonly decisions: List<Decision> = [],
-  pub readonly tail_start: Duration? = none,  // when a worker first had nothing to do
+  pub readonly tail_start: Duration? = none,  // when a free worker first had nothing to do
   crew: List<Member>,
   queue: Deque<Waiting>,
   longer_silences: Map<Size, Duration> = Map(),  // by piece, in place of `give_up_after`
@@ -140,12 +140,18 @@ fn Coordinator.is_idle(self, worker: Size) -> Bool {
   @crew[worker].attempt is none and not @is_silent(@crew[worker])
 }
 
+fn Coordinator.is_drained(self, worker: Size) -> Bool {
+  @tuning.drains.get(worker) is some(drained_at) and drained_at <= @now
+}
+
+fn Coordinator.is_free(self, worker: Size) -> Bool { @is_idle(worker) and not @is_drained(worker) }
+
 // Returns the workers that can be given something to do, with the best choice last.
 fn Coordinator.free_workers(self) -> List<Size> {
   kept = @kept_helpers()
   var free = List<Size>()
   for worker in reverse 0..@crew.size {
-    if @is_idle(worker) and not kept.has(worker) { free.push(worker) }
+    if @is_free(worker) and not kept.has(worker) { free.push(worker) }
   }
 
   // Positive floats are in the same order as their bits, which are quicker to sort.

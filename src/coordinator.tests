@@ -217,6 +217,41 @@ test "a loser's output is refused when it comes after the winner's" {
   expect done.winners()[0] == (0, 1, :backup)
 }
 
+fn draining(tuning: Tuning, drains: [(Size, Duration)]) -> Tuning {
+  Tuning { ..tuning, drains: Map.of_pairs(drains) }
+}
+
+test "a drained worker finishes its attempt, and gets no piece from the instant of its drain" {
+  // Each worker's first piece is done at 110ms.
+  tuning = Tuning { ..pair, pieces_per_worker: 2 }
+  done = run(4, draining(tuning, [(0, each(1us, 110ms))]), [])
+  expect done.winners()
+    == [(0, 0, :planned), (10, 1, :planned), (20, 1, :planned), (30, 1, :planned)]
+
+  later = run(4, draining(tuning, [(0, 110ms + 1us)]), [])
+  expect later.attempts == run(4, tuning, []).attempts
+}
+
+test "a drained worker gives no help, starts no tail, and leaves nobody alone" {
+  done = run(each(2, 20), draining(racing_pair, [(1, 50ms)]), [trouble(0, :slow(10), 0s)])
+  expect done.decisions == [] and done.attempts.size == 2
+  expect done.attempts[0].fate is :won(end) and done.tail_start == end
+}
+
+test "a drained worker's range is split, raced or retried like any other" {
+  (shot_count, tuning, ailment) =
+    each((20, pair, Ailment.slow(4)), (2, racing_pair, Ailment.slow(10)), (2, pair, Ailment.frozen))
+  troubles = [trouble(0, ailment, 5ms)]
+  done = run(shot_count, draining(tuning, [(0, 1ms)]), troubles)
+  expect done.attempts.size == 3 and done.attempts == run(shot_count, tuning, troubles).attempts
+}
+
+test "a split is withdrawn if its helper is drained by the time of the promise" {
+  troubles = [trouble(0, :slow(4), 0s), trouble(0, :mute, 1005ms, 100ms)]
+  expect run(20, draining(pair, [(1, 1105ms)]), troubles).interventions() == [:split_withdrawn(40)]
+  expect run(20, draining(pair, [(1, 1105ms + 1us)]), troubles).winners()[1] == (40, 1, :split)
+}
+
 // With this, an attempt's saves are done after 240ms, 470ms and 700ms of work.
 fn run_saving(shot_count: Size, tuning: Tuning, troubles: [Trouble]) -> Coordinator {
   simulation.run(even_job(shot_count, every_other_shot), tuning, troubles, 0s, (_, _) => {})

@@ -7,7 +7,7 @@ import ./tuning { Tuning }
 // The moment of a decision, the speed of the worker that could help, and how long a message takes.
 pub data Situation {
   job: read Job,
-  tuning: Tuning,
+  tuning: read Tuning,
   now: Duration,
   helper: Speed,
   latency: Duration = 0s,

@@ -12,7 +12,8 @@ pub data Tuning {
   report_every: Duration = 10ms,
   give_up_after: Duration = 1s,  // the silence after which an attempt is abandoned
   allows_splits: Bool = true,
-  budget: Duration = 0s,  // the most work that races may waste
+  budget: Duration = 0s,                // the most work that races may waste
+  drains: Map<Size, Duration> = Map(),  // by worker, when it stops counting as free
 } where pieces_per_worker > 0 and 0s <= setup <= ten_years and report_every > 0s
 
 // How long a worker can go unheard before it counts as silent.
