@@ -34,6 +34,7 @@ pub type Coordinator {
   crew: List<Member>,
   queue: Deque<Waiting>,
   longer_silences: Map<Size, Duration> = Map(),  // by piece, in place of `give_up_after`
+  departed: Set<Size> = Set(),                   // the workers that are silent for good
   outbox: List<Letter> = [],
   now: Duration = 0s,
   latency: Duration = 0s,            // how long the latest report took to arrive
@@ -127,6 +128,9 @@ pub fn Coordinator.step(edit self, job: Job, now: Duration, reports: [Report]) -
   replace(edit @outbox, [])
 }
 
+// Notes that a worker is silent for good, which reports can't tell from a long silence.
+pub fn Coordinator.note_departure(edit self, worker: Size) { @departed.add(worker) }
+
 // Whether every frame is accepted, and every worker that's answering has reported what it spent.
 pub fn Coordinator.is_done(self) -> Bool {
   @ledger.is_complete() and @crew.all(member => member.attempt is none or @is_silent(member))
@@ -144,14 +148,21 @@ fn Coordinator.is_drained(self, worker: Size) -> Bool {
   @tuning.drains.get(worker) is some(drained_at) and drained_at <= @now
 }
 
-fn Coordinator.is_free(self, worker: Size) -> Bool { @is_idle(worker) and not @is_drained(worker) }
+fn Coordinator.has_only_drained_workers(self) -> Bool {
+  for worker in 0..@crew.size {
+    if not @is_drained(worker) and not @departed.has(worker) { return false }
+  }
+
+  true
+}
 
 // Returns the workers that can be given something to do, with the best choice last.
-fn Coordinator.free_workers(self) -> List<Size> {
+fn Coordinator.free_workers(self, including_drained: Bool = false) -> List<Size> {
   kept = @kept_helpers()
   var free = List<Size>()
   for worker in reverse 0..@crew.size {
-    if @is_free(worker) and not kept.has(worker) { free.push(worker) }
+    if not @is_idle(worker) or kept.has(worker) { continue }
+    if including_drained or not @is_drained(worker) { free.push(worker) }
   }
 
   // Positive floats are in the same order as their bits, which are quicker to sort.
@@ -319,7 +330,9 @@ fn Coordinator.hand_out_queue(edit self, job: Job) {
   proved require identical(job, @job)
 
   if @queue.is_empty() { return }
-  for worker in reverse @free_workers() {
+
+  // The job has to finish as long as one worker answers, even if that one is drained.
+  for worker in reverse @free_workers(including_drained: @has_only_drained_workers()) {
     waiting = @queue.pop_front() else return
     _ = @start(job, worker, waiting.piece, waiting.origin)
   }

@@ -252,6 +252,27 @@ test "a split is withdrawn if its helper is drained by the time of the promise" 
   expect run(20, draining(pair, [(1, 1105ms + 1us)]), troubles).winners()[1] == (40, 1, :split)
 }
 
+test "when every worker is drained they still finish the queue, but give no help" {
+  tuning = Tuning { ..pair, pieces_per_worker: 2, budget: 1h }
+  done = run(8, draining(tuning, [(0, 0s), (1, 0s)]), [trouble(0, :slow(10), 0s)])
+  expect done.attempts.map(attempt => attempt.worker) == [0, 1, 1, 1]
+  expect done.ledger.is_complete() and done.decisions == [] and done.tail_start is none
+}
+
+test "a retry goes to a drained worker if the other is silent for good, and otherwise waits" {
+  tuning = draining(pair, [(1, 50ms)])
+  expect run(2, tuning, [trouble(0, :frozen, 55ms)]).winners()[0] == (0, 1, :retry)
+  expect run(2, tuning, [trouble(0, :frozen, 55ms, 1m)]).winners()[0] == (0, 0, :retry)
+
+  ended_by_another = [trouble(0, :frozen, 55ms), trouble(0, :slow(2), 1m)]
+  expect run(2, tuning, ended_by_another).winners()[0] == (0, 0, :retry)
+}
+
+test "a retry stops waiting for a silent worker once that's drained too" {
+  done = run(2, draining(pair, [(0, 5s), (1, 50ms)]), [trouble(0, :frozen, 55ms, 1m)])
+  expect done.winners()[0] == (0, 1, :retry) and done.attempts[2].started_at == 5s
+}
+
 // With this, an attempt's saves are done after 240ms, 470ms and 700ms of work.
 fn run_saving(shot_count: Size, tuning: Tuning, troubles: [Trouble]) -> Coordinator {
   simulation.run(even_job(shot_count, every_other_shot), tuning, troubles, 0s, (_, _) => {})

@@ -52,6 +52,7 @@ pub fn run(
       if (next_steps[id] else continue) > now { continue }
       workers[id].step(job, now, edit reports)
       next_steps[id] = workers[id].next_step(job)
+      if next_steps[id] is none { coordinator.note_departure(id) }
     }
 
     for report in reports {

@@ -46,7 +46,8 @@ fn Coordinator.hear_promise(edit self, job: Job, worker: Size, progress: Progres
   @crew[worker].waits_at = @price(job, Span { start: @attempts[id].first_frame, end: cut })
   split = @situation(job, offer.helper).split_at(@outlook(id), cut)
   is_sole_racer = @attempts[id].fate is :running and not @is_raced(id)
-  if is_sole_racer and @is_free(offer.helper) and split is some(agreed) {
+  is_helper_free = @is_idle(offer.helper) and not @is_drained(offer.helper)
+  if is_sole_racer and is_helper_free and split is some(agreed) {
     @confirm_split(job, id, offer, agreed)
   } else {
     @send(worker, :withdraw)

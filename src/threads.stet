@@ -18,6 +18,7 @@ locked port Mail = Mailboxes {
   has_reports,
   take_reports,
   leave,
+  take_departures,
   close,
   outcome,
 }
@@ -26,6 +27,7 @@ type Mailboxes {
   orders: List<List<Order>>,  // for each worker
   reports: List<Report> = [],
   present: Size,                 // how many workers may still report
+  departures: List<Size> = [],   // the workers that have left since the coordinator last asked
   outcome: Coordinator? = none,  // set when the run is over
 }
 
@@ -51,7 +53,12 @@ fn Mailboxes.take_reports(edit self) -> List<Report>? {
   if @present == 0 and @reports.is_empty() { none } else { replace(edit @reports, []) }
 }
 
-fn Mailboxes.leave(edit self) { @present -= 1 }
+fn Mailboxes.leave(edit self, worker: Size) {
+  @present -= 1
+  @departures.push(worker)
+}
+
+fn Mailboxes.take_departures(edit self) -> List<Size> { replace(edit @departures, []) }
 
 fn Mailboxes.close(edit self, take coordinator: Coordinator) { @outcome = coordinator }
 
@@ -91,6 +98,7 @@ fn coordinate(job: Job, take coordinator: Coordinator, shared: Shared) {
   while not coordinator.is_done() {
     if not shared.reported.wait_until(forever, () => Mail.has_reports()) { break }
     reports = Mail.take_reports() else break
+    for worker in Mail.take_departures() { coordinator.note_departure(worker) }
     letters = coordinator.step(job, shared.now(), reports)
     if not letters.is_empty() { Mail.send_orders(letters) }
     for letter in letters { shared.ordered[letter.worker].wake_all() }
@@ -116,6 +124,6 @@ fn work(job: Job, take worker: Worker, shared: Shared) {
     _ = shared.ordered[id].wait_until(next_step - shared.now(), () => Mail.has_orders(id))
   }
 
-  Mail.leave()
+  Mail.leave(id)
   shared.reported.wake_all()
 }

@@ -95,3 +95,18 @@ test "on threads, a retry starts from the last save" {
     done.attempts.first_where(attempt => attempt.worker == 0) else panic("it was given a piece")
   expect frozen.fate == :abandoned and done.attempts[2].first_frame == frozen.first_frame + 40
 }
+
+test "in whatever order the threads run, a drained worker only takes over from one that's gone for good" {
+  length: Duration? = each(none, 600ms)
+  troubles = [Trouble { worker: 0, ailment: :frozen, start: 50ms, length }]
+  tuning = Tuning {
+    workers: 2,
+    report_every: 40ms,
+    give_up_after: 200ms,
+    drains: Map.of_pairs([(1, 0s)]),
+  }
+
+  done = simulate(only: [], () => run(even_job(3), tuning, troubles))
+  expect_every_frame_once(done, 30)
+  expect done.attempts.any(attempt => attempt.worker == 1) == (length is none)
+}
