@@ -5,7 +5,7 @@ import ./saves { Saving }
 import ./trouble { Ailment, Slowdown, Trouble }
 
 pub table Problem   | message: LogLine {
-  unknown_line      | "expected a line that begins with film, shots, slow, freeze or mute"
+  unknown_line      | "expected a line that begins with film, shots, slow, freeze, mute or drain"
   bad_film          | "expected film NAME"
   repeated_film     | "there's already a film with this name"
   empty_film        | "this film has no shots"
@@ -15,12 +15,14 @@ pub table Problem   | message: LogLine {
   too_much_work     | "this film takes the job past ten years of work"
   bad_slowdown      | "expected slow WORKER by 2..1000 at TIME [for TIME]"
   bad_silence       | "expected freeze or mute, and then WORKER at TIME [for TIME]"
+  bad_drain         | "expected drain WORKER at TIME"
+  repeated_drain    | "there's already a drain for this worker"
   no_such_worker    | "workers are numbered from 1 up to --workers"
 }
 
 pub data InvalidLine { line_number: Int, problem: Problem }
 
-pub data JobFile { job: Job, troubles: List<Trouble> }
+pub data JobFile { job: Job, troubles: List<Trouble>, drains: Map<Size, Duration> }
 
 data FilmDraft { line_number: Int, shots: List<Shot> = [] }
 
@@ -29,6 +31,7 @@ type Draft {
   films: Map<Text, FilmDraft> = Map(),
   current_film: Text? = none,
   troubles: List<Trouble> = [],
+  drains: Map<Size, Duration> = Map(),
 }
 
 pub fn parse(text: Str, workers: Size, saving: Saving? = none) -> JobFile {
@@ -41,7 +44,7 @@ pub fn parse(text: Str, workers: Size, saving: Saving? = none) -> JobFile {
     }
   }
 
-  JobFile { job: draft.job(saving), troubles: draft.troubles }
+  JobFile { job: draft.job(saving), troubles: draft.troubles, drains: draft.drains }
 }
 
 fn Draft.add_line(edit self, words: [Str], line_number: Int) {
@@ -69,14 +72,28 @@ fn Draft.add_line(edit self, words: [Str], line_number: Int) {
       @add_trouble(worker, ailment, parse_when(words[2..]) else fail Problem.bad_silence)
     }
     ["freeze" | "mute"] => fail Problem.bad_silence
+    ["drain", worker, "at", start] =>
+      @add_drain(worker, parse_time(start) else fail Problem.bad_drain)
+    ["drain", ..] => fail Problem.bad_drain
     else => fail Problem.unknown_line
   }
 }
 
-fn Draft.add_trouble(edit self, worker: Str, ailment: Ailment, when: When) {
-  number = worker.to_int() else fail Problem.no_such_worker
+fn Draft.add_trouble(edit self, number: Str, ailment: Ailment, when: When) {
+  worker = @parse_worker(number)
+  @troubles.push(Trouble { worker, ailment, start: when.start, length: when.length })
+}
+
+fn Draft.add_drain(edit self, number: Str, start: Duration) {
+  worker = @parse_worker(number)
+  if @drains.has(worker) { fail Problem.repeated_drain }
+  @drains[worker] = start
+}
+
+fn Draft.parse_worker(self, word: Str) -> Size {
+  number = word.to_int() else fail Problem.no_such_worker
   if not 1 <= number <= @workers { fail Problem.no_such_worker }
-  @troubles.push(Trouble { worker: number - 1, ailment, start: when.start, length: when.length })
+  number - 1
 }
 
 fn Draft.job(self, saving: Saving?) -> Job {

@@ -19,6 +19,12 @@ test "troubles can be scripted" {
   ]
 }
 
+test "a drain may come anywhere, and isn't a trouble" {
+  file = parse("drain 3 at 20m\nfilm a\ndrain 1 at 0s # now\nshots 1s 1\ndrain 2 at 10y", 3)
+  expect file.drains == Map.of_pairs([(0, 0s), (1, ten_years), (2, 20m)])
+  expect file.troubles == [] and file.job.frames == 1
+}
+
 test "the film whose saves take the job past ten years is the one that's refused" {
   text = "film a\nshots 1h 1\nfilm b\nshots 1h 87598 1"
   expect parse(text, 1, Saving { interval: 1h, cost: 0s }).job.work == ten_years
@@ -60,4 +66,14 @@ test problem_in {
   "freeze 1 at 1s for 0s"                  => (1, :bad_silence)
   "freeze 0 at 1s"                         => (1, :no_such_worker)
   "freeze 4 at 1s"                         => (1, :no_such_worker)
+  "drain"                                  => (1, :bad_drain)
+  "drain 1"                                => (1, :bad_drain)
+  "drain 1 in 1s"                          => (1, :bad_drain)
+  "drain 1 at -1s"                         => (1, :bad_drain)
+  "drain 1 at 11y"                         => (1, :bad_drain)
+  "drain 1 at 1s for 1s"                   => (1, :bad_drain)
+  "drain 0 at 1s"                          => (1, :no_such_worker)
+  "drain 4 at 1s"                          => (1, :no_such_worker)
+  "drain all at 1s"                        => (1, :no_such_worker)
+  "drain 1 at 1s\ndrain 01 at 1s"          => (2, :repeated_drain)
 }

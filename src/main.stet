@@ -21,7 +21,7 @@ fn main() -> u8 {
   }
 
   job = file.job
-  tuning = options.tuning(job)
+  tuning = options.tuning(file)
   troubles = options.all_troubles(file)
   run = if options.simulate {
     simulation.run(job, tuning, troubles, options.latency, (_, _) => {})

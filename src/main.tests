@@ -569,3 +569,32 @@ test "a save's cost needs --save-every, and both have limits" with scenarios {
       == refusal("line 1: this film takes the job past ten years of work")
   })
 }
+
+test "a second drain for a worker is refused, and so is one for no worker" with scenarios {
+  with_tool(() => {
+    film = "film a\nshots 1s 2"
+    expect run_command("- --simulate -w 3", input: "{film}\ndrain 2 at 1s\ndrain 2 at 2s\n")
+      == refusal("line 4: there's already a drain for this worker")
+    expect run_command("- --simulate -w 3", input: "{film}\ndrain 4 at 1s\n")
+      == refusal("line 3: workers are numbered from 1 up to --workers")
+  })
+}
+
+test "a drain changes who does the work, but not the random troubles or the films" with scenarios {
+  with_tool(() => {
+    plain = run_command("job --simulate").stdout
+    drained = run_command("- --simulate", input: "{two_films}\ndrain 1 at 0s").stdout
+    troubles = plain.cut_text("\n\n").0
+    expect troubles.contains("TROUBLE") and drained.starts_with("{troubles}\n\n")
+    expect drained != plain and drained.contains(two_films_converted)
+  })
+}
+
+test "a job finishes if its only answering worker is drained" with scenarios {
+  with_tool(() => {
+    mode = each("", "--simulate")
+    other = each("drain 2 at 0s", "drain 2 at 1s", "freeze 2 at 1s", "mute 2 at 0s")
+    result = run_command("- -w 2 {mode}", input: "{two_films}\ndrain 1 at 0s\n{other}")
+    expect result.exit_code == 0 and result.stdout.contains(two_films_converted)
+  })
+}

@@ -43,7 +43,8 @@ pub fn Options.saving(self) -> Saving? {
   Saving { interval: try @save_every, cost: @save_cost else 0s }
 }
 
-pub fn Options.tuning(self, job: Job) -> Tuning {
+pub fn Options.tuning(self, file: JobFile) -> Tuning {
+  job = file.job
   Tuning {
     workers: @workers,
     pieces_per_worker: @pieces,
@@ -52,6 +53,7 @@ pub fn Options.tuning(self, job: Job) -> Tuning {
     give_up_after: @give_up_after else max(@share(job), 100ms),
     allows_splits: not @no_splits,
     budget: job.work * @budget / 100,
+    drains: file.drains,
   }
 }
 
