@@ -17,6 +17,7 @@ data Member {
   speed: Speed = Speed.healthy(),
   heard_at: Duration = 0s,        // when its last report arrived
   reported_at: Duration? = none,  // when it sent the latest progress of its attempt
+  ended_at: Duration = 0s,        // when it was last heard to end an attempt
   offer: Offer? = none,
   waits_at: Duration? = none,           // the effort that takes it to the cut that it last promised
   left_alone_for: List<NoBackup> = [],  // the reasons that are already recorded for its attempt
@@ -134,6 +135,15 @@ pub fn Coordinator.note_departure(edit self, worker: Size) { @departed.add(worke
 // Whether every frame is accepted, and every worker that's answering has reported what it spent.
 pub fn Coordinator.is_done(self) -> Bool {
   @ledger.is_complete() and @crew.all(member => member.attempt is none or @is_silent(member))
+}
+
+// Returns when a drained worker could be switched off, or none if the end of its last attempt
+// hasn't been heard.
+pub fn Coordinator.switch_off_time(self, worker: Size) -> Duration? {
+  require @tuning.drains.has(worker)
+
+  member = @crew[worker]
+  if member.attempt is none { max(@tuning.drains[worker], member.ended_at) } else { none }
 }
 
 fn Coordinator.is_silent(self, member: Member) -> Bool {
@@ -296,7 +306,7 @@ fn Coordinator.settle(edit self, job: Job, worker: Size) {
   }
 
   @attempts[id].is_settled = true
-  @crew[worker] = Member { speed: @crew[worker].speed, heard_at: @now }
+  @crew[worker] = Member { speed: @crew[worker].speed, heard_at: @now, ended_at: @now }
 }
 
 fn Coordinator.abandon_the_long_silent(edit self) {

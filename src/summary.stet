@@ -13,6 +13,7 @@ pub fn describe(job: Job, troubles: [Trouble], run: Coordinator) -> Text {
   if not troubles.is_empty() { sections.push(trouble_table(troubles)) }
   sections.push(range_table(job, run))
   if not run.decisions.is_empty() { sections.push(decision_table(job, run)) }
+  if not run.tuning.drains.is_empty() { sections.push(drain_table(run)) }
   sections.push(film_table(job, run))
   sections.push(totals(job, run) + if job.saving is none { "" } else { save_totals(job, run) })
   sections.join("\n")
@@ -131,6 +132,17 @@ fn spent_by(job: Job, run: Coordinator, attempt: Attempt) -> Text {
   }
 
   "<={seconds(run.tuning.setup + job.work_with_saves(attempt.span))}"
+}
+
+fn drain_table(run: Coordinator) -> Text {
+  var rows: List<List<Text>> = [["WORKER", "DRAINED", "FREE"]]
+  for worker in 0..run.tuning.workers {
+    drained_at = run.tuning.drains.get(worker) else continue
+    free = if run.switch_off_time(worker) is some(time) { seconds(time) } else { "unknown" }
+    rows.push(["{worker + 1}", seconds(drained_at), free])
+  }
+
+  unicode.format_table(rows, [:right, :right, :right])
 }
 
 fn film_table(job: Job, run: Coordinator) -> Text {
