@@ -56,7 +56,9 @@ pub fn check_run(case: Case) -> Text? {
     frame_costs: audit.frame_costs,
     save_points: audit.save_points,
     save_cost: case.saving?.cost,
-    workers: List.filled(case.tuning.workers, Contact {}),
+    workers: List.filled_by(case.tuning.workers, worker => Contact {
+      gone_from: gone_from(case.troubles, worker),
+    }),
   }
 
   done = simulation.run(job, case.tuning, case.troubles, case.latency, (now, sent) => {
@@ -82,6 +84,21 @@ fn has_a_survivor(case: Case) -> Bool {
   }
 
   doomed.size < case.tuning.workers
+}
+
+// Returns the start of the worker's endless silence, if it has one. That may be several troubles.
+fn gone_from(troubles: [Trouble], worker: Size) -> Duration? {
+  var from = forever
+  for trouble in reverse troubles
+      .filter(each => each.worker == worker)
+      .sorted_by(each => each.start) {
+    if trouble.start == from { continue }
+    if trouble.ailment is :slow(_) { break }
+    if trouble.length is some(length) and trouble.start + length < from { break }
+    from = trouble.start
+  }
+
+  if from == forever { none } else { from }
 }
 
 fn Audit.add_film(edit self, shots: [Shot], saving: Saving?) {

@@ -17,6 +17,7 @@ pub data Heard {
   effort: Duration = 0s,
   reported_at: Duration? = none,
   has_ended: Bool = false,  // whether `effort` is final
+  heard_at: Duration = 0s,
   offered_cut: Size? = none,
   promise: Promise? = none,
   last_promised_cut: Size? = none,  // kept after the answer, which its worker may be waiting for
@@ -60,6 +61,7 @@ pub data Contact {
   was_always_healthy: Bool = true,
   heard_at: Duration = 0s,
   sent_at: Duration? = none,
+  gone_from: Duration?,  // when it goes silent for good, which is all that no message shows
 }
 
 pub data Replay {
@@ -105,40 +107,54 @@ fn Replay.next_arrival(self) -> Duration? { (try @on_the_way.first()).sent_at + 
 
 fn Replay.hear_next_reports(edit self) {
   for worker in 0..@workers.size {
-    if not @attempts.is_empty() and @is_idle(worker) { @begin_tail() }
+    if not @attempts.is_empty() and @is_free(worker) { @begin_tail() }
   }
 
-  if not @attempts.is_empty() { @check_nothing_was_missed() }
+  if not @attempts.is_empty() {
+    @check_no_frames_wait()
+    @check_no_backup_was_missed()
+  }
+
   expect @attempts.all(attempt => attempt.fate is not :lost or attempt.was_told_to_stop)
 
   @now = @next_arrival() else panic("a report is on its way")
   while @next_arrival() == @now and @on_the_way.pop_front() is some(report) { @hear(report) }
 }
 
-// Each offer that's waiting for an answer may keep one worker idle. If any more are idle, no frames
-// are waiting for a worker, and no range lacks a backup that even the slowest of them should give
-// it.
-fn Replay.check_nothing_was_missed(self) {
-  idle = @idle_workers()
+// Each offer that's waiting for an answer may keep one worker idle. If any more could take a queued
+// piece, no frames are waiting for a worker.
+fn Replay.check_no_frames_wait(self) {
+  if @workers_for(:planned).size <= @open_offers() { return }
+
+  var frames_in_hand = @accepted_frames()
+  for id, attempt in @attempts {
+    span = attempt.span
+    if attempt.fate is :running and @racers(span)[0] == id {
+      frames_in_hand += span.end - span.start
+    }
+  }
+
+  expect frames_in_hand == @frame_costs.size
+}
+
+// Likewise, no range lacks a backup that even the slowest free worker should give it.
+fn Replay.check_no_backup_was_missed(self) {
+  idle = @workers_for(:backup)
   if idle.size <= @open_offers() { return }
 
   slowest =
     idle.map(worker => @workers[worker].speed).min_by(speed => speed) else panic("a worker is idle")
-  var frames_in_hand = @accepted_frames()
   for id, attempt in @attempts {
     span = attempt.span
     if attempt.fate is not :running { continue }
     racers = @racers(span)
     if racers[0] != id { continue }
 
-    frames_in_hand += span.end - span.start
     if racers.any(racer => @is_negotiating(@attempts[racer])) { continue }
     if @most_waste() + @work(span) > @tuning.budget { continue }
     worthwhile_after = @fresh_finish(slowest, span) + max(@tuning.setup, @tuning.report_every)
     expect racers.any(racer => @reaches(racer, span.end) <= worthwhile_after)
   }
-
-  expect frames_in_hand == @frame_costs.size
 }
 
 fn Replay.open_offers(self) -> Size { @attempts.count(attempt => @is_negotiating(attempt)) }
@@ -187,6 +203,7 @@ fn Replay.hear(edit self, report: Report) {
   @workers[report.worker].sent_at = report.sent_at
   progress = report.news.progress() else return
   id = @latest_attempt(report.worker)
+  @attempts[id].heard_at = @now
   @measure(id, report.sent_at, progress)
   match report.news {
     :idle(_) | :working(_) => {}
@@ -324,9 +341,11 @@ fn Replay.see_start(edit self, worker: Size, span: Span) {
     :retry
   }
 
-  // A faster idle worker is only passed over if it's kept for an offer. A split's helper was chosen
+  expect @workers_for(origin).has(worker)
+
+  // A faster free worker is only passed over if it's kept for an offer. A split's helper was chosen
   // earlier, when its offer was made.
-  faster = @idle_workers().count(other => @workers[other].speed > @workers[worker].speed)
+  faster = @workers_for(origin).count(other => @workers[other].speed > @workers[worker].speed)
   expect origin is :split or faster <= @open_offers()
 
   @workers[worker].latest_attempt = @attempts.size
@@ -395,8 +414,22 @@ fn Replay.is_idle(self, worker: Size) -> Bool {
   not @is_silent(worker) and @attempts.all(attempt => attempt.worker != worker or attempt.has_ended)
 }
 
-fn Replay.idle_workers(self) -> List<Int> {
-  List.filled_by(@workers.size, worker => worker).filter(worker => @is_idle(worker))
+fn Replay.is_drained(self, worker: Size) -> Bool {
+  @now >= (@tuning.drains.get(worker) else forever)
+}
+
+fn Replay.is_gone(self, worker: Size) -> Bool { @now >= (@workers[worker].gone_from else forever) }
+
+fn Replay.is_free(self, worker: Size) -> Bool { @is_idle(worker) and not @is_drained(worker) }
+
+// Returns the workers that may start such an attempt. A drained one is the queue's last resort.
+fn Replay.workers_for(self, origin: Origin) -> List<Int> {
+  crew = List.filled_by(@workers.size, worker => worker)
+  if origin is :planned | :retry and crew.all(worker => @is_drained(worker) or @is_gone(worker)) {
+    return crew.filter(worker => @is_idle(worker))
+  }
+
+  crew.filter(worker => @is_free(worker))
 }
 
 // The work of an attempt at this span, with its setup and its saves.

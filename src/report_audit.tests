@@ -6,6 +6,7 @@ import ./replay { Event, Heard, Replay }
 
 pub fn check(printed: Str, films: [Film], run: Replay) {
   expect rows(printed, "FILM FRAMES WORKER") == range_rows(films, run)
+  expect rows(printed, "WORKER DRAINED FREE") == drain_rows(run)
   expect rows(printed, "FILM FRAMES CHECKSUM") == films.map(film_row)
   expect printed.ends_with("\n\n{finish_line(run)}\n{waste_line(run)}\n{saves_line(run)}")
 
@@ -59,6 +60,17 @@ fn range_rows(films: [Film], run: Replay) -> List<Text> {
   }
 
   expected
+}
+
+fn drain_rows(run: Replay) -> List<Text> {
+  run.tuning.drains.keys().sorted().map(worker => {
+    drained_at = run.tuning.drains[worker]
+    attempts = run.attempts.filter(attempt => attempt.worker == worker)
+    var free_at = drained_at
+    for attempt in attempts { free_at = max(free_at, attempt.heard_at) }
+    free = if attempts.all(attempt => attempt.has_ended) { seconds(free_at) } else { "unknown" }
+    "{worker + 1} {seconds(drained_at)} {free}"
+  })
 }
 
 fn film_row(film: Film) -> Text {

@@ -100,6 +100,35 @@ test "the rules hold in any run" (seed: Int) {
   for _ in 0..2 { _ = audit.check_run(draw_lurching_case(edit rng)) }
 }
 
+// Any of the workers may be drained, or all of them, and some from the start.
+fn draw_draining_case(edit rng: random.Rng) -> audit.Case {
+  var case = draw_saving_case(edit rng)
+  if rng.chance(0.5) { case.saving = none }
+  chance = [0.3, 0.6, 1.0][rng.below(3)]
+  for worker in 0..case.tuning.workers {
+    if not rng.chance(chance) { continue }
+    case.tuning.drains[worker] = if rng.chance(0.1) { 0s } else { 1ms * rng.below(400) }
+  }
+
+  case
+}
+
+test "the rules hold in any run with drains" (seed: Int) {
+  var rng = random.new(seed)
+  for _ in 0..7 { _ = audit.check_run(draw_draining_case(edit rng)) }
+}
+
+test "with drains and no troubles, every attempt wins" (seed: Int) {
+  var rng = random.new(seed)
+  for _ in 0..20 {
+    case = draw_draining_case(edit rng)
+    var job = Job.new(case.saving)
+    for shots in case.films { job.add_film("film", shots) }
+    done = run(job, case.tuning, [], case.latency, (_, _) => {})
+    expect done.ledger.is_complete() and done.attempts.all(attempt => attempt.fate is :won(_))
+  }
+}
+
 test "the drawn runs have every kind of decision and ending" {
   var rng = random.new(1), printed = ""
   saves = each(false, true)
