@@ -216,6 +216,16 @@ test "troubled runs with no saves print what they always have" {
   expect crc.crc32(0, printed) == 1_340_517_310
 }
 
+// The checksum is of what these runs printed before workers could be drained.
+test "runs with saves and no drains print what they always have" {
+  var rng = random.new(4), printed = ""
+  for _ in 0..400 {
+    printed.add(audit.check_run(draw_saving_case(edit rng)) else "unfinished")
+  }
+
+  expect crc.crc32(0, printed) == 2_640_502_512
+}
+
 // With speeds that never change, predictions should come true. This judges the decisions by what
 // happens, and not by the forecasts that they were made from.
 test "with steady speeds, a backup beats its rivals, and help never makes a job later" (seed: Int) {
