@@ -9,6 +9,7 @@ function distance(a, b) { return a > b ? a - b : b - a }
 
 FILENAME == ARGV[1] {
   if ($1 == "film") film = $2
+  if ($1 == "drain") drains++
   if ($1 == "shots") for (i = 3; i <= NF; i++) {
     is_cut[film, frames[film] + 0] = 1
     work_before[film, frames[film] + 0] = work
@@ -26,6 +27,7 @@ FILENAME == ARGV[1] {
   covered[$1] = range[2] + 1
   winner[$1, range[1]] = $3 " " $4 " " $6
   started[$1, range[1]] = ms($4)
+  if (ms($5) > last_finish[$3]) last_finish[$3] = ms($5)
   if ($6 == "backup") backups_used++
   if ($6 == "saved") kept += work_before[$1, range[2] + 1] - work_before[$1, range[1]]
   next
@@ -53,6 +55,14 @@ $6 == "retry:" {
   need(started[$3, range[1]] >= ms($1), "an abandoned attempt's output isn't used")
 }
 
+# WORKER DRAINED FREE
+NF == 3 && $2 ~ /s$/ {
+  if ($3 != "unknown") {
+    need(ms($3) >= ms($2) && ms($3) >= last_finish[$1], "a worker is free after its drain and its work")
+  }
+  drain_rows++
+}
+
 # Each printed time may be half a millisecond out.
 /^Backups wasted/ {
   waste = ms($(NF - 5))
@@ -69,6 +79,7 @@ END {
   for (film in frames) need(covered[film] == frames[film], "the ranges cover " film)
   need(backups_used == backups_won, "each backup that's used has a decision")
   need(printed_kept == kept, "the work that was kept is that of the saved rows")
+  need(drain_rows == drains, "each drain has a row")
   need(has_totals, "the report has its totals")
   exit is_broken
 }

@@ -54,6 +54,18 @@ printed saving '^[ab] +0-199 +1 .* saved$'
 printed saving '^[ab] +200-1199 +2 .* retry$'
 printed saving '^Saves cost 0.000s, and kept 0.200s of work'
 
+# Worker 1 is drained halfway through its first film, so worker 2 does the other three.
+{ printf 'film %s\nshots 1ms 1000\n' a b; printf 'film %s\nshots 1ms 100\n' c d; } > drained
+echo 'drain 1 at 500ms' >> drained
+check drained 0 --workers 2 --troubles 0 --report-every 200ms
+printed drained '^[ab] +0-999 +1 .* planned$'
+for film in c d; do printed drained "^$film +0-99 +2 .* planned\$"; done
+printed drained '^ +1 +0\.500s +[0-9.]+s$'
+
+# The only worker that keeps answering is drained, and it has to finish the job all the same.
+{ cat film; echo 'drain 1 at 0s'; echo 'freeze 2 at 500ms'; } > needed
+check needed 10 --workers 2
+
 # Only one worker is left, and it has to take over the others' ranges.
 { cat film; echo 'freeze 1 at 20ms'; echo 'mute 2 at 30ms'; } > deaths
 check deaths 10 --workers 3
