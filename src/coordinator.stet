@@ -41,7 +41,9 @@ pub type Coordinator {
   latency: Duration = 0s,            // how long the latest report took to arrive
   pub readonly job: ProofOnly<Job>,  // the job that every step has to be given
 }
-  claim every method { identical(@job, old @job) and @tuning == old @tuning }
+  claim every method {
+    identical(@job, old @job) and identical(@tuning, old @tuning)
+  }
   // However a range came about, it starts at an allowed cut.
   claim every piece in @ledger.pieces { @job.cuts.has(piece.span.start) }
   claim @attempts.size == @ledger.attempt_count
@@ -87,7 +89,7 @@ pub type Coordinator {
   }
 
 pub fn Coordinator.new(job: Job, tuning: Tuning) -> Coordinator {
-  claim identical(result.job, job) and result.tuning == tuning
+  claim identical(result.job, job) and identical(result.tuning, tuning)
 
   var ledger = Ledger.new(job.frames), last_piece = 0
   for cut in plan.first_cuts(job, tuning.workers * tuning.pieces_per_worker) {
@@ -120,6 +122,13 @@ pub fn Coordinator.step(edit self, job: Job, now: Duration, reports: [Report]) -
   claim never uses Ledger.accept except [Coordinator.hear]
   claim never uses Coordinator.hear_save except [Coordinator.hear]
   claim never uses Ledger.enter except [Coordinator.start]
+
+  // Only a rival's output or a long silence puts an attempt out of its race, and so no drain does.
+  claim never uses Ledger.disqualify except [
+    Coordinator.consider_output,
+    Coordinator.hear_save,
+    Coordinator.abandon_the_long_silent,
+  ]
 
   @now = now
   for report in reports { @hear(job, report) }
@@ -159,6 +168,9 @@ fn Coordinator.is_drained(self, worker: Size) -> Bool {
 }
 
 fn Coordinator.has_only_drained_workers(self) -> Bool {
+  claim result
+    == every worker in 0..@crew.size { @drain_has_begun(worker) or @departed.has(worker) }
+
   for worker in 0..@crew.size {
     if not @is_drained(worker) and not @departed.has(worker) { return false }
   }
@@ -168,6 +180,8 @@ fn Coordinator.has_only_drained_workers(self) -> Bool {
 
 // Returns the workers that can be given something to do, with the best choice last.
 fn Coordinator.free_workers(self, including_drained: Bool = false) -> List<Size> {
+  claim including_drained or every worker in result { not @drain_has_begun(worker) }
+
   kept = @kept_helpers()
   var free = List<Size>()
   for worker in reverse 0..@crew.size {
@@ -283,6 +297,8 @@ fn Coordinator.attempt_of(self, worker: Size) -> Size {
 }
 
 fn Coordinator.consider_output(edit self, id: Size, output: Output) {
+  claim @only_stopped_rivals_of(id, old self)
+
   if @attempts[id].fate is not :running { return }
 
   @stop_rivals(id)
@@ -310,6 +326,10 @@ fn Coordinator.settle(edit self, job: Job, worker: Size) {
 }
 
 fn Coordinator.abandon_the_long_silent(edit self) {
+  claim before Coordinator.lose(run, id) { run.is_long_silent(id) }
+  claim before Coordinator.abandon(run, id) { run.is_long_silent(id) }
+  claim never uses Ledger.disqualify except [Coordinator.lose, Coordinator.abandon]
+
   for worker in 0..@crew.size {
     member = @crew[worker]
     id = member.attempt else continue
@@ -353,6 +373,7 @@ fn Coordinator.start(edit self, job: Job, worker: Size, piece: Size, origin: Ori
   proved require identical(job, @job) and piece < @ledger.pieces.size and not @is_queued(piece)
   proved require (origin is :backup) == not @ledger.pieces[piece].racers.is_empty()
   proved require @would_be_first(job, worker, piece)
+  proved require @drains_allow(worker, origin)
   proved require if origin is :backup {
     @budget.committed.micros() + whole_work(@ledger.pieces[piece].span, job, @tuning.setup)
       <= @budget.limit.micros()

@@ -11,13 +11,19 @@ fn Coordinator.price(self, job: Job, span: Span) -> Duration {
 }
 
 fn Coordinator.back_up(edit self, job: Job, id: Size, helper: Size) fails NoBackup {
-  proved require identical(job, @job)
+  proved require identical(job, @job) and not @drain_has_begun(helper)
 
   piece = @attempts[id].piece
   span = @ledger.pieces[piece].span
   rivals = @ledger.pieces[piece].racers.map(racer => @outlook(racer))
   prediction = @situation(job, helper).backup(span, rivals)
   if not @budget.can_afford(@price(job, span)) { fail NoBackup.over_budget }
+
+  prove prediction.helped
+    == @now + @latency + @crew[helper].speed.time_for(@tuning.setup + job.work_with_saves(span))
+  prove every racer in @ledger.pieces[piece].racers {
+    prediction.helped < @predicted_finish(job, racer)
+  }
 
   backup = @start(job, helper, piece, :backup)
   @record(id, :backup(backup, prediction))

@@ -55,7 +55,7 @@ spec fn Coordinator.queue_is_unstarted(self) -> Bool {
   queue = @queue.items()
   every place, waiting in queue {
     waiting.piece < @ledger.pieces.size
-      and waiting.origin is not :backup
+      and waiting.origin is :planned | :retry
       and @ledger.pieces[waiting.piece].racers.is_empty()
       and every earlier in 0..place { queue[earlier].piece != waiting.piece }
   }
@@ -109,6 +109,36 @@ spec fn Coordinator.would_be_first(self, job: Job, worker: Size, piece: Size) ->
       work = @tuning.setup + job.work_with_saves(@ledger.pieces[piece].span)
       worker < @crew.size
         and @now + @latency + @crew[worker].speed.time_for(work) < @predicted_finish(job, id)
+    }
+  }
+}
+
+// From the instant of its drain a worker gets no split or backup, and it only gets a queued piece
+// if every worker is drained or has left.
+spec fn Coordinator.drains_allow(self, worker: Size, origin: Origin) -> Bool {
+  if @drain_has_begun(worker) {
+    origin is :planned | :retry
+      and every other in 0..@crew.size { @drain_has_begun(other) or @departed.has(other) }
+  }
+}
+
+spec fn Coordinator.drain_has_begun(self, worker: Size) -> Bool {
+  @tuning.drains.has(worker) and @now >= @tuning.drains[worker]
+}
+
+// Whether this attempt's worker has gone unheard for as long as its piece allows.
+spec fn Coordinator.is_long_silent(self, id: Int) -> Bool {
+  attempt = @attempts.get(id) else return false
+  member = @crew.get(attempt.worker) else return false
+  silence = @now - member.heard_at
+  silence > @tuning.patience() and silence >= @allowed_silence(attempt.piece)
+}
+
+// Whether every attempt that was running still is or has won, apart from the rivals of this one.
+spec fn Coordinator.only_stopped_rivals_of(self, id: Int, was: Coordinator) -> Bool {
+  every other, attempt in was.attempts {
+    if attempt.fate is :running and @attempts.get(other)?.fate is not some(:running | :won(_)) {
+      other != id and was.is_running(id) and attempt.piece == was.attempts[id].piece
     }
   }
 }

@@ -10,6 +10,8 @@ fn Coordinator.hear_save(edit self, job: Job, id: Size, save: Output) {
     }
   }
 
+  claim @only_stopped_rivals_of(id, old self)
+
   if @attempts[id].fate is not :running { return }
   if save.attempt != id or not job.is_cut(save.span.end) {
     panic("a worker only saves its own attempt, at an allowed cut")

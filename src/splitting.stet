@@ -58,6 +58,7 @@ fn Coordinator.hear_promise(edit self, job: Job, worker: Size, progress: Progres
 fn Coordinator.confirm_split(edit self, job: Job, id: Size, offer: Offer, split: Split) {
   proved require identical(job, @job) and job.cuts.has(split.cut)
   proved require @is_running(id) and not @is_raced(id)
+  proved require not @drain_has_begun(offer.helper)
 
   attempt = @attempts[id]
   @send(attempt.worker, :confirm)
