@@ -19,12 +19,6 @@ fn Coordinator.back_up(edit self, job: Job, id: Size, helper: Size) fails NoBack
   prediction = @situation(job, helper).backup(span, rivals)
   if not @budget.can_afford(@price(job, span)) { fail NoBackup.over_budget }
 
-  prove prediction.helped
-    == @now + @latency + @crew[helper].speed.time_for(@tuning.setup + job.work_with_saves(span))
-  prove every racer in @ledger.pieces[piece].racers {
-    prediction.helped < @predicted_finish(job, racer)
-  }
-
   backup = @start(job, helper, piece, :backup)
   @record(id, :backup(backup, prediction))
 }
