@@ -25,9 +25,9 @@ The second run's output includes these lines. The third takes 7.509s, with a tai
 The report begins with the troubles. FOR is how long each really lasts: its own length, or the time
 until that worker's next trouble, whichever is shorter. It's "good" if there's neither.
 
-The tail runs from when a worker first had nothing to do. A cost with `<=` is that of a worker who
-was never heard from again. The exit code is 1 if every worker goes silent for good before the job
-is done, 2 for a bad job or option, and 3 if the output can't be written.
+The tail runs from when an undrained worker first had nothing to do. A cost with `<=` is that of a
+worker who was never heard from again. The exit code is 1 if every worker goes silent for good
+before the job is done, 2 for a bad job or option, and 3 if the output can't be written.
 
 ## A job file
 
@@ -38,6 +38,8 @@ is done, 2 for a bad job or option, and 3 if the output can't be written.
     slow 1 by 8 at 50ms for 2s    # worker 1 takes 8 times as long
     freeze 2 at 100ms for 500ms   # it does nothing and says nothing
     mute 3 at 20ms                # it works on unheard; with no `for`, until its next trouble
+
+    drain 4 at 1s                 # it finishes what it has, and is given nothing more
 
 A film may be cut between any two shots, and nowhere else. If the file names no troubles, some are
 drawn from `--seed`. The work is synthetic: a worker hashes each frame, and is paced to take the
@@ -112,6 +114,34 @@ from 21,783s to 18,398s. On the example, 2ms saves every 100ms take the mean fin
 Each save is one more report to simulate. The 2,000 films above take 2s with a save every minute,
 and 14s and 140 MB with one at each of their million cuts.
 
+## Draining a worker
+
+To take a machine out for maintenance without losing its work, put a line like `drain 3 at 20m`
+anywhere in the job file. A worker can have only one.
+
+- From that time on, the instant itself included, the worker doesn't count as free. Queued pieces,
+  retries, splits and backups go to the others, and its idleness neither starts the tail nor causes
+  a "left alone" row. A split is withdrawn if its helper is drained by the time of the promise.
+- It goes on reporting, and goes on with any attempt that it has. That range can be split, raced or
+  retried like any other.
+- A drain isn't a trouble. It neither ends one nor is ended by one, and random ones are still drawn.
+  It doesn't change the plan, a worker's share or the budget.
+
+The report gets a table of the drains, just before the checksums. With `drain 3 at 1s` and
+`drain 7 at 1s` added to the example, a simulated run prints:
+
+    WORKER  DRAINED    FREE
+         3   1.000s  1.244s
+         7   1.000s  2.708s
+
+FREE is when the machine could be switched off: the later of DRAINED and when the end of its last
+attempt, if it had any, was heard. It's `unknown` if that end wasn't heard before the run was over.
+
+**There's one exception, so that the job still finishes.** Once every worker is drained or silent
+for good, queued pieces and retries go to the drained workers after all, and their FREE includes
+that work. They still get no splits or backups. If an undrained worker's silence will end, the work
+waits for it, however long that takes.
+
 ## How sure it is
 
 **Proved** of the coordinator, whatever reports it's given:
@@ -131,6 +161,11 @@ and 14s and 140 MB with one at each of their million cuts.
   up to more than the budget. That's so even counting a setup and all the frames and saves that were
   left, for each one that hasn't reported its end. Once the job is complete, the coordinator's total
   of the waste is exactly that sum.
+- From the instant of its drain, a worker is started on no split or backup. It's only started on a
+  queued piece or a retry if every worker is drained or silent for good. This takes as given which
+  ones are silent for good.
+- An attempt only loses or is abandoned when a running rival's save or output arrives, or its own
+  worker has been silent for too long. So a drain never does that to one.
 
 **Proved** of a worker, whatever orders it's given:
 - A cut that it promises is an allowed one, and is beyond its progress.
@@ -152,10 +187,12 @@ than was reserved for it.
 **Only tested:** that splits and backups happen when they should; where the save points are; that
 saves are made, accepted and overtake when they should; the estimates; that a worker doesn't
 understate its work, and has really converted the frames that its output names; that no range
-crosses from one film into the next; that the job ends while one worker answers; the threads; and
-reading the job and the options, and printing the report.
-- Generated runs with deaths and slow, crossing messages, with saves and without, are audited from
-  their messages alone (src/audit.tests). A separate model of the saves and the estimates judges
+crosses from one film into the next; that the job ends while one worker answers, drained or not;
+which workers are silent for good; each drain's FREE; the threads; and reading the job and the
+options, and printing the report.
+- Generated runs with deaths and slow, crossing messages, with saves and drains and without, are
+  audited from their messages, and from when each worker goes silent for good
+  (src/audit.tests). A separate model of the saves and the estimates judges
   each backup, and checks that none is missed while a worker is free, and that backups and queued
   pieces go to the fastest free worker (src/replay.tests). The printed ranges, decisions, costs and
   totals have to match the messages, and the backups' costs have to add up to the waste
@@ -165,8 +202,9 @@ reading the job and the options, and printing the report.
   worker in each second (src/summary.tests).
 - Other generated runs are judged by what happens, with fast and slow messages
   (src/simulation.tests). With steady speeds a backup beats its rivals, and help never makes a job
-  later. With no troubles nobody is found to lag. A job ends even while every worker keeps going
-  silent. Checksums pin what 1,600 runs with no saves print.
+  later. With no troubles nobody is found to lag, and every attempt wins, whoever is drained. A job
+  ends even while every worker keeps going silent. Checksums pin what 2,000 runs with no drains
+  print, of which 1,600 have no saves.
 - After any troubles and then twenty report periods at one speed, an idle worker's estimate is within
   1% of full speed of the truth, on threads and in a simulation (src/coordinator.tests).
 - The scripts in test/ run the built program on real threads, and simulated at the size above. They
