@@ -146,26 +146,28 @@ waits for it, however long that takes.
 
 **Proved** of the coordinator, whatever reports it's given:
 - Once the job is complete, the accepted outputs have every frame exactly once.
-- All that's accepted is a winner's output, for exactly the rest of its range, or a save from a
-  range's only running attempt, for the first frames of that range. It's what that attempt's own
-  worker sent, and it's never replaced. No accepted frame is in any running attempt's range.
+- Only two things are accepted: a winner's output, for exactly the rest of its range, and a save from
+  a range's only running attempt, for that range's first frames. Each is what the attempt's own
+  worker sent, and is never replaced. No accepted frame is in any running attempt's range.
 - Once an attempt has lost or been abandoned, it never wins, and no more of its saves are accepted,
   held or not.
 - Every range starts at an allowed cut. After planning, a range is only split at the cut that its
-  own worker has just promised. (That this cut is allowed, and beyond the progress reported with it,
-  is checked on every promise. That a save ends at an allowed cut is checked on every save.)
-- A worker is only started on frames that another attempt may still win if it's predicted to finish
-  that whole range, saves included, before every such attempt. This takes the estimates of speeds,
-  latency and finishing times as given.
-- What the losers reported spending, less the work up to each one's last accepted save, never adds
-  up to more than the budget. That's so even counting a setup and all the frames and saves that were
-  left, for each one that hasn't reported its end. Once the job is complete, the coordinator's total
-  of the waste is exactly that sum.
-- From the instant of its drain, a worker is started on no split or backup. It's only started on a
-  queued piece or a retry if every worker is drained or silent for good. This takes as given which
-  ones are silent for good.
-- An attempt only loses or is abandoned when a running rival's save or output arrives, or its own
-  worker has been silent for too long. So a drain never does that to one.
+  own worker has just promised.
+- A backup only starts if it's predicted to finish its whole range, saves included, before every
+  attempt that it races. That the predictions are good is only tested.
+- The work wasted by the losers of races never adds up to more than the budget, and the coordinator's
+  final total is exactly that sum. A loser counts for what it reported spending since its last
+  accepted save, or for all that it reported if it has none. Until it reports its end, it counts for
+  a setup and all the frames and saves that it had left. An abandoned attempt's work isn't counted,
+  even if it was a backup.
+- From the instant of its drain, a worker is sent no split or backup. It's only sent a queued piece
+  or a retry if every worker is drained or silent for good. Knowing which ones are silent for good is
+  only tested. Work that was sent just before the drain is still done.
+- An attempt only loses or is abandoned when a running rival's save or output arrives, or the
+  coordinator finds that its worker has been silent for too long. Measuring that silence is only
+  tested, and so is the rule that a drain never stops an attempt or throws its work away.
+
+These go by the coordinator's own record of the time. That it's kept up to date is only tested.
 
 **Proved** of a worker, whatever orders it's given:
 - A cut that it promises is an allowed one, and is beyond its progress.
@@ -173,16 +175,19 @@ waits for it, however long that takes.
 - It never reports more work than its setup, its frames and its saves take, up to the end of its
   range or to a cut that it has promised.
 
-The two are proved separately, and for calls that don't panic. That each message arrives unchanged
-and in order, so that both sides agree on a worker's range, is only tested.
+The coordinator and the worker are proved separately, and for calls that don't panic. That each
+message arrives unchanged and in order, so that both agree on a worker's range, is only tested.
 
-**Proved** of the troubles' lengths: each is over by the time that any later trouble of its worker
-starts. That none is cut too short or outlasts its own length, and printing them, are only tested.
+**Proved** of the list of troubles: by its listed length, each is over when any later trouble of its
+worker starts. That the lengths are otherwise right, and that the workers behave as listed, are only
+tested.
 
-**Checked as it runs:** each promise, as above; that a winner's output is for exactly its attempt
-and its range; that a save is for its own attempt, and follows on from the one before; that a worker
-only ends an attempt when it has finished or been stopped; and that a loser never reports more work
-than was reserved for it.
+**Checked as it runs.** The proofs rely on these checks, and the program panics if one fails:
+- Each promised cut is an allowed one, and is beyond the progress that's reported with it.
+- A winner's output is for exactly its attempt and its range.
+- A save is for its own attempt, follows on from the one before, and ends at an allowed cut.
+- A worker only ends an attempt when it has finished or been stopped.
+- A loser never reports more work than was reserved for it.
 
 **Only tested:** that splits and backups happen when they should; where the save points are; that
 saves are made, accepted and overtake when they should; the estimates; that a worker doesn't
@@ -201,10 +206,11 @@ options, and printing the report.
 - Generated lists of troubles are read back as printed, and have to name just what's wrong with each
   worker in each second (src/summary.tests).
 - Other generated runs are judged by what happens, with fast and slow messages
-  (src/simulation.tests). With steady speeds a backup beats its rivals, and help never makes a job
-  later. With no troubles nobody is found to lag, and every attempt wins, whoever is drained. A job
-  ends even while every worker keeps going silent. Checksums pin what 2,000 runs with no drains
-  print, of which 1,600 have no saves.
+  (src/simulation.tests). With steady speeds, and a piece for every worker to start on, a backup
+  beats its rivals and help doesn't make a job later. (With fewer pieces it can, since a split may go
+  to a slow worker that hasn't been measured yet.) With no troubles nobody is found to lag, and every
+  attempt wins, whoever is drained. A job ends even while every worker keeps going silent. Checksums
+  pin what 2,000 runs with no drains print, of which 1,600 have no saves.
 - After any troubles and then twenty report periods at one speed, an idle worker's estimate is within
   1% of full speed of the truth, on threads and in a simulation (src/coordinator.tests).
 - The scripts in test/ run the built program on real threads, and simulated at the size above. They
