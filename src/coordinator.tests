@@ -440,3 +440,42 @@ test "an idle worker is judged at the speed that it has kept for twenty periods,
     expect (done.crew[worker].speed.ratio - 1.0 / F64(slowdown)).abs() <= 0.01
   }
 }
+
+test "from its first measurement, a worker whose speed has never changed is judged at that speed" (
+  seed: Int,
+) {
+  var rng = random.new(seed)
+  var job = even_job(rng.between(1, 6), each(none, every_other_shot))
+  job.add_film("brief", [Shot { frames: 1, frame_cost: 1ms }])
+  period = 10ms * rng.between(1, 20)
+  tuning = Tuning {
+    workers: rng.between(2, 6),
+    pieces_per_worker: 1,
+    setup: 5ms * rng.below(3),
+    report_every: period,
+    budget: 1h,
+  }
+
+  // They all freeze at one moment, which stops the run with the estimates as they then were.
+  end = 1ms * rng.below(period.ms() * each(2, 10))
+  slowdowns = List.filled_by(tuning.workers, _ => [1, 2, 7, 20, 1000][rng.below(5)])
+  var troubles = List<Trouble>()
+  for worker, slowdown in slowdowns {
+    if slowdown > 1 { troubles.push(trouble(worker, :slow(slowdown), 0s)) }
+    troubles.push(trouble(worker, :frozen, end))
+  }
+
+  // A worker that has promised a cut may have waited there, and then its progress measures nothing.
+  var measured = Set<Int>(), promised = Set<Int>()
+  done = simulation.run(job, tuning, troubles, 0s, (_, sent) => {
+    :report(report) = sent else return
+    worker = report.worker
+    has_worked = (report.news.progress()?.effort else 0s) > 0s and not promised.has(worker)
+    if has_worked or (report.news is :idle(timing) and timing.elapsed > 0s) { measured.add(worker) }
+    if report.news is :promised(_, _) { promised.add(worker) }
+  })
+
+  for worker in measured {
+    expect (done.crew[worker].speed.ratio - 1.0 / F64(slowdowns[worker])).abs() <= 0.0002
+  }
+}

@@ -58,6 +58,7 @@ pub data Event { at: Duration, laggard: Size, span: Span, move: Move }
 pub data Contact {
   latest_attempt: Size? = none,
   speed: F64 = 1.0,
+  is_measured: Bool = false,
   was_always_healthy: Bool = true,
   heard_at: Duration = 0s,
   sent_at: Duration? = none,
@@ -195,7 +196,8 @@ fn Replay.record(edit self, laggard: Size, move: Move, span: Span? = none) {
 fn Replay.hear(edit self, report: Report) {
   if report.news is :idle(timing) and @workers[report.worker].sent_at is some(before) {
     elapsed = report.sent_at - before
-    is_still_healthy = @workers[report.worker].was_always_healthy and timing.work == elapsed
+    contact = @workers[report.worker]
+    is_still_healthy = contact.is_measured and contact.was_always_healthy and timing.work == elapsed
     if not is_still_healthy { @blend(report.worker, timing.work, elapsed) }
   }
 
@@ -284,14 +286,21 @@ fn Replay.measure(edit self, id: Size, sent_at: Duration, progress: Progress) {
 }
 
 // A speed is the work that was or could have been done in the latest period over its length, as if
-// one report period at the speed that was known had come just before. A silence isn't counted.
+// one report period at the speed that was known had come just before. Nothing comes before the
+// first period that has any length, and a silence isn't counted.
 fn Replay.blend(edit self, worker: Size, work: Duration, elapsed: Duration) {
   period = @tuning.report_every
   if elapsed > period * 3 { return }
 
   edit contact = @workers[worker]
-  total = contact.speed * period.float_seconds() + work.float_seconds()
-  contact.speed = max(total / (period + elapsed).float_seconds(), 0.001)
+  if contact.is_measured {
+    total = contact.speed * period.float_seconds() + work.float_seconds()
+    contact.speed = max(total / (period + elapsed).float_seconds(), 0.001)
+  } else if elapsed > 0s {
+    contact.speed = max(work.float_seconds() / elapsed.float_seconds(), 0.001)
+    contact.is_measured = true
+  }
+
   if work != elapsed { contact.was_always_healthy = false }
 }
 
@@ -422,14 +431,16 @@ fn Replay.is_gone(self, worker: Size) -> Bool { @now >= (@workers[worker].gone_f
 
 fn Replay.is_free(self, worker: Size) -> Bool { @is_idle(worker) and not @is_drained(worker) }
 
-// Returns the workers that may start such an attempt. A drained one is the queue's last resort.
+// Returns the workers that may start such an attempt. A drained one is the queue's last resort, and
+// one that hasn't been measured only takes from the queue.
 fn Replay.workers_for(self, origin: Origin) -> List<Int> {
   crew = List.filled_by(@workers.size, worker => worker)
   if origin is :planned | :retry and crew.all(worker => @is_drained(worker) or @is_gone(worker)) {
     return crew.filter(worker => @is_idle(worker))
   }
 
-  crew.filter(worker => @is_free(worker))
+  free = crew.filter(worker => @is_free(worker))
+  free.filter(worker => origin is :planned | :retry or @workers[worker].is_measured)
 }
 
 // The work of an attempt at this span, with its setup and its saves.

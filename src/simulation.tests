@@ -232,18 +232,29 @@ test "with steady speeds, a backup beats its rivals, and help never makes a job 
   var rng = random.new(seed)
   var job = Job.new(each(none, draw_saving(edit rng)))
   workers = rng.between(2, 5)
-  for film in 0..workers {
+  for film in 0..each(workers, rng.between(1, workers - 1)) {
     job.add_film("film {film}", List.filled_by(rng.between(1, 5), _ => {
       Shot { frames: rng.between(10, 20), frame_cost: 10ms }
     }))
   }
 
-  troubles = List.filled_by(workers - 1, worker => {
-    Trouble { worker, ailment: :slow(rng.between(2, 6)), start: 0s, length: none }
+  // Any other worker starts on nothing, or on far less than a report period's work.
+  for film in 0..rng.between(0, workers - job.films.size) {
+    job.add_film("brief {film}", [Shot { frames: 1, frame_cost: 100us }])
+  }
+
+  slowest = each(6, 30)
+  var troubles = List.filled_by(workers, worker => {
+    Trouble { worker, ailment: :slow(rng.between(2, slowest)), start: 0s, length: none }
   })
 
-  plain = Tuning { workers, pieces_per_worker: 1, report_every: 5ms, allows_splits: false }
-  helpful = Tuning { ..plain, allows_splits: true, budget: 1h }
+  _ = troubles.remove(rng.below(workers))
+
+  setup = each(0ms, 10ms)
+  plain = Tuning { workers, pieces_per_worker: 1, setup, report_every: 5ms, allows_splits: false }
+
+  // With no budget, no backup can make up for a bad split.
+  helpful = Tuning { ..plain, allows_splits: true, budget: each(0s, 1h) }
   latency = each(0ms, 10ms, 60ms, 250ms)
   alone = run(job, plain, troubles, latency, (_, _) => {})
   helped = run(job, helpful, troubles, latency, (_, _) => {})

@@ -1,4 +1,5 @@
 import ./conversion { convert_frames }
+import ./job { Shot }
 import ./samples { even_job, every_other_shot }
 
 fn expect_every_frame_once(done: Coordinator, frame_count: Size) {
@@ -109,4 +110,19 @@ test "in whatever order the threads run, a drained worker only takes over from o
   done = simulate(only: [], () => run(even_job(3), tuning, troubles))
   expect_every_frame_once(done, 30)
   expect done.attempts.any(attempt => attempt.worker == 1) == (length is none)
+}
+
+test "in whatever order the threads run, a slow worker isn't given help before it's timed" {
+  var job = Job.new()
+  job.add_film("a", [49, 51].map(frames => Shot { frames, frame_cost: 10ms }))
+
+  // Its brief silence leaves the only piece to worker 0.
+  troubles = [
+    Trouble { worker: 1, ailment: :mute, start: 0s, length: none },
+    Trouble { worker: 1, ailment: :slow(8), start: 200ms, length: none },
+  ]
+  tuning = Tuning { workers: 2, pieces_per_worker: 1, report_every: 150ms, budget: 1h }
+  done = simulate(only: [], () => run(job, tuning, troubles))
+  expect_every_frame_once(done, 100)
+  expect done.attempts.map(attempt => attempt.worker) == [0]
 }
