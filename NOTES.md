@@ -15,10 +15,11 @@
 3. A range is only split at an allowed cut that its worker hadn't reached when it agreed to it.
 4. A backup only starts if it's predicted to finish before every attempt that it races.
 5. Races never waste more than the budget, even if a loser works on unheard.
-6. The job finishes as long as one worker keeps answering, even a drained one.
+6. The job finishes as long as one worker keeps answering, even a drained or unmeasured one.
 7. An idle worker that has answered at one steady speed for twenty report periods is judged at that
    speed, to within 1% of full speed, whatever happened to it before.
-8. Idle workers' timings change nothing that a simulated run with no troubles prints.
+8. After a worker's first measurement, its idle timings change nothing that a simulated run with no
+   troubles prints.
 9. The list of troubles says what really happens to each worker, so no two of a worker's troubles
    overlap, apart from rounding.
 10. Without `--save-every`, saving changes nothing that a simulated run prints.
@@ -26,6 +27,9 @@
     piece or a retry, unless every worker is drained or silent for good.
 12. A drain never stops an attempt or throws its work away.
 13. Without a `drain` line, draining changes nothing that a simulated run prints.
+14. No split or backup goes to a worker that hasn't been measured.
+15. From its first measurement, a simulated worker whose speed has never changed is judged at that
+    speed, apart from rounding.
 
 ## Other rules
 - Queued pieces go to the fastest idle workers: retries first, and then the largest. Help starts once
@@ -62,9 +66,10 @@
 - If a worker whose attempt was abandoned comes back, that range's later attempts are allowed twice
   its silence in place of `--give-up-after`, even once saves have shortened the range. So silences
   that keep coming can't restart it for ever.
-- A worker is taken to be healthy until it's measured. An idle one is timed from its last report of
-  any kind, so its very first measures nothing. Neither a silence nor waiting at a promised cut
-  changes its estimate. A freeze that's too short to be a silence counts as slowness, idle or not.
+- An unmeasured worker's own range is predicted at full speed, and can be split, raced or left alone.
+- An idle worker is timed from its last report of any kind, so its very first measures nothing.
+  Neither a silence nor waiting at a promised cut measures a worker or changes its estimate. A freeze
+  that's too short to be a silence counts as slowness, idle or not.
 - "Left alone" is only printed for a worker that's silent or below 70% of full speed, while another
   is free to help, and once for each reason that it got no backup.
 - A worker's *share* is the job's work and planned setups, divided by the workers. By default

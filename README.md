@@ -59,6 +59,14 @@ Every choice of a worker and every prediction goes by the estimate that follows 
 one that recovers is used again, and one that slows down is passed over if a faster one is free. The
 timing isn't work, and costs nothing.
 
+A worker's first timing or progress that covers any time sets its estimate outright, and later ones
+blend in. Until that *first measurement*, it's passed over for splits and backups, and its idleness
+causes no "left alone" row. It still takes queued pieces and retries as a healthy worker would, and
+its idleness still starts the tail.
+
+**Help can still hurt if speeds change.** A split that gains a second can move most of a film to a
+worker that then slows down, and that range may be too large for a backup.
+
 The budget is a hard limit, so a range that's larger than the budget gets no backup, however little
 would really be wasted. Short jobs often need a larger `--budget`.
 
@@ -206,13 +214,13 @@ options, and printing the report.
 - Generated lists of troubles are read back as printed, and have to name just what's wrong with each
   worker in each second (src/summary.tests).
 - Other generated runs are judged by what happens, with fast and slow messages
-  (src/simulation.tests). With steady speeds, and a piece for every worker to start on, a backup
-  beats its rivals and help doesn't make a job later. (With fewer pieces it can, since a split may go
-  to a slow worker that hasn't been measured yet.) With no troubles nobody is found to lag, and every
-  attempt wins, whoever is drained. A job ends even while every worker keeps going silent. Checksums
-  pin what 2,000 runs with no drains print, of which 1,600 have no saves.
+  (src/simulation.tests). With steady speeds, a backup beats its rivals and help doesn't make a job
+  later, even if some workers start on little or nothing. With no troubles nobody is found to lag, and
+  every attempt wins, whoever is drained. A job ends even while every worker keeps going silent.
+  Checksums pin what 2,000 runs with no drains print, of which 1,600 have no saves.
 - After any troubles and then twenty report periods at one speed, an idle worker's estimate is within
-  1% of full speed of the truth, on threads and in a simulation (src/coordinator.tests).
+  1% of full speed of the truth, on threads and in a simulation (src/coordinator.tests). A simulated
+  worker whose speed has never changed is judged at that speed from its first measurement.
 - The scripts in test/ run the built program on real threads, and simulated at the size above. They
   check the report's cuts, winners, predictions and waste against the job file (test/rules.awk). In
   two runs, an attempt that's out of the race delivers its output first.

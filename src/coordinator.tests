@@ -217,6 +217,37 @@ test "a loser's output is refused when it comes after the winner's" {
   expect done.winners()[0] == (0, 1, :backup)
 }
 
+test "an unmeasured worker starts the tail, but gives no help and leaves nobody alone" {
+  // Worker 1 only answers every 35ms, so each of its timings spans a silence.
+  var troubles = List.filled_by(100, turn => trouble(1, :mute, 1us + 35ms * turn, 35ms - 1us))
+  troubles.push(trouble(0, :slow(10), 0s))
+  var job = Job.new()
+  job.add_film("a", [4, 6].map(frames => Shot { frames, frame_cost: 10ms }))
+  tuning = each(racing_pair, Tuning { ..pair, allows_splits: false })
+  done = simulation.run(job, tuning, troubles, 0s, (_, _) => {})
+  expect done.decisions == [] and done.tail_start == 0s and done.attempts[0].fate == :won(1100ms)
+}
+
+test "an unmeasured worker's own range can be raced or left alone" {
+  troubles = [trouble(0, :frozen, 1ms)]
+  expect run(1, racing_pair, troubles).winners() == [(0, 1, :backup)]
+  expect run(1, pair, troubles).actions() == [:left_alone(:silent, :over_budget), :retry]
+}
+
+test "an unmeasured worker takes a retry ahead of one that's known to be slow" {
+  troubles = [trouble(0, :frozen, 1ms), trouble(1, :slow(2), 0s), trouble(2, :frozen, 0s, 1s)]
+  done = run(1, Tuning { ..pair, workers: 3 }, troubles)
+  expect done.winners() == [(0, 2, :retry)] and done.attempts[1].started_at == 1s
+}
+
+test "a worker that's never measured still finishes the job" {
+  var troubles = List.filled_by(100, turn => trouble(1, :mute, 1us + 35ms * turn, 35ms - 1us))
+  troubles.push(trouble(0, :frozen, 1ms))
+  done = run(2, racing_pair, troubles)
+  expect done.winners() == [(0, 1, :retry), (10, 1, :planned)]
+  expect not done.crew[1].speed.is_measured
+}
+
 fn draining(tuning: Tuning, drains: [(Size, Duration)]) -> Tuning {
   Tuning { ..tuning, drains: Map.of_pairs(drains) }
 }
@@ -308,7 +339,7 @@ fn Race.new(racer_count: Size) -> Race {
   race.coordinator.crew.grow_to(racer_count, Member {})
   for worker in 0..racer_count {
     race.now = 1s * worker
-    race.hear(worker, :idle(Timing {}))
+    race.hear(worker, :idle(Timing { work: 10ms, elapsed: 10ms }))
   }
 
   expect race.coordinator.ledger.pieces[0].racers.size == racer_count

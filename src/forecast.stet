@@ -3,31 +3,38 @@ import ./job { Job, Span }
 import ./messages { Progress, Timing }
 import ./trouble { max_slowdown }
 
-// Work done for each unit of time, so a healthy worker's is 1.
+// Work done for each unit of time, so a healthy worker's is 1. So is an unmeasured worker's.
 pub type Speed {
   pub readonly ratio: F64 = 1.0,
+  pub readonly is_measured: Bool = false,
   has_slowed: Bool = false,  // whether anything has ever been measured below full speed
 }
 
 pub fn Speed.healthy() -> Speed { Speed {} }
 
-// Moves the estimate toward what was just measured: halfway, if that took as long as `memory`.
+// Moves the estimate toward what was just measured: halfway, if that took as long as `memory`. The
+// first measurement that covers any time sets it outright.
 pub fn Speed.observe(edit self, work: Duration, elapsed: Duration, memory: Duration) {
   require work >= 0s, elapsed >= 0s, memory > 0s
 
-  remembered = @ratio * memory.float_seconds()
-  blended = (remembered + work.float_seconds()) / (memory + elapsed).float_seconds()
+  if not @is_measured and elapsed == 0s { return }
+
+  past = if @is_measured { memory } else { 0s }
+  remembered = @ratio * past.float_seconds()
+  blended = (remembered + work.float_seconds()) / (past + elapsed).float_seconds()
 
   // A worker that measures as stopped would otherwise seem never to finish.
   @ratio = max(blended, 1.0 / F64(max_slowdown))
+  @is_measured = true
   if work < elapsed { @has_slowed = true }
 }
 
-// Full speed is no news of a worker that has never had any other. Blending it in would only change
-// how the ratio is rounded, but that decides ties between healthy workers, which idling mustn't
-// move.
+// Full speed is no news of a worker that's been measured at that and no other. Blending it in would
+// only change how the ratio is rounded, but that decides ties between healthy workers, which idling
+// mustn't move.
 pub fn Speed.observe_idle(edit self, timing: Timing, memory: Duration) {
-  if @has_slowed or timing.work < timing.elapsed { @observe(timing.work, timing.elapsed, memory) }
+  is_news = not @is_measured or @has_slowed or timing.work < timing.elapsed
+  if is_news { @observe(timing.work, timing.elapsed, memory) }
 }
 
 pub fn Speed.time_for(self, work: Duration) -> Duration {

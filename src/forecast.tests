@@ -1,7 +1,24 @@
 import ./samples { even_job, every_other_shot }
 
+test "the first measurement that covers any time sets the estimate, down to the floor" {
+  (work, expected) = each((8us, 1s), (1us, 8s), (0us, 1000s))
+  var speed = Speed.healthy()
+  speed.observe(0s, 0s, 1h)
+  speed.observe_idle(Timing {}, 1h)
+  expect not speed.is_measured
+
+  if each(true, false) {
+    speed.observe(work, 8us, 1h)
+  } else {
+    speed.observe_idle(Timing { work, elapsed: 8us }, 1h)
+  }
+
+  expect speed.is_measured and speed.time_for(1s) == expected
+}
+
 test "an estimate follows a change of speed within a few reports" {
   var speed = Speed.healthy()
+  speed.observe(10ms, 10ms, 10ms)
   speed.observe(2ms, 10ms, 10ms)
   expect speed.time_for(600ms) == 1s
   for _ in 0..9 { speed.observe(2ms, 10ms, 10ms) }
@@ -20,7 +37,7 @@ test "two reports at the same moment change nothing, and no worker is expected t
 
 test "a finishing time counts the setup, the work left and any silence" {
   var half = Speed.healthy()
-  half.observe(0s, 10ms, 10ms)
+  half.observe(5ms, 10ms, 10ms)
   progress = Progress { frame: 24, effort: 50ms }
   outlook = Outlook { span: Span { start: 20, end: 50 }, progress, since: 1s, speed: half }
   expect outlook.reaches(even_job(5), 10ms, 30) == 1s + 60ms * 2

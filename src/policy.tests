@@ -6,7 +6,7 @@ const usual = Tuning { workers: 2, setup: 10ms, report_every: 10ms }
 
 fn slowed(slowdown: Int) -> Speed {
   var speed = Speed.healthy()
-  speed.observe(0s, 1s * (slowdown - 1), 1s)
+  speed.observe(1s, 1s * slowdown, 1s)
   speed
 }
 

@@ -9,6 +9,10 @@ fn Coordinator.rescue(edit self, job: Job) {
   if helpers.is_empty() { return }
   if @tail_start is none { @tail_start = @now }
 
+  // A worker that hasn't been measured may be far slower than the one that it would help.
+  helpers.retain(worker => @crew[worker].speed.is_measured)
+  if helpers.is_empty() { return }
+
   for id in @latest_first(job) {
     helper = helpers.last() else return
     if @help(job, id, helper) { helpers.pop() }
