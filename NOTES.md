@@ -1,6 +1,11 @@
 # Notes
 
 ## Open questions about the spec
+- Is a short mute a change of speed, for rule 15? If a worker finishes its range during a mute that's
+  too short to be a silence, its late report counts as slowness, as it always has. That can now be its
+  first measurement: 11ms of work that's reported after 101ms sets its estimate to 0.11, until its
+  idle timings mend it. For now it counts, since the rule for first measurements keeps what counts as
+  it was. The other choice is to leave such a report out, which would change what other runs print.
 - What should happen to queued work once every worker is drained or silent for good? The ticket for
   drains gives a drained worker nothing new, so the job would never end, though that worker keeps
   answering. That breaks rule 6, which the ticket doesn't name. So for now, in just that case, queued

@@ -171,6 +171,8 @@ waits for it, however long that takes.
 - From the instant of its drain, a worker is sent no split or backup. It's only sent a queued piece
   or a retry if every worker is drained or silent for good. Knowing which ones are silent for good is
   only tested. Work that was sent just before the drain is still done.
+- No split or backup goes to a worker until it has sent a timing or progress that covers some time.
+  Leaving out those that span a silence or a wait at a promised cut is only tested.
 - An attempt only loses or is abandoned when a running rival's save or output arrives, or the
   coordinator finds that its worker has been silent for too long. Measuring that silence is only
   tested, and so is the rule that a drain never stops an attempt or throws its work away.
@@ -200,9 +202,9 @@ tested.
 **Only tested:** that splits and backups happen when they should; where the save points are; that
 saves are made, accepted and overtake when they should; the estimates; that a worker doesn't
 understate its work, and has really converted the frames that its output names; that no range
-crosses from one film into the next; that the job ends while one worker answers, drained or not;
-which workers are silent for good; each drain's FREE; the threads; and reading the job and the
-options, and printing the report.
+crosses from one film into the next; that the job ends while one worker answers, even a drained or
+unmeasured one; which workers are silent for good; each drain's FREE; the threads; and reading the
+job and the options, and printing the report.
 - Generated runs with deaths and slow, crossing messages, with saves and drains and without, are
   audited from their messages, and from when each worker goes silent for good
   (src/audit.tests). A separate model of the saves and the estimates judges

@@ -51,6 +51,9 @@ pub type Coordinator {
   claim every piece in 0..@ledger.pieces.size { @attempts_agree_with(piece) }
   claim @queue_is_unstarted()
   claim every worker in 0..@crew.size { @holds_own_attempt(worker) }
+  claim every owner in @crew {
+    if owner.offer is some(offer) { @is_measured(offer.helper) }
+  }
   claim every id in 0..@attempts.size { @is_staked_if_running(id) }
   claim every id in 0..@attempts.size { @holds_fair_saves(id) }
   claim every id in 0..@attempts.size { @starts_after_own_save(id) }
@@ -73,6 +76,10 @@ pub type Coordinator {
         or (old self).is_running(save.attempt)
     }
   }
+  // Only a report measures a worker.
+  claim every method except [step, hear, note_progress, note_timing] {
+    every worker: Int { @is_measured(worker) == (old self).is_measured(worker) }
+  }
   // Only a report brings a save.
   claim every method except [step, hear, hear_save] {
     every save: Output {
@@ -90,6 +97,7 @@ pub type Coordinator {
 
 pub fn Coordinator.new(job: Job, tuning: Tuning) -> Coordinator {
   claim identical(result.job, job) and identical(result.tuning, tuning)
+  claim every worker: Int { not result.is_measured(worker) }
 
   var ledger = Ledger.new(job.frames), last_piece = 0
   for cut in plan.first_cuts(job, tuning.workers * tuning.pieces_per_worker) {
@@ -235,6 +243,13 @@ fn Coordinator.hear(edit self, job: Job, report: Report) {
     }
   }
 
+  // A worker is only measured by a report of its own that covers some time.
+  claim every other: Int {
+    if @is_measured(other) and not (old self).is_measured(other) {
+      other == report.worker and (old self).covers_time(report)
+    }
+  }
+
   worker = report.worker
   @latency = @now - report.sent_at
   @note_return(worker)
@@ -374,6 +389,7 @@ fn Coordinator.start(edit self, job: Job, worker: Size, piece: Size, origin: Ori
   proved require (origin is :backup) == not @ledger.pieces[piece].racers.is_empty()
   proved require @would_be_first(job, worker, piece)
   proved require @drains_allow(worker, origin)
+  proved require origin is :planned | :retry or @is_measured(worker)
   proved require if origin is :backup {
     @budget.committed.micros() + whole_work(@ledger.pieces[piece].span, job, @tuning.setup)
       <= @budget.limit.micros()

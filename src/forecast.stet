@@ -16,6 +16,7 @@ pub fn Speed.healthy() -> Speed { Speed {} }
 // first measurement that covers any time sets it outright.
 pub fn Speed.observe(edit self, work: Duration, elapsed: Duration, memory: Duration) {
   require work >= 0s, elapsed >= 0s, memory > 0s
+  claim @is_measured == (old @is_measured or elapsed > 0s)
 
   if not @is_measured and elapsed == 0s { return }
 

@@ -11,7 +11,7 @@ fn Coordinator.price(self, job: Job, span: Span) -> Duration {
 }
 
 fn Coordinator.back_up(edit self, job: Job, id: Size, helper: Size) fails NoBackup {
-  proved require identical(job, @job) and not @drain_has_begun(helper)
+  proved require identical(job, @job) and not @drain_has_begun(helper) and @is_measured(helper)
 
   piece = @attempts[id].piece
   span = @ledger.pieces[piece].span

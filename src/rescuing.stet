@@ -39,7 +39,7 @@ fn Coordinator.leader(self, job: Job, piece: Size) -> Size? {
 // Returns whether the helper was used. A split comes first, since it wastes nothing, and what the
 // owner keeps can still get a backup, for a smaller stake.
 fn Coordinator.help(edit self, job: Job, id: Size, helper: Size) -> Bool {
-  proved require identical(job, @job) and not @drain_has_begun(helper)
+  proved require identical(job, @job) and not @drain_has_begun(helper) and @is_measured(helper)
 
   owner = @crew[@attempts[id].worker]
   if owner.offer is not none and not @is_silent(owner) { return false }

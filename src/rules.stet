@@ -126,6 +126,16 @@ spec fn Coordinator.drain_has_begun(self, worker: Size) -> Bool {
   @tuning.drains.has(worker) and @now >= @tuning.drains[worker]
 }
 
+spec fn Coordinator.is_measured(self, worker: Int) -> Bool {
+  0 <= worker < @crew.size and @crew[worker].speed.is_measured
+}
+
+// Whether a report is a timing of some length, or was sent later than its attempt's last one.
+spec fn Coordinator.covers_time(self, report: Report) -> Bool {
+  if report.news is :idle(timing) { return timing.elapsed > 0s }
+  @crew.get(report.worker)?.reported_at is some(before) and before < report.sent_at
+}
+
 // Whether this attempt's worker has gone unheard for as long as its piece allows.
 spec fn Coordinator.is_long_silent(self, id: Int) -> Bool {
   attempt = @attempts.get(id) else return false

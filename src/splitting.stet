@@ -7,6 +7,8 @@ part of coordinator
 data Offer { cut: Size, helper: Size }
 
 fn Coordinator.offer_split(edit self, job: Job, id: Size, helper: Size) fails NoSplit {
+  proved require @is_measured(helper)
+
   outlook = @outlook(id)
   if not @tuning.allows_splits { fail NoSplit.turned_off }
   if outlook.is_silent { fail NoSplit.silent }
@@ -58,7 +60,7 @@ fn Coordinator.hear_promise(edit self, job: Job, worker: Size, progress: Progres
 fn Coordinator.confirm_split(edit self, job: Job, id: Size, offer: Offer, split: Split) {
   proved require identical(job, @job) and job.cuts.has(split.cut)
   proved require @is_running(id) and not @is_raced(id)
-  proved require not @drain_has_begun(offer.helper)
+  proved require not @drain_has_begun(offer.helper) and @is_measured(offer.helper)
 
   attempt = @attempts[id]
   @send(attempt.worker, :confirm)
