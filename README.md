@@ -74,10 +74,7 @@ An attempt that was given up never wins, even if its output arrives long before 
 longer `--give-up-after` waits for such output.
 
 On the example, over seeds 0 to 299, splits and backups take the mean finish from 4.25s to 2.97s,
-and the worst from 7.51s to 4.19s. With no troubles it's 2.09s. Simulating 2,000 films with 300
-million frames on 255 workers takes under a second and 50 MB. A simulation still hashes every frame and
-sends every report, so it takes minutes if there are billions of reports, as when 254 idle workers
-wait for one that's slow by 1000. A longer `--report-every` makes that quick.
+and the worst from 7.51s to 4.19s. With no troubles it's 2.09s.
 
 ## Saving
 
@@ -119,9 +116,6 @@ Saving too seldom only loses the gain, but saving too often can be far worse tha
 from 21,783s to 18,398s. On the example, 2ms saves every 100ms take the mean finish from 2.97s to
 2.84s, while 20ms saves gain next to nothing at any interval.
 
-Each save is one more report to simulate. The 2,000 films above take 2s with a save every minute,
-and 14s and 140 MB with one at each of their million cuts.
-
 ## Draining a worker
 
 To take a machine out for maintenance without losing its work, put a line like `drain 3 at 20m`
@@ -149,6 +143,23 @@ attempt, if it had any, was heard. It's `unknown` if that end wasn't heard befor
 for good, queued pieces and retries go to the drained workers after all, and their FREE includes
 that work. They still get no splits or backups. If an undrained worker's silence will end, the work
 waits for it, however long that takes.
+
+## How long a simulation takes
+
+Simulating 2,000 films with 300 million frames on 255 workers takes under a second and 50 MB. With a
+save at each of their million cuts, it takes about 3s and 130 MB. But a simulation still sends every
+report and save, and hashes every frame, so enough of any of them takes minutes. On 255 workers:
+
+| What | Takes about | What helps |
+|-|-|-|
+| A million saves | 3s, or up to 15s while some worker is idle and can't help | A longer `--save-every`, or fewer workers |
+| 100 million reports | 3s from idle workers, or 40s from busy ones | A longer `--report-every`, or fewer workers |
+| 10 billion frames | 5s | Fewer frames that cost more |
+
+Every worker reports for as long as the job lasts, so 254 that wait for one that's slow by 1000 can
+send billions of reports. A longer `--report-every` does nothing about saves, and can make them a
+little slower: help has to gain more than that period, so more workers stay idle. Each of these
+remedies changes the run, and so its report.
 
 ## How sure it is
 
@@ -225,4 +236,7 @@ job and the options, and printing the report.
   worker whose speed has never changed is judged at that speed from its first measurement.
 - The scripts in test/ run the built program on real threads, and simulated at the size above. They
   check the report's cuts, winners, predictions and waste against the job file (test/rules.awk). In
-  two runs, an attempt that's out of the race delivers its output first.
+  two runs, an attempt that's out of the race delivers its output first. Others limit the processor
+  time of simulations with saves, beside idle workers that can't help.
+- A failed search for a split is remembered until something changes. On generated changes, that has
+  to give the answer that a new search would (src/policy.tests).

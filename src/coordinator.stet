@@ -6,7 +6,7 @@ import ./job { Job, Span, work_grows }
 import ./ledger { Ledger, Output }
 import ./messages { Letter, Order, Progress, Report, Timing }
 import ./plan
-import ./policy { NoBackup, NoSplit, Situation, Split }
+import ./policy { DeadEnd, NoBackup, NoSplit, Situation, Split }
 import ./tuning { Tuning }
 
 part racing, rescuing, rules, saving, splitting
@@ -19,6 +19,7 @@ data Member {
   reported_at: Duration? = none,  // when it sent the latest progress of its attempt
   ended_at: Duration = 0s,        // when it was last heard to end an attempt
   offer: Offer? = none,
+  dead_end: DeadEnd? = none,            // the latest failure to find a split of its attempt
   waits_at: Duration? = none,           // the effort that takes it to the cut that it last promised
   left_alone_for: List<NoBackup> = [],  // the reasons that are already recorded for its attempt
 }
@@ -57,6 +58,7 @@ pub type Coordinator {
   claim every id in 0..@attempts.size { @is_staked_if_running(id) }
   claim every id in 0..@attempts.size { @holds_fair_saves(id) }
   claim every id in 0..@attempts.size { @starts_after_own_save(id) }
+  claim every attempt in @attempts { has_true_prices(attempt, @job, @tuning.setup) }
   claim every method {
     every id, was in old @attempts { @attempts.get(id)?.first_frame == was.first_frame }
   }
@@ -140,7 +142,7 @@ pub fn Coordinator.step(edit self, job: Job, now: Duration, reports: [Report]) -
 
   @now = now
   for report in reports { @hear(job, report) }
-  @abandon_the_long_silent()
+  @abandon_the_long_silent(job)
   @hand_out_queue(job)
   @rescue(job)
   replace(edit @outbox, [])
@@ -263,7 +265,7 @@ fn Coordinator.hear(edit self, job: Job, report: Report) {
     :saved(_, save) => @hear_save(job, @attempt_of(worker), save)
     :stopped(_) => @settle(job, worker)
     :finished(_, output) => {
-      @consider_output(@attempt_of(worker), output)
+      @consider_output(job, @attempt_of(worker), output)
       @settle(job, worker)
     }
   }
@@ -311,13 +313,14 @@ fn Coordinator.attempt_of(self, worker: Size) -> Size {
   @crew[worker].attempt else panic("a worker only reports on an attempt that it was given")
 }
 
-fn Coordinator.consider_output(edit self, id: Size, output: Output) {
+fn Coordinator.consider_output(edit self, job: Job, id: Size, output: Output) {
+  proved require identical(job, @job)
   claim @only_stopped_rivals_of(id, old self)
 
   if @attempts[id].fate is not :running { return }
 
   @stop_rivals(id)
-  @accept_held_saves(@attempts[id].piece)
+  @accept_held_saves(job, @attempts[id].piece)
   if not @ledger.accept(@attempts[id].piece, output) { panic("a racer converts exactly its piece") }
   @attempts[id].fate = :won(@now)
 }
@@ -340,7 +343,8 @@ fn Coordinator.settle(edit self, job: Job, worker: Size) {
   @crew[worker] = Member { speed: @crew[worker].speed, heard_at: @now, ended_at: @now }
 }
 
-fn Coordinator.abandon_the_long_silent(edit self) {
+fn Coordinator.abandon_the_long_silent(edit self, job: Job) {
+  proved require identical(job, @job)
   claim before Coordinator.lose(run, id) { run.is_long_silent(id) }
   claim before Coordinator.abandon(run, id) { run.is_long_silent(id) }
   claim never uses Ledger.disqualify except [Coordinator.lose, Coordinator.abandon]
@@ -353,7 +357,7 @@ fn Coordinator.abandon_the_long_silent(edit self) {
 
     if @is_raced(id) {
       @lose(id)
-      @accept_held_saves(@attempts[id].piece)
+      @accept_held_saves(job, @attempts[id].piece)
     } else {
       @abandon(id)
     }
@@ -400,7 +404,8 @@ fn Coordinator.start(edit self, job: Job, worker: Size, piece: Size, origin: Ori
     == old @outbox + [Letter { worker, order: :start(result, (old @ledger).pieces[piece].span) }]
 
   span = @ledger.pieces[piece].span
-  if origin is :backup { @budget.reserve(@price(job, span)) }
+  price = @price(job, span)
+  if origin is :backup { @budget.reserve(price) }
   id = @ledger.enter(piece)
   stake = if origin is :backup { id } else { none }
   progress = Progress { frame: span.start, effort: 0s }
@@ -409,6 +414,8 @@ fn Coordinator.start(edit self, job: Job, worker: Size, piece: Size, origin: Ori
     piece,
     first_frame: span.start,
     span,
+    price,
+    whole_price: price,
     origin,
     started_at: @now,
     progress,

@@ -46,6 +46,7 @@ pub fn Speed.time_for(self, work: Duration) -> Duration {
 // What's expected of an attempt: that from `since` on, it goes on from `progress` at `speed`.
 pub data Outlook {
   span: Span,
+  work: Duration,  // of the setup, and the span's frames and saves
   progress: Progress,
   since: Duration,
   speed: Speed,
@@ -63,10 +64,11 @@ pub fn Outlook.is_lagging(self) -> Bool { @is_silent or @speed.ratio < 0.7 }
 
 // Returns when the attempt should have converted the frames before `end`, saving on the way.
 pub fn Outlook.reaches(self, job: Job, setup: Duration, end: Size) -> Duration {
-  work = setup + job.work_with_saves(Span { start: @span.start, end })
-  @since + @speed.time_for(work - @progress.effort)
+  @reaches_effort(setup + job.work_with_saves(Span { start: @span.start, end }))
 }
 
-pub fn Outlook.finish(self, job: Job, setup: Duration) -> Duration {
-  @reaches(job, setup, @span.end)
+pub fn Outlook.finish(self) -> Duration { @reaches_effort(@work) }
+
+fn Outlook.reaches_effort(self, effort: Duration) -> Duration {
+  @since + @speed.time_for(effort - @progress.effort)
 }

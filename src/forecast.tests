@@ -39,10 +39,17 @@ test "a finishing time counts the setup, the work left and any silence" {
   var half = Speed.healthy()
   half.observe(5ms, 10ms, 10ms)
   progress = Progress { frame: 24, effort: 50ms }
-  outlook = Outlook { span: Span { start: 20, end: 50 }, progress, since: 1s, speed: half }
+  outlook = Outlook {
+    span: Span { start: 20, end: 50 },
+    work: 310ms,
+    progress,
+    since: 1s,
+    speed: half,
+  }
+
   expect outlook.reaches(even_job(5), 10ms, 30) == 1s + 60ms * 2
-  expect outlook.finish(even_job(5), 10ms) == 1s + 260ms * 2
-  expect outlook.after_silence(3s, 2s).finish(even_job(5), 10ms) == 5s + 260ms * 2
+  expect outlook.finish() == 1s + 260ms * 2
+  expect outlook.after_silence(3s, 2s).finish() == 5s + 260ms * 2
 }
 
 test "a finishing time counts the saves that are still to be made, and none at either end" {
@@ -52,11 +59,13 @@ test "a finishing time counts the saves that are still to be made, and none at e
   progress = Progress { frame: 40, effort: 220ms }
   outlook = Outlook {
     span: Span { start: 20, end: 80 },
+    work: 10ms + 600ms + 30ms * 2,
     progress,
     since: 1s,
     speed: Speed.healthy(),
   }
 
   expect outlook.reaches(job, 10ms, 60) == 1s + 20ms + 200ms
-  expect outlook.finish(job, 10ms) == 1s + 20ms + 200ms + 30ms + 200ms
+  expect outlook.reaches(job, 10ms, 80) == 1s + 20ms + 200ms + 30ms + 200ms
+  expect outlook.finish() == outlook.reaches(job, 10ms, 80)
 }

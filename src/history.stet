@@ -18,6 +18,8 @@ pub data Attempt {
   piece: Size,
   first_frame: Size,
   span: Span,  // the frames that it may still win, which those in its accepted saves have left
+  price: Duration,  // the work of a fresh attempt at `span`
+  whole_price: Duration,  // the same for `whole_span`
   origin: Origin,
   started_at: Duration,
   progress: Progress,  // as it was last reported
@@ -30,6 +32,12 @@ pub data Attempt {
 
 // The frames that its reported effort is for.
 pub fn Attempt.whole_span(self) -> Span { Span { start: @first_frame, end: @span.end } }
+
+pub fn Attempt.shorten(edit self, job: Job, setup: Duration, span: Span) {
+  @span = span
+  @price = setup + job.work_with_saves(span)
+  @whole_price = setup + job.work_with_saves(@whole_span())
+}
 
 // Whether this racer's save of the point has arrived. Saves arrive in order.
 pub fn Attempt.has_saved(self, point: Size) -> Bool {

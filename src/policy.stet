@@ -40,12 +40,16 @@ fn Situation.is_worthwhile(self, prediction: Prediction) -> Bool {
 }
 
 fn Situation.helper_finish(self, start: Size, end: Size) -> Duration {
-  @now + @latency + @helper.time_for(@tuning.setup + @job.work_with_saves(Span { start, end }))
+  @helper_reaches_effort(@tuning.setup + @job.work_with_saves(Span { start, end }))
+}
+
+fn Situation.helper_reaches_effort(self, effort: Duration) -> Duration {
+  @now + @latency + @helper.time_for(effort)
 }
 
 fn Situation.predict_split(self, owner: Outlook, cut: Size) -> Prediction {
   Prediction {
-    alone: owner.finish(@job, @tuning.setup),
+    alone: owner.finish(),
     helped: max(owner.reaches(@job, @tuning.setup, cut), @helper_finish(cut, owner.span.end)),
   }
 }
@@ -76,19 +80,41 @@ pub fn Situation.best_split(self, owner: Outlook) -> Split fails NoSplit {
   agreed.split_at(owner, best) else fail NoSplit.too_little_gain
 }
 
-// Returns the prediction for a backup, which would do the whole range again, if it's worthwhile.
-pub fn Situation.backup(self, span: Span, rivals: [Outlook]) -> Prediction fails NoBackup {
+// A search that found no split. Waiting only makes the helper later and leaves fewer cuts, so the
+// same search would fail at any later time too.
+pub type DeadEnd {
+  owner: Outlook,
+  helper: Speed,
+  latency: Duration,
+  last_cut_at: Duration?,  // when the owner should reach its last cut, if it has one left
+}
+
+pub fn Situation.dead_end(self, owner: Outlook) -> DeadEnd {
+  last_cut = @job.cuts_between(owner.progress.frame, owner.span.end).last()
+  last_cut_at = last_cut.map(cut => owner.reaches(@job, @tuning.setup, cut))
+  DeadEnd { owner, helper: @helper, latency: @latency, last_cut_at }
+}
+
+// Returns what `best_split` would fail with, if nothing but the time has changed since.
+pub fn DeadEnd.reason(self, later: Situation, owner: Outlook) -> NoSplit? {
+  if owner != @owner or later.helper != @helper or later.latency != @latency { return none }
+  has_cut_left = @last_cut_at is some(time) and time > later.now + later.latency
+  if has_cut_left { :too_little_gain } else { :no_cut_left }
+}
+
+// Returns the prediction for a backup, which would take `price` of work, if it's worthwhile.
+pub fn Situation.backup(self, price: Duration, rivals: [Outlook]) -> Prediction fails NoBackup {
   require rivals.size > 0
 
   // A backup is predicted to finish before every attempt that it races.
   claim if succeeds {
-    result.helped == @helper_finish(span.start, span.end)
-      and every rival in rivals { result.helped < rival.finish(@job, @tuning.setup) }
+    result.helped == @helper_reaches_effort(price)
+      and every rival in rivals { result.helped < rival.finish() }
   }
 
-  var alone = rivals[0].finish(@job, @tuning.setup)
-  for rival in rivals[1..] { alone = min(alone, rival.finish(@job, @tuning.setup)) }
-  prediction = Prediction { alone, helped: @helper_finish(span.start, span.end) }
+  var alone = rivals[0].finish()
+  for rival in rivals[1..] { alone = min(alone, rival.finish()) }
+  prediction = Prediction { alone, helped: @helper_reaches_effort(price) }
   if prediction.helped >= alone { fail NoBackup.not_first }
   if not @is_worthwhile(prediction) { fail NoBackup.too_little_gain }
   prediction

@@ -1,3 +1,4 @@
+import random
 import ./job { Shot }
 import ./messages { Progress }
 import ./samples { even_job, every_other_shot }
@@ -13,7 +14,13 @@ fn slowed(slowdown: Int) -> Speed {
 // An attempt at frames 0 to 99 of an even job, which got to `frame` at time 0.
 fn attempt_at(frame: Size, slowdown: Int) -> Outlook {
   progress = Progress { frame, effort: 10ms + 10ms * frame }
-  Outlook { span: Span { start: 0, end: 100 }, progress, since: 0s, speed: slowed(slowdown) }
+  Outlook {
+    span: Span { start: 0, end: 100 },
+    work: 1010ms,
+    progress,
+    since: 0s,
+    speed: slowed(slowdown),
+  }
 }
 
 fn best_cut(frame: Size, slowdown: Int, helper_slowdown: Int, now: Duration) -> Size {
@@ -41,7 +48,7 @@ test "a range isn't split in its last shot, or for a helper that's too slow" {
 // A backup that starts at time 0 takes 1010ms.
 fn backup_against(rivals: [Outlook]) -> Prediction {
   job = even_job(10)
-  Situation { job, tuning: usual, now: 0s, helper: slowed(1) }.backup(rivals[0].span, rivals)
+  Situation { job, tuning: usual, now: 0s, helper: slowed(1) }.backup(rivals[0].work, rivals)
 }
 
 fn finishing_at(time: Duration) -> Outlook { Outlook { ..attempt_at(0, 1), since: time - 1s } }
@@ -60,8 +67,8 @@ test "a backup has to beat every rival, and to make up the frames that they've d
 test "a helper's prediction counts the saves inside its own range" {
   job = even_job(10, every_other_shot)
   situation = Situation { job, tuning: usual, now: 0s, helper: slowed(1) }
-  laggard = attempt_at(0, 4)
-  expect situation.backup(laggard.span, [laggard]) == Prediction { alone: 4480ms, helped: 1130ms }
+  laggard = Outlook { ..attempt_at(0, 4), work: 1010ms + 30ms * 4 }
+  expect situation.backup(laggard.work, [laggard]) == Prediction { alone: 4480ms, helped: 1130ms }
 
   // Nobody saves at the cut.
   expect situation.best_split(laggard)
@@ -79,7 +86,11 @@ test "the search finds what trying every cut finds" (
   var job = Job.new()
   job.add_film("a", sizes.map(frames => Shot { frames, frame_cost: 10ms }))
   situation = Situation { job, tuning: usual, now: 0s, helper: slowed(helper) }
-  outlook = Outlook { ..attempt_at(0, owner), span: Span { start: 0, end: job.frames } }
+  outlook = Outlook {
+    ..attempt_at(0, owner),
+    span: Span { start: 0, end: job.frames },
+    work: 10ms + job.work,
+  }
 
   alone = 10ms * job.frames * owner
   var soonest = alone
@@ -91,5 +102,33 @@ test "the search finds what trying every cut finds" (
     expect situation.best_split(outlook).prediction == Prediction { alone, helped: soonest }
   } else {
     expect situation.best_split(outlook) fails _
+  }
+}
+
+test "a dead end only gives the answer that a new search would" (sizes: ShotSizes, seed: Int) {
+  var rng = random.new(seed), job = Job.new(each(none, every_other_shot))
+  job.add_film("a", sizes.map(frames => Shot { frames, frame_cost: 10ms }))
+  span = Span { start: 0, end: job.frames }
+  var owner = Outlook { ..attempt_at(0, 1), span, work: 10ms + job.work_with_saves(span) }
+  var situation = Situation { job, tuning: usual, now: 0s, helper: slowed(20) }
+  var dead_end: DeadEnd? = none
+  for _ in 0..200 {
+    match rng.below(12) {
+      0 => situation.helper = slowed([1, 3, 20][rng.below(3)])
+      1 => situation.latency = 30ms * rng.below(3)
+      2 => owner.speed = slowed([1, 3, 20][rng.below(3)])
+      3 => owner.progress = attempt_at(rng.below(job.frames), 1).progress
+      4 => owner.since = situation.now
+      else => situation.now += 10ms
+    }
+
+    remembered = dead_end?.reason(situation, owner)
+    _ = situation.best_split(owner) catch reason {
+      if remembered is none { dead_end = situation.dead_end(owner) }
+      expect dead_end?.reason(situation, owner) == reason
+      continue
+    }
+
+    expect remembered is none
   }
 }

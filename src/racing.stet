@@ -12,12 +12,14 @@ fn Coordinator.price(self, job: Job, span: Span) -> Duration {
 
 fn Coordinator.back_up(edit self, job: Job, id: Size, helper: Size) fails NoBackup {
   proved require identical(job, @job) and not @drain_has_begun(helper) and @is_measured(helper)
+  proved require @is_running(id)
 
   piece = @attempts[id].piece
-  span = @ledger.pieces[piece].span
+  price = @attempts[id].price
+  prove price == 1us * whole_work(@ledger.pieces[piece].span, job, @tuning.setup)
   rivals = @ledger.pieces[piece].racers.map(racer => @outlook(racer))
-  prediction = @situation(job, helper).backup(span, rivals)
-  if not @budget.can_afford(@price(job, span)) { fail NoBackup.over_budget }
+  prediction = @situation(job, helper).backup(price, rivals)
+  if not @budget.can_afford(price) { fail NoBackup.over_budget }
 
   backup = @start(job, helper, piece, :backup)
   @record(id, :backup(backup, prediction))

@@ -1,7 +1,9 @@
 // Finds work for the idle workers when the queue is empty.
 part of coordinator
 
-// The ranges that are predicted to finish last get the fastest helpers.
+// The ranges that are predicted to finish last get the fastest helpers. While a worker is idle,
+// this weighs every range at every report and save. So a range that has no news mustn't cost a
+// search of the job's cuts, which is why attempts keep their prices and members their dead ends.
 fn Coordinator.rescue(edit self, job: Job) {
   proved require identical(job, @job)
 
@@ -13,33 +15,39 @@ fn Coordinator.rescue(edit self, job: Job) {
   helpers.retain(worker => @crew[worker].speed.is_measured)
   if helpers.is_empty() { return }
 
-  for id in @latest_first(job) {
+  leaders = @latest_first()
+  for id in leaders {
+    invariant every leader in leaders { @is_running(leader) }
+
     helper = helpers.last() else return
     if @help(job, id, helper) { helpers.pop() }
   }
 }
 
 // Returns the attempt that's predicted to win each range, with the latest to finish first.
-fn Coordinator.latest_first(self, job: Job) -> List<Size> {
+fn Coordinator.latest_first(self) -> List<Size> {
+  claim every id in result { @is_running(id) }
+
   var leaders = List<Size>()
   for member in @crew {
     id = member.attempt else continue
     if @attempts[id].fate is not :running { continue }
-    if not @is_raced(id) or @leader(job, @attempts[id].piece) == id { leaders.push(id) }
+    if not @is_raced(id) or @leader(@attempts[id].piece) == id { leaders.push(id) }
   }
 
-  leaders.sort_by_int(id => -@predicted_finish(job, id).micros())
+  leaders.sort_by_int(id => -@predicted_finish(id).micros())
   leaders
 }
 
-fn Coordinator.leader(self, job: Job, piece: Size) -> Size? {
-  @ledger.pieces[piece].racers.min_by(id => @predicted_finish(job, id))
+fn Coordinator.leader(self, piece: Size) -> Size? {
+  @ledger.pieces[piece].racers.min_by(id => @predicted_finish(id))
 }
 
 // Returns whether the helper was used. A split comes first, since it wastes nothing, and what the
 // owner keeps can still get a backup, for a smaller stake.
 fn Coordinator.help(edit self, job: Job, id: Size, helper: Size) -> Bool {
   proved require identical(job, @job) and not @drain_has_begun(helper) and @is_measured(helper)
+  proved require @is_running(id)
 
   owner = @crew[@attempts[id].worker]
   if owner.offer is not none and not @is_silent(owner) { return false }
@@ -63,9 +71,7 @@ fn Coordinator.leave_alone(edit self, id: Size, no_split: NoSplit, no_backup: No
   @record(id, :left_alone(no_split, no_backup))
 }
 
-fn Coordinator.predicted_finish(self, job: Job, id: Size) -> Duration {
-  @outlook(id).finish(job, @tuning.setup)
-}
+fn Coordinator.predicted_finish(self, id: Size) -> Duration { @outlook(id).finish() }
 
 fn Coordinator.outlook(self, id: Size) -> Outlook {
   attempt = @attempts[id]
@@ -73,6 +79,7 @@ fn Coordinator.outlook(self, id: Size) -> Outlook {
   since = member.reported_at else (attempt.started_at + @latency)
   outlook = Outlook {
     span: attempt.whole_span(),
+    work: attempt.whole_price,
     progress: attempt.progress,
     since,
     speed: member.speed,

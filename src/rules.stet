@@ -80,6 +80,13 @@ spec fn whole_work(span: Span, job: Job, setup: Duration) -> Int {
   setup.micros() + job.work_between(span.start, span.end)
 }
 
+// The prices that an attempt keeps are never out of date.
+spec fn has_true_prices(attempt: Attempt, job: Job, setup: Duration) -> Bool {
+  attempt.price.micros() == whole_work(attempt.span, job, setup)
+    and attempt.whole_price.micros()
+      == setup.micros() + job.work_between(attempt.first_frame, attempt.span.end)
+}
+
 // What an attempt had spent when it finished the last of its saves that was accepted.
 spec fn saved_work(attempt: Attempt, job: Job, setup: Duration) -> Int {
   if attempt.span.start == attempt.first_frame { return 0 }
@@ -106,9 +113,9 @@ spec fn charge(attempt: Attempt, job: Job, setup: Duration) -> Int {
 spec fn Coordinator.would_be_first(self, job: Job, worker: Size, piece: Size) -> Bool {
   every id, rival in @attempts {
     if rival.fate is :running and rival.piece == piece {
-      work = @tuning.setup + job.work_with_saves(@ledger.pieces[piece].span)
+      work = 1us * whole_work(@ledger.pieces[piece].span, job, @tuning.setup)
       worker < @crew.size
-        and @now + @latency + @crew[worker].speed.time_for(work) < @predicted_finish(job, id)
+        and @now + @latency + @crew[worker].speed.time_for(work) < @predicted_finish(id)
     }
   }
 }

@@ -19,7 +19,7 @@ fn Coordinator.hear_save(edit self, job: Job, id: Size, save: Output) {
 
   @attempts[id].held_saves.push(save)
   @overtake(id, save.span.end)
-  @accept_held_saves(@attempts[id].piece)
+  @accept_held_saves(job, @attempts[id].piece)
 }
 
 // Each older rival whose save of this point hasn't arrived loses.
@@ -33,11 +33,13 @@ fn Coordinator.overtake(edit self, id: Size, point: Size) {
 }
 
 // Does nothing unless just one attempt is left in the race for this piece.
-fn Coordinator.accept_held_saves(edit self, piece: Size) {
+fn Coordinator.accept_held_saves(edit self, job: Job, piece: Size) {
+  proved require identical(job, @job)
+
   [id] = @ledger.pieces[piece].racers else return
   for save in replace(edit @attempts[id].held_saves, []) {
     if not @ledger.accept_save(piece, save) { panic("a racer saves its piece's frames in order") }
-    @attempts[id].span = @ledger.pieces[piece].span
+    @attempts[id].shorten(job, @tuning.setup, @ledger.pieces[piece].span)
     @attempts[id].saved_at = @now
   }
 }

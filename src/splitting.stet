@@ -14,10 +14,16 @@ fn Coordinator.offer_split(edit self, job: Job, id: Size, helper: Size) fails No
   if outlook.is_silent { fail NoSplit.silent }
   if @is_raced(id) { fail NoSplit.racing }
 
-  cut = @situation(job, helper).best_split(outlook).cut
   owner = @attempts[id].worker
-  @crew[owner].offer = Offer { cut, helper }
-  @send(owner, :offer(cut))
+  situation = @situation(job, helper)
+  if @crew[owner].dead_end?.reason(situation, outlook) is some(reason) { fail reason }
+  split = situation.best_split(outlook) catch reason {
+    @crew[owner].dead_end = situation.dead_end(outlook)
+    fail reason
+  }
+
+  @crew[owner].offer = Offer { cut: split.cut, helper }
+  @send(owner, :offer(split.cut))
 }
 
 // A helper is kept idle until its offer is answered, or the owner finishes or goes silent.
@@ -65,7 +71,7 @@ fn Coordinator.confirm_split(edit self, job: Job, id: Size, offer: Offer, split:
   attempt = @attempts[id]
   @send(attempt.worker, :confirm)
   rest = @ledger.split(attempt.piece, split.cut)
-  @attempts[id].span = @ledger.pieces[attempt.piece].span
+  @attempts[id].shorten(job, @tuning.setup, @ledger.pieces[attempt.piece].span)
   helper_attempt = @start(job, offer.helper, rest, :split)
   action = Action.split(helper_attempt, offer.cut, split.prediction)
   @decisions.push(Decision { at: @now, laggard: id, span: attempt.span, action })
