@@ -944,3 +944,30 @@ test "a backup waits for its helper's first timing, though a save shows the lag 
     expected,
   )
 }
+
+test "a frame's cost below 1ms has to be whole microseconds" with scenarios {
+  reason = "a frame's cost below 1ms has to be a whole number of microseconds"
+  with_tool(() => {
+    expect run_command("- --simulate", input: "film a\nshots 1.5us 1000000\n")
+      == refusal("line 2: {reason}")
+    expect run_command("- --simulate", input: "film a\nshots 1.0005ms 10\nshots 0.9995ms 10\n")
+      == refusal("line 3: {reason}")
+  })
+}
+
+test "whole microseconds may be in any unit, and a cost from 1ms up is rounded down"
+    with scenarios {
+  job = "film a\nshots 0.002ms 500000\nshots 41.6667ms 1000"
+  expected = """
+    FILM    FRAMES  WORKER  STARTED  FINISHED  AS
+    a     0-500999       1   0.000s   42.666s  planned
+
+    FILM  FRAMES  CHECKSUM
+    a     501000  29ec248d1a27ab6b
+
+    Finished 42.666s of work on 1 worker in 42.666s, with a tail of 0.000s.
+    Backups wasted 0.000s of a budget of 4.267s.
+
+    """
+  expect_simulation(job, "--pieces 1 --troubles 0 {round_times} -w 1", expected)
+}
