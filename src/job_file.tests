@@ -1,3 +1,4 @@
+import random
 import ./job { Film, Span }
 
 test "films are laid end to end, with a cut at each shot" {
@@ -76,4 +77,45 @@ test problem_in {
   "drain 4 at 1s"                          => (1, :no_such_worker)
   "drain all at 1s"                        => (1, :no_such_worker)
   "drain 1 at 1s\ndrain 01 at 1s"          => (2, :repeated_drain)
+}
+
+// How a number is written in each unit, and that unit's nanoseconds.
+const spellings: List<(Text, Int)> = [
+  ("#ns", 1),
+  ("#us", 1000),
+  ("+#µs", 1000),
+  ("0ms#usec", 1000),
+  ("#ms", 1_000_000),
+  ("#s", 1_000_000_000),
+  ("PT#S", 1_000_000_000),
+  ("#m", 60_000_000_000),
+  ("PT#M", 60_000_000_000),
+  ("#h", 3_600_000_000_000),
+  ("#d", 86_400_000_000_000),
+  ("#w", 604_800_000_000_000),
+  ("#y", 31_536_000_000_000_000),
+]
+
+test "however a frame's cost is written, it's exact, or rounded down from 1ms up, or refused" (
+  seed: Int,
+) {
+  var rng = random.new(seed)
+  for (spelling, unit) in spellings {
+    // The number is `digits / scale`, and is at or very near a multiple of 500ns.
+    places = rng.between(1, 24)
+    var scale: i128 = 1
+    for _ in 0..places { scale *= 10 }
+    near = 500 * [rng.between(1, 9), rng.between(1, 3000), 2000][rng.below(3)]
+    digits = max(scale * i128(near) / i128(unit) + i128([0, 0, 1, -1][rng.below(4)]), 1)
+    fraction = "{digits % scale}".pad_start(places, '0')
+    cost = spelling.replace("#", "{digits / scale}.{fraction}")
+
+    text = "film a\nshots {cost} 1000"
+    micros = Int(digits * i128(unit) / (scale * 1000))
+    if micros >= 1000 or digits * i128(unit) % (scale * 1000) == 0 {
+      expect parse(text, 1).job.work == 1ms * micros
+    } else {
+      expect parse(text, 1) fails InvalidLine { line_number: 2, .. }
+    }
+  }
 }
