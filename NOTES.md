@@ -88,7 +88,6 @@
 - A drain goes by when an order is sent, so one that was sent just before it is still carried out.
 - A drain that comes after the job's end still has its row. The run waits neither for a drain, nor
   for a silent worker's FREE to be known.
-- Times are rounded down to the microsecond, so a frame that costs `1.9us` costs 1us.
 - So that times fit in their numbers, a job has at most ten years of work, counting one save at each
   save point, and names no longer time. There are at most 255 workers, since the runtime starts at
   most 256 threads.

@@ -45,6 +45,10 @@ A film may be cut between any two shots, and nowhere else. If the file names no 
 drawn from `--seed`. The work is synthetic: a worker hashes each frame, and is paced to take the
 frame's cost. So a film's checksum is the same however it was divided.
 
+A frame's cost below 1ms has to be a whole number of microseconds, in whatever unit it's written. So
+`0.002ms` is fine, and `1.5us` makes a bad job. Costs from 1ms up, such as `41.6667ms`, and all other
+times are rounded down to the microsecond.
+
 ## What it does about a laggard
 
 | Decision | When | Cost |

@@ -1,5 +1,6 @@
 // Reads a job file. README.md describes the format.
 import time
+import ./exact_time
 import ./job { Job, Shot, ten_years }
 import ./saves { Saving }
 import ./trouble { Ailment, Slowdown, Trouble }
@@ -11,6 +12,7 @@ pub table Problem   | message: LogLine {
   empty_film        | "this film has no shots"
   no_films          | "there are no films"
   bad_shots         | "expected shots COST FRAMES..., all above zero, as in: shots 2ms 48 120"
+  fractional_cost   | "a frame's cost below 1ms has to be a whole number of microseconds"
   shots_before_film | "shots have to come after a film line"
   too_much_work     | "this film takes the job past ten years of work"
   bad_slowdown      | "expected slow WORKER by 2..1000 at TIME [for TIME]"
@@ -59,7 +61,7 @@ fn Draft.add_line(edit self, words: [Str], line_number: Int) {
     ["film", ..] => fail Problem.bad_film
     ["shots", ..] => {
       name = @current_film else fail Problem.shots_before_film
-      @films[name].shots.append(parse_shots(words[1..]) else fail Problem.bad_shots)
+      @films[name].shots.append(parse_shots(words[1..]))
     }
     ["slow", worker, "by", factor, ..] => {
       slowdown =
@@ -112,17 +114,27 @@ fn Draft.job(self, saving: Saving?) -> Job {
 }
 
 // Reads the cost of one frame, and then the number of frames in each shot.
-fn parse_shots(words: [Str]) -> List<Shot>? {
-  if words.size < 2 { return none }
-  frame_cost = try parse_time(words[0])
+fn parse_shots(words: [Str]) -> List<Shot> {
+  if words.size < 2 { fail Problem.bad_shots }
+  frame_cost = parse_frame_cost(words[0])
   var shots = List<Shot>()
   for word in words[1..] {
-    frames = try Size.of(try word.to_int())
-    if frames == 0 or frame_cost == 0s { return none }
+    frames = Size.of(word.to_int() else fail Problem.bad_shots) else fail Problem.bad_shots
+    if frames == 0 or frame_cost == 0s { fail Problem.bad_shots }
     shots.push(Shot { frames, frame_cost })
   }
 
   shots
+}
+
+// Rounding a cost below 1ms could lose much of a job's work.
+fn parse_frame_cost(word: Str) -> Duration {
+  cost = parse_time(word) else fail Problem.bad_shots
+  if cost >= 1ms { return cost }
+
+  exact = exact_time.parse(word)
+  if exact.rounded_down < 1ms and not exact.is_whole_micros { fail Problem.fractional_cost }
+  exact.rounded_down
 }
 
 data When { start: Duration, length: Duration? }

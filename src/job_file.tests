@@ -110,12 +110,53 @@ test "however a frame's cost is written, it's exact, or rounded down from 1ms up
     fraction = "{digits % scale}".pad_start(places, '0')
     cost = spelling.replace("#", "{digits / scale}.{fraction}")
 
-    text = "film a\nshots {cost} 1000"
+    text = "film a\nshots {cost} 10"
     micros = Int(digits * i128(unit) / (scale * 1000))
     if micros >= 1000 or digits * i128(unit) % (scale * 1000) == 0 {
-      expect parse(text, 1).job.work == 1ms * micros
+      expect parse(text, 1).job.work == 10us * micros
     } else {
       expect parse(text, 1) fails InvalidLine { line_number: 2, .. }
     }
+  }
+}
+
+fn frame_cost(word: Str) -> Duration {
+  (parse("film a\nshots {word} 1", 1) catch e { fail e.problem }).job.work
+}
+
+test "a frame's cost may have several parts, and only their sum has to be whole" {
+  for word in ["2.us", ".002ms", "1.5us500ns", "0.0000005ms1.9995us", "P0DT0H0.000002S"] {
+    expect frame_cost(word) == 2us
+  }
+
+  expect frame_cost("0.9999995ms0.0006us") == 1ms and frame_cost("P0.000000000625D") == 54us
+  for word in ["1us500ns", "0.5us", "1ns", "0.1ns", "999.9999us", "1.{"0".repeat(100)}1us"] {
+    expect frame_cost(word) fails :fractional_cost
+  }
+
+  for word in ["0", "0.0us", "-1.5us", "1.5"] { expect frame_cost(word) fails :bad_shots }
+}
+
+test "other times are rounded down" {
+  file = parse("film a\nshots 1s 1\nmute 1 at 1.5us for 2.9us\ndrain 1 at 999ns", 1)
+  expect file.troubles == [Trouble { worker: 0, ailment: :mute, start: 1us, length: 2us }]
+  expect file.drains[0] == 0s
+}
+
+test "any short time that std reads is read as the same time, or refused" (seed: Int) {
+  var rng = random.new(seed)
+  units =
+    "y year years w week weeks d day days h hr hour hours m min minute minutes s sec second seconds"
+      + " ms msec us usec µs μs ns W WT D DT H M S"
+  names = units.words().list()
+  for _ in 0..200 {
+    var word: Text = ["", "", "+", "-", "P", "PT"][rng.below(6)]
+    for _ in 0..rng.between(1, 3) {
+      word.add(["0", "0.", ".0", "2000", "0.5", "0.000000000625"][rng.below(6)])
+      word.add(names[rng.below(names.size)])
+    }
+
+    cost = frame_cost(word) catch _ { continue }
+    expect time.parse_duration(word) == cost
   }
 }
