@@ -166,9 +166,16 @@ test "a job that can't be read is refused" with scenarios {
 
 test "output that can't be written is an error" with scenarios {
   with_tool(() => {
-    process = start_command("job --simulate")
+    process = start_command(each("job --simulate", "--help", "-h"))
     process.close_output()
     expect process.wait_for_exit(1m) == 3
+  })
+}
+
+test "the help is printed" with scenarios {
+  with_tool(() => {
+    result = run_command(each("--help", "-h", "job --help"))
+    expect result.exit_code == 0 and result.stderr == "" and result.stdout.contains("--workers")
   })
 }
 

@@ -74,3 +74,9 @@ code=0
 "$PROGRAM" deaths --workers 2 2> err || code=$?
 [ "$code" = 1 ]
 grep -q 'every worker went silent' err
+
+for words in --help -h 'film --simulate'; do
+  code=0
+  "$PROGRAM" $words > /dev/full 2> err || code=$?
+  [ "$code" = 3 ] || { echo "$words exits with $code on a full disk"; exit 1; }
+done
