@@ -10,7 +10,11 @@ import ./summary
 import ./threads
 
 fn main() -> u8 {
-  options = cli.read<Options>("rescue") catch e { return cli.report(e) }
+  options = cli.read<Options>("rescue", prints_help: false) catch e {
+    if e.reason is not :help { return cli.report(e) }
+    return print(e.help.map(line => "{line}\n").join(""))
+  }
+
   bytes = io.reader_or_stdin(options.job.path()).read_all() catch e {
     return io.report(2, "rescue: {e}")
   }
@@ -33,9 +37,12 @@ fn main() -> u8 {
     return io.report(1, "rescue: every worker went silent for good before the job was done")
   }
 
-  io.write_stdout(summary.describe(job, troubles, run)) catch e {
-    return io.report(3, "rescue: the output is incomplete: {e}")
-  }
+  print(summary.describe(job, troubles, run))
+}
+
+// Returns the exit code.
+fn print(text: Str) -> u8 {
+  io.write_stdout(text) catch e { return io.report(3, "rescue: the output is incomplete: {e}") }
 
   0
 }
