@@ -77,8 +77,6 @@
   that's too short to be a silence counts as slowness, idle or not.
 - "Left alone" is only printed for a worker that's silent or below 70% of full speed, while another
   is free to help, and once for each reason that it got no backup.
-- A worker's *share* is the job's work and planned setups, divided by the workers. By default
-  reports are at least 5ms apart, and no attempt is given up in under 100ms.
 - A worker has one trouble at a time: a later one ends the one before, even one that's "for good".
   Of those that start together, the last one given takes effect, and the others are listed as 0.000s.
   The job's end shortens none. Random ones are given after the file's, start within the first share,

@@ -49,6 +49,24 @@ A frame's cost below 1ms has to be a whole number of microseconds, in whatever u
 `0.002ms` is fine, and `1.5us` makes a bad job. Costs from 1ms up, such as `41.6667ms`, and all other
 times are rounded down to the microsecond.
 
+## A worker's share
+
+Some defaults follow a worker's *share*, which is about how long healthy workers would take:
+
+    setups = min(shots, max(films, --workers * --pieces))
+    share  = (the work of all the frames + setups * --setup) / --workers
+
+Here `shots` and `films` are how many the job has. The pieces that are really planned don't come into
+it, and there may be more or fewer of them than `setups`.
+
+- `--report-every` defaults to 1/200 of a share, or 5ms if that's longer.
+- `--give-up-after` defaults to a share, or 100ms if that's longer.
+- Random troubles start within the first share, and are drawn to last from about 0.2 to 3 shares.
+
+So one film of `shots 1s 1 1 1 1 1 1 1 93`, with `-w 2 --setup 10s`, counts 8 setups, though it's
+planned as one piece. Its share is (100s + 80s) / 2 = 90s, and reports are 0.450s apart. With
+`freeze 1 at 1ms`, the retry comes at 90.450s, with the first report after 90s of silence.
+
 ## What it does about a laggard
 
 | Decision | When | Cost |

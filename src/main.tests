@@ -978,3 +978,28 @@ test "whole microseconds may be in any unit, and a cost from 1ms up is rounded d
     """
   expect_simulation(job, "--pieces 1 --troubles 0 {round_times} -w 1", expected)
 }
+
+test "a worker's share counts the setups of pieces that weren't planned" with scenarios {
+  job = "film a\nshots 1s 1 1 1 1 1 1 1 93\nfreeze 1 at 1ms"
+  with_tool(() => {
+    printed = run_command("- --simulate -w 2 --setup 10s", input: job).stdout
+    expect printed.contains("a       0-99       2  90.450s  200.450s  retry")
+  })
+}
+
+test "the defaults are as README.md works them out" with scenarios {
+  lopsided = "film a\nshots 1s 1 1 1 1 1 1 1 93"
+  three_films = "film a\nshots 1s 50 50\nfilm b\nshots 1s 5\nfilm c\nshots 1s 5"
+  (films, options, defaults) = each(
+    (lopsided, "--setup 10s --pieces 9", "--report-every 450ms --give-up-after 90s"),
+    (lopsided, "--setup 10s --pieces 1", "--report-every 300ms --give-up-after 60s"),
+    (three_films, "--setup 10s --pieces 1", "--report-every 350ms --give-up-after 70s"),
+    ("film a\nshots 1ms 1", "--setup 10ms", "--report-every 5ms --give-up-after 100ms"),
+  )
+  with_tool(() => {
+    job = "{films}\nfreeze 1 at 1ms"
+    result = run_command("- --simulate -w 2 {options}", input: job)
+    expect result.stdout.contains("retry")
+    expect result == run_command("- --simulate -w 2 {options} {defaults}", input: job)
+  })
+}

@@ -33,7 +33,8 @@ pub data Options {
 pub Options is cli.Cli { job as "JOB", workers as "-w --workers" }
 
 // Returns about how long healthy workers would take. Defaults follow it, so that a job of seconds
-// and one of hours behave alike.
+// and one of hours behave alike. It counts a setup for each piece that's asked for, though the plan
+// may differ. The random troubles depend on that.
 fn Options.share(self, job: Job) -> Duration {
   piece_count = min(job.cuts.size, max(job.films.size, @workers * @pieces))
   (job.work + @setup * piece_count) / @workers
