@@ -6,11 +6,6 @@
   first measurement: 11ms of work that's reported after 101ms sets its estimate to 0.11, until its
   idle timings mend it. For now it counts, since the rule for first measurements keeps what counts as
   it was. The other choice is to leave such a report out, which would change what other runs print.
-- What should happen to queued work once every worker is drained or silent for good? The ticket for
-  drains gives a drained worker nothing new, so the job would never end, though that worker keeps
-  answering. That breaks rule 6, which the ticket doesn't name. So for now, in just that case, queued
-  pieces and retries go to the drained workers, and their FREE is later. The other choice is to fail
-  the job, which would need an exception to rule 6.
 
 ## Rules that must always hold
 1. Every frame of every film is accepted exactly once, from output that its worker really sent, and
