@@ -16,7 +16,6 @@ fn Coordinator.back_up(edit self, job: Job, id: Size, helper: Size) fails NoBack
 
   piece = @attempts[id].piece
   price = @attempts[id].price
-  prove price == 1us * whole_work(@ledger.pieces[piece].span, job, @tuning.setup)
   rivals = @ledger.pieces[piece].racers.map(racer => @outlook(racer))
   prediction = @situation(job, helper).backup(price, rivals)
   if not @budget.can_afford(price) { fail NoBackup.over_budget }

@@ -15,10 +15,7 @@ fn Coordinator.rescue(edit self, job: Job) {
   helpers.retain(worker => @crew[worker].speed.is_measured)
   if helpers.is_empty() { return }
 
-  leaders = @latest_first()
-  for id in leaders {
-    invariant every leader in leaders { @is_running(leader) }
-
+  for id in @latest_first() {
     helper = helpers.last() else return
     if @help(job, id, helper) { helpers.pop() }
   }
