@@ -175,7 +175,7 @@ report and save, and hashes every frame, so enough of any of them takes minutes.
 | What | Takes about | What helps |
 |-|-|-|
 | A million saves | 3s, or up to 15s while some worker is idle and can't help | A longer `--save-every`, or fewer workers |
-| 100 million reports | 3s from idle workers, or 40s from busy ones | A longer `--report-every`, or fewer workers |
+| 100 million reports | 3s from idle workers, or 40s from busy ones | A longer `--report-every`, or fewer idle workers |
 | 10 billion frames | 5s | Fewer frames that cost more |
 
 Every worker reports for as long as the job lasts, so 254 that wait for one that's slow by 1000 can
