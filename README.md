@@ -92,8 +92,9 @@ worker that then slows down, and that range may be too large for a backup.
 The budget is a hard limit, so a range that's larger than the budget gets no backup, however little
 would really be wasted. Short jobs often need a larger `--budget`.
 
-An attempt that was given up never wins, even if its output arrives long before the retry's. A
-longer `--give-up-after` waits for such output.
+A retry needs no prediction, and isn't charged to the budget. The attempt that was given up never
+wins, even if its output arrives long before the retry's, since racing it would be a backup that
+nobody predicted or paid for. A longer `--give-up-after` waits for such output.
 
 On the example, over seeds 0 to 299, splits and backups take the mean finish from 4.25s to 2.97s,
 and the worst from 7.51s to 4.19s. With no troubles it's 2.09s.
