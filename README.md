@@ -184,6 +184,12 @@ send billions of reports. A longer `--report-every` does nothing about saves, an
 little slower: help has to gain more than that period, so more workers stay idle. Each of these
 remedies changes the run, and so its report.
 
+## Limits on threads
+
+- Threads need file descriptors. Under a limit of 256 (`ulimit -n`), `-w 128` exits with 102. A limit
+  of 1,024 is enough for 255 workers.
+- Pieces of under about 1ms make healthy workers look slow. Ask for fewer `--pieces`, or simulate.
+
 ## How sure it is
 
 **Proved** of the coordinator, whatever reports it's given:
