@@ -132,13 +132,15 @@ test "the defaults suit the longest job, and one that's nearly all setup" with s
   })
 }
 
+const all_silent = CommandResult {
+  exit_code: 1,
+  stderr: "rescue: every worker went silent for good before the job was done\n",
+}
+
 test "a job fails if no worker is left" with scenarios {
   with_tool(() => {
     mode = each("", "--simulate")
-    expect run_command("- -w 1 {mode}", input: "{two_films}\nfreeze 1 at 1s") == CommandResult {
-      exit_code: 1,
-      stderr: "rescue: every worker went silent for good before the job was done\n",
-    }
+    expect run_command("- -w 1 {mode}", input: "{two_films}\nfreeze 1 at 1s") == all_silent
   })
 }
 
@@ -979,14 +981,6 @@ test "whole microseconds may be in any unit, and a cost from 1ms up is rounded d
   expect_simulation(job, "--pieces 1 --troubles 0 {round_times} -w 1", expected)
 }
 
-test "a worker's share counts the setups of pieces that weren't planned" with scenarios {
-  job = "film a\nshots 1s 1 1 1 1 1 1 1 93\nfreeze 1 at 1ms"
-  with_tool(() => {
-    printed = run_command("- --simulate -w 2 --setup 10s", input: job).stdout
-    expect printed.contains("a       0-99       2  90.450s  200.450s  retry")
-  })
-}
-
 test "the defaults are as README.md works them out" with scenarios {
   lopsided = "film a\nshots 1s 1 1 1 1 1 1 1 93"
   three_films = "film a\nshots 1s 50 50\nfilm b\nshots 1s 5\nfilm c\nshots 1s 5"
@@ -1001,5 +995,237 @@ test "the defaults are as README.md works them out" with scenarios {
     result = run_command("- --simulate -w 2 {options}", input: job)
     expect result.stdout.contains("retry")
     expect result == run_command("- --simulate -w 2 {options} {defaults}", input: job)
+  })
+}
+
+test "a job may be in a folder, and have comments, blank lines and CR LF" with scenarios {
+  job = """
+    # Two films
+    film a  # the long one
+      shots 1s 3 3
+
+      shots 500ms 4 4 4
+    film b
+      shots 1s 1 3
+
+    """
+  expected = """
+    FILM  FRAMES  WORKER  STARTED  FINISHED  AS
+    a        0-5       1   0.000s    6.000s  planned
+    a       6-13       2   0.000s    4.000s  planned
+    a      14-17       1   6.000s    8.000s  planned
+    b        0-3       2   4.000s    8.000s  planned
+
+    FILM  FRAMES  CHECKSUM
+    a         18  f017829abbf9e60f
+    b          4  5e1d3f4369322ea1
+
+    Finished 16.000s of work on 2 workers in 8.000s, with a tail of 0.000s.
+    Backups wasted 0.000s of a budget of 1.600s.
+
+    """
+  with_tool(() => {
+    scenarios.write_file("jobs/two.job", job.replace("\n", "\r\n"))
+    expect run_command("jobs/two.job --simulate --troubles 0 {round_times} -w 2 --pieces 2")
+      == CommandResult { stdout: expected }
+  })
+}
+
+test "a worker's share counts the setups of pieces that weren't planned" with scenarios {
+  job = "film a\nshots 1s 1 1 1 1 1 1 1 93\nfreeze 1 at 1ms"
+  expected = """
+        AT  WORKER   FOR  TROUBLE
+    0.001s       1  good  freezes
+
+    FILM  FRAMES  WORKER  STARTED  FINISHED  AS
+    a       0-99       2  90.450s  200.450s  retry
+
+         AT  WORKER  FILM  FRAMES        COST  DECISION
+     1.800s       1  a       0-99      0.000s  left alone: it's silent, and a backup would gain too little
+    10.350s       1  a       0-99      0.000s  left alone: it's silent, and a backup is over the budget
+    90.450s       1  a       0-99  <=110.000s  retry: silent for too long
+
+    FILM  FRAMES  CHECKSUM
+    a        100  e0476f840edce1c8
+
+    Finished 100.000s of work on 2 workers in 200.450s, with a tail of 200.450s.
+    Backups wasted 0.000s of a budget of 10.000s.
+
+    """
+  expect_simulation(job, "-w 2 --setup 10s", expected)
+}
+
+test "a split moves to a later cut if its owner has passed the offered one unheard" with scenarios {
+  job = """
+    film a
+    shots 1s 1 1 1 1 1 1 1 1 1 1
+    film b
+    shots 1s 8
+    slow 1 by 4 at 0s
+    mute 1 at 7980ms for 2500ms
+    """
+  expected = """
+        AT  WORKER     FOR  TROUBLE
+    0.000s       1  7.980s  slows down 4 times
+    7.980s       1  2.500s  goes mute, but works on
+
+    FILM  FRAMES  WORKER  STARTED  FINISHED  AS
+    a        0-4       1   0.000s   10.985s  planned
+    a        5-7       2  10.480s   13.480s  split
+    a        8-9       1  10.985s   12.985s  split
+    b        0-7       2   0.000s    8.000s  planned
+
+         AT  WORKER  FILM  FRAMES    COST  DECISION
+     8.150s       1  a        0-9  0.000s  left alone: it's silent, and a backup is over the budget
+    10.480s       1  a        0-9  0.000s  split at 5 (moved from 3) with worker 2, to finish at 15.480s and not 32.500s
+    10.985s       2  a        5-9  0.000s  split at 8 with worker 1, to finish at 13.480s and not 15.480s
+
+    FILM  FRAMES  CHECKSUM
+    a         10  17f83a0e41d4520c
+    b          8  d81f488c7a259403
+
+    Finished 18.000s of work on 2 workers in 13.480s, with a tail of 5.480s.
+    Backups wasted 0.000s of a budget of 0.000s.
+
+    """
+  expect_simulation(job, "--pieces 1 --troubles 0 {round_times} -w 2 --budget 0", expected)
+}
+
+test "a split is refused if its owner has passed its last cut unheard" with scenarios {
+  job = """
+    film a
+    shots 1s 3 3
+    film b
+    shots 1s 4
+    slow 1 by 4 at 0s
+    mute 1 at 3980ms for 2500ms
+    """
+  expected = """
+        AT  WORKER     FOR  TROUBLE
+    0.000s       1  3.980s  slows down 4 times
+    3.980s       1  2.500s  goes mute, but works on
+
+    FILM  FRAMES  WORKER  STARTED  FINISHED  AS
+    a        0-5       1   0.000s    8.985s  planned
+    b        0-3       2   0.000s    4.000s  planned
+
+        AT  WORKER  FILM  FRAMES    COST  DECISION
+    4.150s       1  a        0-5  0.000s  left alone: it's silent, and a backup is over the budget
+    6.480s       1  a        0-5  0.000s  split at 3 refused: no cut is left
+    6.500s       1  a        0-5  0.000s  left alone: no cut is left, and a backup wouldn't be first
+
+    FILM  FRAMES  CHECKSUM
+    a          6  ed0716088771f337
+    b          4  2af12405ba625ed5
+
+    Finished 10.000s of work on 2 workers in 8.985s, with a tail of 4.985s.
+    Backups wasted 0.000s of a budget of 0.000s.
+
+    """
+  expect_simulation(job, "--pieces 1 --troubles 0 {round_times} -w 2 --budget 0", expected)
+}
+
+test "a backup that freezes gets a backup, and both losers count for their worst case"
+    with scenarios {
+  job = "film a\nshots 1s 2\nfreeze 1 at 520ms\nfreeze 2 at 1520ms"
+  expected = """
+        AT  WORKER   FOR  TROUBLE
+    0.520s       1  good  freezes
+    1.520s       2  good  freezes
+
+    FILM  FRAMES  WORKER  STARTED  FINISHED  AS
+    a        0-1       3   2.000s    4.000s  backup
+
+        AT  WORKER  FILM  FRAMES      COST  DECISION
+    0.700s       1  a        0-1    0.000s  left alone: it's silent, and a backup wouldn't be first
+    1.050s       1  a        0-1    0.000s  left alone: it's silent, and a backup would gain too little
+    1.100s       1  a        0-1  <=2.000s  backup on worker 2, to finish at 3.100s and not 3.200s: it lost
+    1.700s       2  a        0-1    0.000s  left alone: it's silent, and a backup wouldn't be first
+    1.950s       2  a        0-1    0.000s  left alone: it's silent, and a backup would gain too little
+    2.000s       2  a        0-1  <=2.000s  backup on worker 3, to finish at 4.000s and not 4.100s: it won
+
+    FILM  FRAMES  CHECKSUM
+    a          2  99fd22d1590f077a
+
+    Finished 2.000s of work on 3 workers in 4.000s, with a tail of 4.000s.
+    Backups wasted at most 4.000s of a budget of 4.000s.
+
+    """
+  expect_simulation(
+    job,
+    "--pieces 1 --troubles 0 {round_times} -w 3 --budget 200 --give-up-after 1m",
+    expected,
+  )
+}
+
+test "when every worker is drained, they finish the queue and give no backup" with scenarios {
+  job = """
+    film a
+    shots 1s 5
+    film b
+    shots 1s 3
+    film c
+    shots 1s 1
+    slow 1 by 4 at 0s
+    drain 1 at 1s
+    drain 2 at 1s
+    """
+  expected = """
+        AT  WORKER   FOR  TROUBLE
+    0.000s       1  good  slows down 4 times
+
+    FILM  FRAMES  WORKER  STARTED  FINISHED  AS
+    a        0-4       1   0.000s   20.000s  planned
+    b        0-2       2   0.000s    3.000s  planned
+    c        0-0       2   3.000s    4.000s  planned
+
+    WORKER  DRAINED     FREE
+         1   1.000s  20.000s
+         2   1.000s   4.000s
+
+    FILM  FRAMES  CHECKSUM
+    a          5  bdbaaabdfc599c1e
+    b          3  ef500b382936e50e
+    c          1  70a669aa1ea647e9
+
+    Finished 9.000s of work on 2 workers in 20.000s, with a tail of 0.000s.
+    Backups wasted 0.000s of a budget of 9.000s.
+
+    """
+  expect_simulation(job, "--pieces 1 --troubles 0 {round_times} -w 2 --budget 100", expected)
+}
+
+test "a late report after a short mute counts as slowness, even as a first measurement"
+    with scenarios {
+  job = "film a\nshots 1s 49 51\nfilm b\nshots 1ms 1\nmute 2 at 1ms for 100ms"
+  expected = """
+        AT  WORKER     FOR  TROUBLE
+    0.001s       2  0.100s  goes mute, but works on
+
+    FILM  FRAMES  WORKER  STARTED  FINISHED  AS
+    a       0-48       1   0.000s   49.010s  planned
+    a      49-99       2   0.500s   51.510s  split
+    b        0-0       2   0.000s    0.101s  planned
+
+        AT  WORKER  FILM  FRAMES    COST  DECISION
+    0.500s       1  a       0-99  0.010s  split at 49 with worker 2, to finish at 71.264s and not 100.010s
+
+    FILM  FRAMES  CHECKSUM
+    a        100  e0476f840edce1c8
+    b          1  d95f6f8070399566
+
+    Finished 100.001s of work on 2 workers in 51.510s, with a tail of 51.409s.
+    Backups wasted 0.000s of a budget of 10.000s.
+
+    """
+  expect_simulation(job, "-w 2 --pieces 1 --latency 0s", expected)
+}
+
+test "a job fails if its last worker goes mute for good, though that one could still work"
+    with scenarios {
+  job = "film a\nshots 1s 5 5\nfreeze 1 at 1s\nmute 2 at 2s"
+  with_tool(() => {
+    expect run_command("- --simulate --pieces 1 --troubles 0 {round_times} -w 2", input: job)
+      == all_silent
   })
 }
