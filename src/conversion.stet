@@ -58,7 +58,7 @@ pub fn Conversion.work_until_output(self, job: Job) -> Duration? {
 
 // Returns the work that's left before the limit.
 fn Conversion.work_left(self, job: Job) -> Duration {
-  @setup + job.work_with_saves(Span { start: @span.start, end: @limit }) - @effort
+  job.price(@setup, Span { start: @span.start, end: @limit }) - @effort
 }
 
 // There's no save at the limit, since the range may end there.

@@ -334,7 +334,7 @@ fn Coordinator.settle(edit self, job: Job, worker: Size) {
     :running => panic("a worker only ends an attempt when it has finished or been stopped")
     :lost => {
       spent = @attempts[id].unsaved_effort(job, @tuning.setup)
-      @budget.settle(@price(job, @attempts[id].span), spent)
+      @budget.settle(@attempts[id].price, spent)
     }
     :won(_) | :abandoned => {}
   }
@@ -395,7 +395,7 @@ fn Coordinator.start(edit self, job: Job, worker: Size, piece: Size, origin: Ori
   proved require @drains_allow(worker, origin)
   proved require origin is :planned | :retry or @is_measured(worker)
   proved require if origin is :backup {
-    @budget.committed.micros() + whole_work(@ledger.pieces[piece].span, job, @tuning.setup)
+    @budget.committed.micros() + true_price(@ledger.pieces[piece].span, job, @tuning.setup)
       <= @budget.limit.micros()
   }
 
@@ -404,7 +404,7 @@ fn Coordinator.start(edit self, job: Job, worker: Size, piece: Size, origin: Ori
     == old @outbox + [Letter { worker, order: :start(result, (old @ledger).pieces[piece].span) }]
 
   span = @ledger.pieces[piece].span
-  price = @price(job, span)
+  price = job.price(@tuning.setup, span)
   if origin is :backup { @budget.reserve(price) }
   id = @ledger.enter(piece)
   stake = if origin is :backup { id } else { none }

@@ -46,7 +46,7 @@ pub fn Speed.time_for(self, work: Duration) -> Duration {
 // What's expected of an attempt: that from `since` on, it goes on from `progress` at `speed`.
 pub data Outlook {
   span: Span,
-  work: Duration,  // of the setup, and the span's frames and saves
+  price: Duration,  // of the span, so it's the effort at which the attempt is done
   progress: Progress,
   since: Duration,
   speed: Speed,
@@ -64,10 +64,10 @@ pub fn Outlook.is_lagging(self) -> Bool { @is_silent or @speed.ratio < 0.7 }
 
 // Returns when the attempt should have converted the frames before `end`, saving on the way.
 pub fn Outlook.reaches(self, job: Job, setup: Duration, end: Size) -> Duration {
-  @reaches_effort(setup + job.work_with_saves(Span { start: @span.start, end }))
+  @reaches_effort(job.price(setup, Span { start: @span.start, end }))
 }
 
-pub fn Outlook.finish(self) -> Duration { @reaches_effort(@work) }
+pub fn Outlook.finish(self) -> Duration { @reaches_effort(@price) }
 
 fn Outlook.reaches_effort(self, effort: Duration) -> Duration {
   @since + @speed.time_for(effort - @progress.effort)

@@ -41,7 +41,7 @@ test "a finishing time counts the setup, the work left and any silence" {
   progress = Progress { frame: 24, effort: 50ms }
   outlook = Outlook {
     span: Span { start: 20, end: 50 },
-    work: 310ms,
+    price: 310ms,
     progress,
     since: 1s,
     speed: half,
@@ -59,7 +59,7 @@ test "a finishing time counts the saves that are still to be made, and none at e
   progress = Progress { frame: 40, effort: 220ms }
   outlook = Outlook {
     span: Span { start: 20, end: 80 },
-    work: 10ms + 600ms + 30ms * 2,
+    price: 10ms + 600ms + 30ms * 2,
     progress,
     since: 1s,
     speed: Speed.healthy(),

@@ -13,13 +13,15 @@ pub type Fate =
   | lost       // it was stopped in favor of another attempt at its piece
   | abandoned  // its worker was silent for too long, and its piece was queued again
 
+// The prices are kept so that a prediction needn't search the job's cuts. They're proved to be what
+// `Job.price` would give (`has_true_prices`).
 pub data Attempt {
   worker: Size,
   piece: Size,
   first_frame: Size,
   span: Span,  // the frames that it may still win, which those in its accepted saves have left
-  price: Duration,  // the work of a fresh attempt at `span`
-  whole_price: Duration,  // the same for `whole_span`
+  price: Duration,  // of `span`, which is what a backup of it stakes
+  whole_price: Duration,  // of `whole_span`, which is its effort when it's done
   origin: Origin,
   started_at: Duration,
   progress: Progress,  // as it was last reported
@@ -30,13 +32,13 @@ pub data Attempt {
   saved_at: Duration? = none,     // when its last save was accepted
 }
 
-// The frames that its reported effort is for.
+// Its *whole* span includes the frames of its accepted saves, as its reported effort does.
 pub fn Attempt.whole_span(self) -> Span { Span { start: @first_frame, end: @span.end } }
 
 pub fn Attempt.shorten(edit self, job: Job, setup: Duration, span: Span) {
   @span = span
-  @price = setup + job.work_with_saves(span)
-  @whole_price = setup + job.work_with_saves(@whole_span())
+  @price = job.price(setup, span)
+  @whole_price = job.price(setup, @whole_span())
 }
 
 // Whether this racer's save of the point has arrived. Saves arrive in order.

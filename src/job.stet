@@ -125,8 +125,18 @@ pub fn Job.work_in(self, span: Span) -> Duration {
   @work_before(span.end) - @work_before(span.start)
 }
 
+// A span's *price* is all the work of a fresh attempt at it: a setup, its frames and its saves. An
+// attempt's *effort* is the work that it has done so far.
+pub fn Job.price(self, setup: Duration, span: Span) -> Duration {
+  claim if 0s <= setup <= ten_years {
+    result.micros() == setup.micros() + @work_between(span.start, span.end)
+  }
+
+  setup + @work_with_saves(span)
+}
+
 // Returns the work of a span's frames, and of the saves strictly inside it.
-pub fn Job.work_with_saves(self, span: Span) -> Duration {
+fn Job.work_with_saves(self, span: Span) -> Duration {
   claim result.micros() == @work_between(span.start, span.end)
 
   @work_in(span) + @saves.work_before(span.end) - @saves.work_before(span.start + 1)

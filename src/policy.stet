@@ -40,11 +40,12 @@ fn Situation.is_worthwhile(self, prediction: Prediction) -> Bool {
 }
 
 fn Situation.helper_finish(self, start: Size, end: Size) -> Duration {
-  @helper_reaches_effort(@tuning.setup + @job.work_with_saves(Span { start, end }))
+  @fresh_finish(@job.price(@tuning.setup, Span { start, end }))
 }
 
-fn Situation.helper_reaches_effort(self, effort: Duration) -> Duration {
-  @now + @latency + @helper.time_for(effort)
+// Returns when the helper would finish a fresh attempt that has this price.
+fn Situation.fresh_finish(self, price: Duration) -> Duration {
+  @now + @latency + @helper.time_for(price)
 }
 
 fn Situation.predict_split(self, owner: Outlook, cut: Size) -> Prediction {
@@ -108,13 +109,13 @@ pub fn Situation.backup(self, price: Duration, rivals: [Outlook]) -> Prediction 
 
   // A backup is predicted to finish before every attempt that it races.
   claim if succeeds {
-    result.helped == @helper_reaches_effort(price)
+    result.helped == @fresh_finish(price)
       and every rival in rivals { result.helped < rival.finish() }
   }
 
   var alone = rivals[0].finish()
   for rival in rivals[1..] { alone = min(alone, rival.finish()) }
-  prediction = Prediction { alone, helped: @helper_reaches_effort(price) }
+  prediction = Prediction { alone, helped: @fresh_finish(price) }
   if prediction.helped >= alone { fail NoBackup.not_first }
   if not @is_worthwhile(prediction) { fail NoBackup.too_little_gain }
   prediction

@@ -16,7 +16,7 @@ fn attempt_at(frame: Size, slowdown: Int) -> Outlook {
   progress = Progress { frame, effort: 10ms + 10ms * frame }
   Outlook {
     span: Span { start: 0, end: 100 },
-    work: 1010ms,
+    price: 1010ms,
     progress,
     since: 0s,
     speed: slowed(slowdown),
@@ -48,7 +48,7 @@ test "a range isn't split in its last shot, or for a helper that's too slow" {
 // A backup that starts at time 0 takes 1010ms.
 fn backup_against(rivals: [Outlook]) -> Prediction {
   job = even_job(10)
-  Situation { job, tuning: usual, now: 0s, helper: slowed(1) }.backup(rivals[0].work, rivals)
+  Situation { job, tuning: usual, now: 0s, helper: slowed(1) }.backup(rivals[0].price, rivals)
 }
 
 fn finishing_at(time: Duration) -> Outlook { Outlook { ..attempt_at(0, 1), since: time - 1s } }
@@ -67,8 +67,8 @@ test "a backup has to beat every rival, and to make up the frames that they've d
 test "a helper's prediction counts the saves inside its own range" {
   job = even_job(10, every_other_shot)
   situation = Situation { job, tuning: usual, now: 0s, helper: slowed(1) }
-  laggard = Outlook { ..attempt_at(0, 4), work: 1010ms + 30ms * 4 }
-  expect situation.backup(laggard.work, [laggard]) == Prediction { alone: 4480ms, helped: 1130ms }
+  laggard = Outlook { ..attempt_at(0, 4), price: 1010ms + 30ms * 4 }
+  expect situation.backup(laggard.price, [laggard]) == Prediction { alone: 4480ms, helped: 1130ms }
 
   // Nobody saves at the cut.
   expect situation.best_split(laggard)
@@ -89,7 +89,7 @@ test "the search finds what trying every cut finds" (
   outlook = Outlook {
     ..attempt_at(0, owner),
     span: Span { start: 0, end: job.frames },
-    work: 10ms + job.work,
+    price: 10ms + job.work,
   }
 
   alone = 10ms * job.frames * owner
@@ -109,7 +109,7 @@ test "a dead end only gives the answer that a new search would" (sizes: ShotSize
   var rng = random.new(seed), job = Job.new(each(none, every_other_shot))
   job.add_film("a", sizes.map(frames => Shot { frames, frame_cost: 10ms }))
   span = Span { start: 0, end: job.frames }
-  var owner = Outlook { ..attempt_at(0, 1), span, work: 10ms + job.work_with_saves(span) }
+  var owner = Outlook { ..attempt_at(0, 1), span, price: job.price(10ms, span) }
   var situation = Situation { job, tuning: usual, now: 0s, helper: slowed(20) }
   var dead_end: DeadEnd? = none
   for _ in 0..200 {

@@ -1,14 +1,8 @@
 // Runs the races between attempts at one piece, and pays for them.
 //
-// Each backup puts up a *stake*, which is a reservation in the budget for all of the piece's work.
+// Each backup puts up a *stake*, which is a reservation in the budget for the piece's price.
 // So a race has one stake for each attempt that will lose, and a loser always leaves with one.
 part of coordinator
-
-fn Coordinator.price(self, job: Job, span: Span) -> Duration {
-  claim result.micros() == whole_work(span, job, @tuning.setup)
-
-  @tuning.setup + job.work_with_saves(span)
-}
 
 fn Coordinator.back_up(edit self, job: Job, id: Size, helper: Size) fails NoBackup {
   proved require identical(job, @job) and not @drain_has_begun(helper) and @is_measured(helper)

@@ -76,7 +76,7 @@ fn Coordinator.outlook(self, id: Size) -> Outlook {
   since = member.reported_at else (attempt.started_at + @latency)
   outlook = Outlook {
     span: attempt.whole_span(),
-    work: attempt.whole_price,
+    price: attempt.whole_price,
     progress: attempt.progress,
     since,
     speed: member.speed,

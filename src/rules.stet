@@ -76,13 +76,13 @@ spec fn Coordinator.is_staked_if_running(self, id: Int) -> Bool {
 }
 
 // The most that an attempt at this span can spend, as Worker.step proves.
-spec fn whole_work(span: Span, job: Job, setup: Duration) -> Int {
+spec fn true_price(span: Span, job: Job, setup: Duration) -> Int {
   setup.micros() + job.work_between(span.start, span.end)
 }
 
 // The prices that an attempt keeps are never out of date.
 spec fn has_true_prices(attempt: Attempt, job: Job, setup: Duration) -> Bool {
-  attempt.price.micros() == whole_work(attempt.span, job, setup)
+  attempt.price.micros() == true_price(attempt.span, job, setup)
     and attempt.whole_price.micros()
       == setup.micros() + job.work_between(attempt.first_frame, attempt.span.end)
 }
@@ -99,13 +99,13 @@ spec fn waste(attempt: Attempt, job: Job, setup: Duration) -> Int {
   if attempt.is_settled {
     attempt.progress.effort.micros() - saved_work(attempt, job, setup)
   } else {
-    whole_work(attempt.span, job, setup)
+    true_price(attempt.span, job, setup)
   }
 }
 
 spec fn charge(attempt: Attempt, job: Job, setup: Duration) -> Int {
   is_open_stake = attempt.fate is :running and attempt.stake is not none
-  if is_open_stake { whole_work(attempt.span, job, setup) } else { waste(attempt, job, setup) }
+  if is_open_stake { true_price(attempt.span, job, setup) } else { waste(attempt, job, setup) }
 }
 
 // Whether this worker, starting at its own speed when an order sent now arrives, is predicted to
@@ -113,7 +113,7 @@ spec fn charge(attempt: Attempt, job: Job, setup: Duration) -> Int {
 spec fn Coordinator.would_be_first(self, job: Job, worker: Size, piece: Size) -> Bool {
   every id, rival in @attempts {
     if rival.fate is :running and rival.piece == piece {
-      work = 1us * whole_work(@ledger.pieces[piece].span, job, @tuning.setup)
+      work = 1us * true_price(@ledger.pieces[piece].span, job, @tuning.setup)
       worker < @crew.size
         and @now + @latency + @crew[worker].speed.time_for(work) < @predicted_finish(id)
     }
@@ -193,7 +193,7 @@ pub proof fn waste_is_within_budget(run: Coordinator) {
   claim if run.ledger.is_complete() { run.budget.committed.micros() == wasted }
 
   prove every attempt in run.attempts {
-    whole_work(attempt.span, run.job, run.tuning.setup) >= 0
+    true_price(attempt.span, run.job, run.tuning.setup) >= 0
   } by {
     work_grows(run.job, attempt.span.start, attempt.span.end)
   }

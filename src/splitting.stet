@@ -51,7 +51,8 @@ fn Coordinator.hear_promise(edit self, job: Job, worker: Size, progress: Progres
 
   offer = @take_offer(worker)
   id = @attempt_of(worker)
-  @crew[worker].waits_at = @price(job, Span { start: @attempts[id].first_frame, end: cut })
+  @crew[worker].waits_at =
+    job.price(@tuning.setup, Span { start: @attempts[id].first_frame, end: cut })
   split = @situation(job, offer.helper).split_at(@outlook(id), cut)
   is_sole_racer = @attempts[id].fate is :running and not @is_raced(id)
   is_helper_free = @is_idle(offer.helper) and not @is_drained(offer.helper)

@@ -131,7 +131,7 @@ fn spent_by(job: Job, run: Coordinator, attempt: Attempt) -> Text {
     return seconds(attempt.unsaved_effort(job, run.tuning.setup))
   }
 
-  "<={seconds(run.tuning.setup + job.work_with_saves(attempt.span))}"
+  "<={seconds(attempt.price)}"
 }
 
 fn drain_table(run: Coordinator) -> Text {
