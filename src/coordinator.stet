@@ -1,4 +1,5 @@
 // The coordinator, which is given the workers' reports and the time, and gives back orders.
+// This file has its state, its steps and the way that attempts start. Each subject has a part.
 import ./budget { Budget }
 import ./forecast { Outlook, Speed }
 import ./history { Action, Attempt, Decision, Origin }
@@ -9,7 +10,16 @@ import ./plan
 import ./policy { DeadEnd, NoBackup, NoSplit, Situation, Split }
 import ./tuning { Tuning }
 
-part racing, rescuing, rules, saving, splitting
+part draining
+part eligibility
+part measuring
+part queueing
+part racing
+part rescuing
+part rules
+part saving
+part silences
+part splitting
 
 // What the coordinator knows of a worker.
 data Member {
@@ -23,8 +33,6 @@ data Member {
   waits_at: Duration? = none,           // the effort that takes it to the cut that it last promised
   left_alone_for: List<NoBackup> = [],  // the reasons that are already recorded for its attempt
 }
-
-data Waiting { piece: Size, origin: Origin }
 
 pub type Coordinator {
   pub readonly tuning: Tuning,
@@ -148,60 +156,9 @@ pub fn Coordinator.step(edit self, job: Job, now: Duration, reports: [Report]) -
   replace(edit @outbox, [])
 }
 
-// Notes that a worker is silent for good, which reports can't tell from a long silence.
-pub fn Coordinator.note_departure(edit self, worker: Size) { @departed.add(worker) }
-
 // Whether every frame is accepted, and every worker that's answering has reported what it spent.
 pub fn Coordinator.is_done(self) -> Bool {
   @ledger.is_complete() and @crew.all(member => member.attempt is none or @is_silent(member))
-}
-
-// Returns when a drained worker could be switched off, or none if the end of its last attempt
-// hasn't been heard.
-pub fn Coordinator.switch_off_time(self, worker: Size) -> Duration? {
-  require @tuning.drains.has(worker)
-
-  member = @crew[worker]
-  if member.attempt is none { max(@tuning.drains[worker], member.ended_at) } else { none }
-}
-
-fn Coordinator.is_silent(self, member: Member) -> Bool {
-  @now - member.heard_at > @tuning.patience()
-}
-
-fn Coordinator.is_idle(self, worker: Size) -> Bool {
-  @crew[worker].attempt is none and not @is_silent(@crew[worker])
-}
-
-fn Coordinator.is_drained(self, worker: Size) -> Bool {
-  @tuning.drains.get(worker) is some(drained_at) and drained_at <= @now
-}
-
-fn Coordinator.has_only_drained_workers(self) -> Bool {
-  claim result
-    == every worker in 0..@crew.size { @drain_has_begun(worker) or @departed.has(worker) }
-
-  for worker in 0..@crew.size {
-    if not @is_drained(worker) and not @departed.has(worker) { return false }
-  }
-
-  true
-}
-
-// Returns the workers that can be given something to do, with the best choice last.
-fn Coordinator.free_workers(self, including_drained: Bool = false) -> List<Size> {
-  claim including_drained or every worker in result { not @drain_has_begun(worker) }
-
-  kept = @kept_helpers()
-  var free = List<Size>()
-  for worker in reverse 0..@crew.size {
-    if not @is_idle(worker) or kept.has(worker) { continue }
-    if including_drained or not @is_drained(worker) { free.push(worker) }
-  }
-
-  // Positive floats are in the same order as their bits, which are quicker to sort.
-  free.sort_by_int(worker => Int(@crew[worker].speed.ratio.bits()))
-  free
 }
 
 fn Coordinator.hear(edit self, job: Job, report: Report) {
@@ -271,120 +228,8 @@ fn Coordinator.hear(edit self, job: Job, report: Report) {
   }
 }
 
-// A worker that answers after all was given up too soon. Its piece's later attempts are allowed
-// twice that silence, or else silences that keep coming could restart the piece for ever.
-fn Coordinator.note_return(edit self, worker: Size) {
-  attempt = @attempts[@crew[worker].attempt else return]
-  if attempt.fate is not :abandoned { return }
-
-  silence = @now - @crew[worker].heard_at
-  @longer_silences[attempt.piece] = max(@allowed_silence(attempt.piece), silence * 2)
-}
-
-fn Coordinator.allowed_silence(self, piece: Size) -> Duration {
-  @longer_silences.get(piece) else @tuning.give_up_after
-}
-
-fn Coordinator.note_progress(edit self, worker: Size, sent_at: Duration, progress: Progress) {
-  edit attempt = @attempts[@attempt_of(worker)]
-  edit member = @crew[worker]
-
-  // Neither a silence nor a wait at a promised cut says anything about a worker's speed now.
-  may_have_waited =
-    member.waits_at is some(effort) and attempt.progress.effort <= effort <= progress.effort
-  if member.reported_at is some(before)
-      and sent_at - before <= @tuning.patience()
-      and not may_have_waited {
-    work = progress.effort - attempt.progress.effort
-    member.speed.observe(work, sent_at - before, @tuning.report_every)
-  }
-
-  member.reported_at = sent_at
-  attempt.progress = progress
-}
-
-// As with progress, a timing that spans a silence says nothing about a worker's speed now.
-fn Coordinator.note_timing(edit self, worker: Size, timing: Timing) {
-  if timing.elapsed > @tuning.patience() { return }
-  @crew[worker].speed.observe_idle(timing, @tuning.report_every)
-}
-
 fn Coordinator.attempt_of(self, worker: Size) -> Size {
   @crew[worker].attempt else panic("a worker only reports on an attempt that it was given")
-}
-
-fn Coordinator.consider_output(edit self, job: Job, id: Size, output: Output) {
-  proved require identical(job, @job)
-  claim @only_stopped_rivals_of(id, old self)
-
-  if @attempts[id].fate is not :running { return }
-
-  @stop_rivals(id)
-  @accept_held_saves(job, @attempts[id].piece)
-  if not @ledger.accept(@attempts[id].piece, output) { panic("a racer converts exactly its piece") }
-  @attempts[id].fate = :won(@now)
-}
-
-// Frees a worker that has reported the end of its attempt.
-fn Coordinator.settle(edit self, job: Job, worker: Size) {
-  proved require identical(job, @job)
-
-  id = @attempt_of(worker)
-  match @attempts[id].fate {
-    :running => panic("a worker only ends an attempt when it has finished or been stopped")
-    :lost => {
-      spent = @attempts[id].unsaved_effort(job, @tuning.setup)
-      @budget.settle(@attempts[id].price, spent)
-    }
-    :won(_) | :abandoned => {}
-  }
-
-  @attempts[id].is_settled = true
-  @crew[worker] = Member { speed: @crew[worker].speed, heard_at: @now, ended_at: @now }
-}
-
-fn Coordinator.abandon_the_long_silent(edit self, job: Job) {
-  proved require identical(job, @job)
-  claim before Coordinator.lose(run, id) { run.is_long_silent(id) }
-  claim before Coordinator.abandon(run, id) { run.is_long_silent(id) }
-  claim never uses Ledger.disqualify except [Coordinator.lose, Coordinator.abandon]
-
-  for worker in 0..@crew.size {
-    member = @crew[worker]
-    id = member.attempt else continue
-    if not @is_silent(member) or @attempts[id].fate is not :running { continue }
-    if @now - member.heard_at < @allowed_silence(@attempts[id].piece) { continue }
-
-    if @is_raced(id) {
-      @lose(id)
-      @accept_held_saves(job, @attempts[id].piece)
-    } else {
-      @abandon(id)
-    }
-  }
-}
-
-fn Coordinator.abandon(edit self, id: Size) {
-  proved require @is_running(id) and not @is_raced(id)
-
-  piece = @attempts[id].piece
-  @ledger.disqualify(piece, id)
-  @attempts[id].fate = :abandoned
-  @queue.push_front(Waiting { piece, origin: :retry })
-  @send(@attempts[id].worker, :stop)
-  @record(id, :retry)
-}
-
-fn Coordinator.hand_out_queue(edit self, job: Job) {
-  proved require identical(job, @job)
-
-  if @queue.is_empty() { return }
-
-  // The job has to finish as long as one worker answers, even if that one is drained.
-  for worker in reverse @free_workers(including_drained: @has_only_drained_workers()) {
-    waiting = @queue.pop_front() else return
-    _ = @start(job, worker, waiting.piece, waiting.origin)
-  }
 }
 
 // Every attempt starts here, and a backup puts up its stake. Returns the attempt's number.

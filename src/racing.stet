@@ -61,3 +61,33 @@ fn Coordinator.lose(edit self, id: Size) {
 
   @send(@attempts[id].worker, :stop)
 }
+
+fn Coordinator.consider_output(edit self, job: Job, id: Size, output: Output) {
+  proved require identical(job, @job)
+  claim @only_stopped_rivals_of(id, old self)
+
+  if @attempts[id].fate is not :running { return }
+
+  @stop_rivals(id)
+  @accept_held_saves(job, @attempts[id].piece)
+  if not @ledger.accept(@attempts[id].piece, output) { panic("a racer converts exactly its piece") }
+  @attempts[id].fate = :won(@now)
+}
+
+// Frees a worker that has reported the end of its attempt.
+fn Coordinator.settle(edit self, job: Job, worker: Size) {
+  proved require identical(job, @job)
+
+  id = @attempt_of(worker)
+  match @attempts[id].fate {
+    :running => panic("a worker only ends an attempt when it has finished or been stopped")
+    :lost => {
+      spent = @attempts[id].unsaved_effort(job, @tuning.setup)
+      @budget.settle(@attempts[id].price, spent)
+    }
+    :won(_) | :abandoned => {}
+  }
+
+  @attempts[id].is_settled = true
+  @crew[worker] = Member { speed: @crew[worker].speed, heard_at: @now, ended_at: @now }
+}

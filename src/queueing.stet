@@ -1,0 +1,16 @@
+// Hands out the pieces that nobody is working on, which are the planned ones and the retries.
+part of coordinator
+
+data Waiting { piece: Size, origin: Origin }
+
+fn Coordinator.hand_out_queue(edit self, job: Job) {
+  proved require identical(job, @job)
+
+  if @queue.is_empty() { return }
+
+  // The job has to finish as long as one worker answers, even if that one is drained.
+  for worker in reverse @free_workers(including_drained: @has_only_drained_workers()) {
+    waiting = @queue.pop_front() else return
+    _ = @start(job, worker, waiting.piece, waiting.origin)
+  }
+}
