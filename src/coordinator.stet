@@ -3,7 +3,7 @@
 import ./budget { Budget }
 import ./forecast { Outlook, Speed }
 import ./history { Action, Attempt, Decision, Origin }
-import ./job { Job, Span, work_grows }
+import ./job { Job, Span, max_price, work_grows }
 import ./ledger { Ledger, Output }
 import ./messages { Letter, Order, Progress, Report, Timing }
 import ./plan

@@ -8,6 +8,9 @@ part proofs/job
 // microseconds, and this leaves room for the slowest worker to do all of it.
 pub const ten_years = 87_600h
 
+// Neither a setup, nor a span's frames, nor its saves take more than ten years.
+pub const max_price = ten_years * 3
+
 // The frames from `start` up to, but not including, `end`.
 pub data Span { start: Size, end: Size } where start < end
 
@@ -129,7 +132,7 @@ pub fn Job.work_in(self, span: Span) -> Duration {
 // attempt's *effort* is the work that it has done so far.
 pub fn Job.price(self, setup: Duration, span: Span) -> Duration {
   claim if 0s <= setup <= ten_years {
-    result.micros() == setup.micros() + @work_between(span.start, span.end)
+    result.micros() == setup.micros() + @work_between(span.start, span.end) and result <= max_price
   }
 
   setup + @work_with_saves(span)

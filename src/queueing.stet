@@ -8,8 +8,7 @@ fn Coordinator.hand_out_queue(edit self, job: Job) {
 
   if @queue.is_empty() { return }
 
-  // The job has to finish as long as one worker answers, even if that one is drained.
-  for worker in reverse @free_workers(including_drained: @has_only_drained_workers()) {
+  for worker in reverse @workers_for_queue() {
     waiting = @queue.pop_front() else return
     _ = @start(job, worker, waiting.piece, waiting.origin)
   }

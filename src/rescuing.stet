@@ -7,12 +7,12 @@ part of coordinator
 fn Coordinator.rescue(edit self, job: Job) {
   proved require identical(job, @job)
 
-  var helpers = @free_workers()
-  if helpers.is_empty() { return }
-  if @tail_start is none { @tail_start = @now }
+  if @tail_start is none {
+    if @free_workers().is_empty() { return }
+    @tail_start = @now
+  }
 
-  // A worker that hasn't been measured may be far slower than the one that it would help.
-  helpers.retain(worker => @crew[worker].speed.is_measured)
+  var helpers = @workers_for_help()
   if helpers.is_empty() { return }
 
   for id in @latest_first() {

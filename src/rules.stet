@@ -80,9 +80,11 @@ spec fn true_price(span: Span, job: Job, setup: Duration) -> Int {
   setup.micros() + job.work_between(span.start, span.end)
 }
 
-// The prices that an attempt keeps are never out of date.
+// The prices that an attempt keeps are never out of date. The bound shows that a loser's work,
+// which is within its price, is far too small to have been clamped.
 spec fn has_true_prices(attempt: Attempt, job: Job, setup: Duration) -> Bool {
   attempt.price.micros() == true_price(attempt.span, job, setup)
+    and attempt.price <= max_price
     and attempt.whole_price.micros()
       == setup.micros() + job.work_between(attempt.first_frame, attempt.span.end)
 }

@@ -26,11 +26,6 @@ fn Coordinator.offer_split(edit self, job: Job, id: Size, helper: Size) fails No
   @send(owner, :offer(split.cut))
 }
 
-// A helper is kept idle until its offer is answered, or the owner finishes or goes silent.
-fn Coordinator.kept_helpers(self) -> List<Size> {
-  @crew.filter_map(owner => if @is_silent(owner) { none } else { owner.offer?.helper })
-}
-
 fn Coordinator.take_offer(edit self, worker: Size) -> Offer {
   @crew[worker].offer.take() else panic("a worker only answers an offer that it was made")
 }
@@ -55,8 +50,7 @@ fn Coordinator.hear_promise(edit self, job: Job, worker: Size, progress: Progres
     job.price(@tuning.setup, Span { start: @attempts[id].first_frame, end: cut })
   split = @situation(job, offer.helper).split_at(@outlook(id), cut)
   is_sole_racer = @attempts[id].fate is :running and not @is_raced(id)
-  is_helper_free = @is_idle(offer.helper) and not @is_drained(offer.helper)
-  if is_sole_racer and is_helper_free and split is some(agreed) {
+  if is_sole_racer and @may_help(offer.helper) and split is some(agreed) {
     @confirm_split(job, id, offer, agreed)
   } else {
     @send(worker, :withdraw)
