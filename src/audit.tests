@@ -6,7 +6,7 @@ import ./ledger { Output }
 import ./messages { News, Progress }
 import ./replay { Contact, Replay }
 import ./report_audit
-import ./saves { Saving }
+import ./save_points { SaveSettings }
 import ./simulation { Sent }
 import ./summary
 import ./trouble { Trouble }
@@ -17,7 +17,7 @@ pub data Case {
   tuning: Tuning,
   troubles: List<Trouble>,
   latency: Duration,
-  saving: Saving? = none,
+  save_settings: SaveSettings? = none,
 }
 
 // An attempt, as its messages show it.
@@ -43,11 +43,11 @@ type Audit {
 
 // Returns the report that the run prints, if it finishes.
 pub fn check_run(case: Case) -> Text? {
-  var job = Job.new(case.saving)
-  var audit = Audit { setup: case.tuning.setup, save_cost: case.saving?.cost else 0s }
+  var job = Job.new(case.save_settings)
+  var audit = Audit { setup: case.tuning.setup, save_cost: case.save_settings?.cost else 0s }
   for index, shots in case.films {
     job.add_film("film{index}", shots)
-    audit.add_film(shots, case.saving)
+    audit.add_film(shots, case.save_settings)
   }
 
   var replay = Replay {
@@ -55,7 +55,7 @@ pub fn check_run(case: Case) -> Text? {
     latency: case.latency,
     frame_costs: audit.frame_costs,
     save_points: audit.save_points,
-    save_cost: case.saving?.cost,
+    save_cost: case.save_settings?.cost,
     workers: List.filled_by(case.tuning.workers, worker => Contact {
       gone_from: gone_from(case.troubles, worker),
     }),
@@ -101,10 +101,10 @@ fn gone_from(troubles: [Trouble], worker: Size) -> Duration? {
   if from == forever { none } else { from }
 }
 
-fn Audit.add_film(edit self, shots: [Shot], saving: Saving?) {
+fn Audit.add_film(edit self, shots: [Shot], save_settings: SaveSettings?) {
   var unsaved = 0s
   for shot in shots {
-    if saving is some(rule) and unsaved >= rule.interval {
+    if save_settings is some(rule) and unsaved >= rule.interval {
       @save_points.push(@frame_costs.size)
       unsaved = 0s
     }

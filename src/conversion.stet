@@ -2,7 +2,7 @@
 import ./job { Job, Span, work_grows }
 import ./ledger { Output }
 import ./messages { Progress }
-import ./saves { saves_grow }
+import ./save_points { saves_grow }
 
 pub type Conversion {
   attempt: Size,

@@ -24,7 +24,7 @@ part splitting
 // What the coordinator knows of a worker.
 data Member {
   attempt: Size? = none,
-  speed: Speed = Speed.healthy(),
+  speed: Speed = Speed.unmeasured(),
   heard_at: Duration = 0s,        // when its last report arrived
   reported_at: Duration? = none,  // when it sent the latest progress of its attempt
   ended_at: Duration = 0s,        // when it was last heard to end an attempt

@@ -10,7 +10,7 @@ pub type Speed {
   has_slowed: Bool = false,  // whether anything has ever been measured below full speed
 }
 
-pub fn Speed.healthy() -> Speed { Speed {} }
+pub fn Speed.unmeasured() -> Speed { Speed {} }
 
 // Moves the estimate toward what was just measured: halfway, if that took as long as `memory`. The
 // first measurement that covers any time sets it outright.

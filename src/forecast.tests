@@ -2,7 +2,7 @@ import ./samples { even_job, every_other_shot }
 
 test "the first measurement that covers any time sets the estimate, down to the floor" {
   (work, expected) = each((8us, 1s), (1us, 8s), (0us, 1000s))
-  var speed = Speed.healthy()
+  var speed = Speed.unmeasured()
   speed.observe(0s, 0s, 1h)
   speed.observe_idle(Timing {}, 1h)
   expect not speed.is_measured
@@ -17,7 +17,7 @@ test "the first measurement that covers any time sets the estimate, down to the 
 }
 
 test "an estimate follows a change of speed within a few reports" {
-  var speed = Speed.healthy()
+  var speed = Speed.unmeasured()
   speed.observe(10ms, 10ms, 10ms)
   speed.observe(2ms, 10ms, 10ms)
   expect speed.time_for(600ms) == 1s
@@ -28,7 +28,7 @@ test "an estimate follows a change of speed within a few reports" {
 }
 
 test "two reports at the same moment change nothing, and no worker is expected to take forever" {
-  var speed = Speed.healthy()
+  var speed = Speed.unmeasured()
   speed.observe(0s, 0s, 10ms)
   expect speed.time_for(1s) == 1s
   for _ in 0..2000 { speed.observe(0s, 1h, 1ms) }
@@ -36,7 +36,7 @@ test "two reports at the same moment change nothing, and no worker is expected t
 }
 
 test "a finishing time counts the setup, the work left and any silence" {
-  var half = Speed.healthy()
+  var half = Speed.unmeasured()
   half.observe(5ms, 10ms, 10ms)
   progress = Progress { frame: 24, effort: 50ms }
   outlook = Outlook {
@@ -62,7 +62,7 @@ test "a finishing time counts the saves that are still to be made, and none at e
     price: 10ms + 600ms + 30ms * 2,
     progress,
     since: 1s,
-    speed: Speed.healthy(),
+    speed: Speed.unmeasured(),
   }
 
   expect outlook.reaches(job, 10ms, 60) == 1s + 20ms + 200ms

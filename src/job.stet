@@ -1,6 +1,6 @@
 // The films to convert. They're laid end to end, so that one number names any frame of the job.
 // *Work* is measured in the time that a healthy worker takes to do it.
-import ./saves { SavePoints, Saving }
+import ./save_points as saves { SavePoints, SaveSettings }
 
 part proofs/job
 
@@ -25,7 +25,7 @@ pub type Job {
   pub readonly films: List<Film> = [],
   pub readonly frames: Size = 0,
   pub readonly work: Duration = 0s,  // of the frames alone
-  pub readonly saving: Saving?,
+  pub readonly save_settings: SaveSettings?,
   pub readonly saves: SavePoints,
   // The allowed cuts, in order. Each is the first frame of a shot.
   pub readonly cuts: List<Size> = [],
@@ -67,8 +67,8 @@ spec fn Job.frame_cost(self, frame: Int) -> Int {
 
 pub data TooMuchWork {}
 
-pub fn Job.new(saving: Saving? = none) -> Job {
-  Job { saving, saves: SavePoints.new(saving?.cost else 0s) }
+pub fn Job.new(save_settings: SaveSettings? = none) -> Job {
+  Job { save_settings, saves: SavePoints.new(save_settings?.cost else 0s) }
 }
 
 pub fn Job.add_film(edit self, name: Str, shots: [Shot]) {
@@ -101,10 +101,10 @@ pub fn Job.add_film(edit self, name: Str, shots: [Shot]) {
 
 // Each is the film's first cut with an interval's work since its start, or since the point before.
 fn Job.add_save_points(edit self, film: Span) {
-  saving = @saving else return
+  settings = @save_settings else return
   var last = film.start
   for cut in copy @cuts_between(film.start, film.end) {
-    if @work_before(cut) - @work_before(last) < saving.interval { continue }
+    if @work_before(cut) - @work_before(last) < settings.interval { continue }
     @saves.add(cut)
     last = cut
   }

@@ -30,7 +30,7 @@ test "a job holds ten years of work, and no more" {
 
 // Each film is given as the frames in its shots, and every frame costs 1s.
 fn save_points(interval: Duration, films: [List<Int>]) -> List<Size> {
-  var job = Job.new(Saving { interval, cost: 0s }), points = List<Size>()
+  var job = Job.new(SaveSettings { interval, cost: 0s }), points = List<Size>()
   for film in films {
     job.add_film("a", film.map(frames => Shot { frames, frame_cost: 1s }))
   }
@@ -53,7 +53,7 @@ test "a span's work has the saves that are strictly inside it" (
   shots: SmallShots,
   interval: Small,
 ) {
-  var job = Job.new(Saving { interval: 3us * interval, cost: 1ms })
+  var job = Job.new(SaveSettings { interval: 3us * interval, cost: 1ms })
   job.add_film("a", shots.map(((frames, cost)) => Shot { frames, frame_cost: 1us * cost }))
 
   var points = List<Int>(), frame = 0, unsaved = 0
@@ -78,7 +78,7 @@ test "a span's work has the saves that are strictly inside it" (
 }
 
 test "saves count toward the ten years, even those of an earlier film" {
-  var job = Job.new(Saving { interval: 1h, cost: 1m })
+  var job = Job.new(SaveSettings { interval: 1h, cost: 1m })
   job.add_film("a", [Shot { frames: 87_599, frame_cost: 1h }, Shot { frames: 59, frame_cost: 1m }])
   expect job.work == ten_years - 1m
   expect job.add_film("b", [Shot { frames: 1, frame_cost: 1us }]) fails TooMuchWork {}

@@ -2,7 +2,7 @@
 import time
 import ./exact_time
 import ./job { Job, Shot, ten_years }
-import ./saves { Saving }
+import ./save_points { SaveSettings }
 import ./trouble { Ailment, Slowdown, Trouble }
 
 pub table Problem   | message: LogLine {
@@ -36,7 +36,7 @@ type Draft {
   drains: Map<Size, Duration> = Map(),
 }
 
-pub fn parse(text: Str, workers: Size, saving: Saving? = none) -> JobFile {
+pub fn parse(text: Str, workers: Size, save_settings: SaveSettings? = none) -> JobFile {
   var draft = Draft { workers }
   for index, line in text.lines() {
     line_number = index + 1
@@ -46,7 +46,7 @@ pub fn parse(text: Str, workers: Size, saving: Saving? = none) -> JobFile {
     }
   }
 
-  JobFile { job: draft.job(saving), troubles: draft.troubles, drains: draft.drains }
+  JobFile { job: draft.job(save_settings), troubles: draft.troubles, drains: draft.drains }
 }
 
 fn Draft.add_line(edit self, words: [Str], line_number: Int) {
@@ -98,10 +98,10 @@ fn Draft.parse_worker(self, word: Str) -> Size {
   number - 1
 }
 
-fn Draft.job(self, saving: Saving?) -> Job {
+fn Draft.job(self, save_settings: SaveSettings?) -> Job {
   if @films.is_empty() { fail InvalidLine { line_number: 1, problem: :no_films } }
 
-  var job = Job.new(saving)
+  var job = Job.new(save_settings)
   for name, film in @films {
     line_number = film.line_number
     if film.shots.is_empty() { fail InvalidLine { line_number, problem: :empty_film } }

@@ -28,8 +28,8 @@ test "a drain may come anywhere, and isn't a trouble" {
 
 test "the film whose saves take the job past ten years is the one that's refused" {
   text = "film a\nshots 1h 1\nfilm b\nshots 1h 87598 1"
-  expect parse(text, 1, Saving { interval: 1h, cost: 0s }).job.work == ten_years
-  expect parse(text, 1, Saving { interval: 1h, cost: 1us }) fails InvalidLine {
+  expect parse(text, 1, SaveSettings { interval: 1h, cost: 0s }).job.work == ten_years
+  expect parse(text, 1, SaveSettings { interval: 1h, cost: 1us }) fails InvalidLine {
     line_number: 3,
     problem: :too_much_work,
   }

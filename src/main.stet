@@ -20,7 +20,7 @@ fn main() -> u8 {
   }
 
   text = bytes.utf8() else return io.report(2, "rescue: the job isn't UTF-8 text")
-  file = job_file.parse(text, options.workers, options.saving()) catch e {
+  file = job_file.parse(text, options.workers, options.save_settings()) catch e {
     return io.report(2, "rescue: line {e.line_number}: {e.problem.message}")
   }
 

@@ -97,7 +97,8 @@ test "a run prints each split and backup, with its prediction and its cost" with
   })
 }
 
-test "a tie between healthy workers goes the way that it always has" with scenarios {
+// If their estimates were exactly equal, the larger piece would go to worker 2.
+test "the rounding of their estimates settles a tie between healthy workers" with scenarios {
   job = "film a\nshots 7ms 25 30 63 45 2 52 66 42 51 68 61"
   expected = """
     a     118-162       2   0.918s    1.239s  planned

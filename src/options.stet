@@ -2,7 +2,7 @@
 import cli
 import ./job { Job }
 import ./job_file { JobFile }
-import ./saves { Saving }
+import ./save_points { SaveSettings }
 import ./trouble { Trouble }
 import ./tuning { Tuning, WorkerCount }
 
@@ -40,8 +40,8 @@ fn Options.share(self, job: Job) -> Duration {
   (job.work + @setup * piece_count) / @workers
 }
 
-pub fn Options.saving(self) -> Saving? {
-  Saving { interval: try @save_every, cost: @save_cost else 0s }
+pub fn Options.save_settings(self) -> SaveSettings? {
+  SaveSettings { interval: try @save_every, cost: @save_cost else 0s }
 }
 
 pub fn Options.tuning(self, file: JobFile) -> Tuning {

@@ -6,7 +6,7 @@ import ./samples { even_job, every_other_shot }
 const usual = Tuning { workers: 2, setup: 10ms, report_every: 10ms }
 
 fn slowed(slowdown: Int) -> Speed {
-  var speed = Speed.healthy()
+  var speed = Speed.unmeasured()
   speed.observe(1s, 1s * slowdown, 1s)
   speed
 }

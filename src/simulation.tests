@@ -4,7 +4,7 @@ import ./audit
 import ./conversion { convert_frames }
 import ./job { Shot }
 import ./samples { even_job }
-import ./saves { Saving }
+import ./save_points { SaveSettings }
 import ./trouble { Ailment }
 
 test "four healthy workers each convert a quarter" {
@@ -77,8 +77,8 @@ fn draw_lurching_case(edit rng: random.Rng) -> audit.Case {
 }
 
 // Saves may come at every cut or hardly at all, and may be free or take longer than a shot.
-fn draw_saving(edit rng: random.Rng) -> Saving {
-  Saving {
+fn draw_save_settings(edit rng: random.Rng) -> SaveSettings {
+  SaveSettings {
     interval: [1ms, 20ms, 50ms, 150ms][rng.below(4)],
     cost: [0ms, 1ms, 6ms, 40ms][rng.below(4)],
   }
@@ -86,7 +86,7 @@ fn draw_saving(edit rng: random.Rng) -> Saving {
 
 fn draw_saving_case(edit rng: random.Rng) -> audit.Case {
   case = if rng.chance(0.3) { draw_lurching_case(edit rng) } else { draw_case(edit rng) }
-  audit.Case { ..case, saving: draw_saving(edit rng) }
+  audit.Case { ..case, save_settings: draw_save_settings(edit rng) }
 }
 
 test "the rules hold in any run with saves" (seed: Int) {
@@ -103,7 +103,7 @@ test "the rules hold in any run" (seed: Int) {
 // Any of the workers may be drained, or all of them, and some from the start.
 fn draw_draining_case(edit rng: random.Rng) -> audit.Case {
   var case = draw_saving_case(edit rng)
-  if rng.chance(0.5) { case.saving = none }
+  if rng.chance(0.5) { case.save_settings = none }
   chance = [0.3, 0.6, 1.0][rng.below(3)]
   for worker in 0..case.tuning.workers {
     if not rng.chance(chance) { continue }
@@ -122,7 +122,7 @@ test "with drains and no troubles, every attempt wins" (seed: Int) {
   var rng = random.new(seed)
   for _ in 0..20 {
     case = draw_draining_case(edit rng)
-    var job = Job.new(case.saving)
+    var job = Job.new(case.save_settings)
     for shots in case.films { job.add_film("film", shots) }
     done = run(job, case.tuning, [], case.latency, (_, _) => {})
     expect done.ledger.is_complete() and done.attempts.all(attempt => attempt.fate is :won(_))
@@ -134,7 +134,7 @@ test "the drawn runs have every kind of decision and ending" {
   saves = each(false, true)
   for index in 0..800 {
     var case = if index < 400 { draw_case(edit rng) } else { draw_lurching_case(edit rng) }
-    if saves { case.saving = draw_saving(edit rng) }
+    if saves { case.save_settings = draw_save_settings(edit rng) }
     printed.add(audit.check_run(case) else "unfinished")
   }
 
@@ -169,8 +169,8 @@ test "a job ends while every worker keeps going silent and coming back" (seed: I
     }
   }
 
-  case.saving = each(none, draw_saving(edit rng))
-  var job = Job.new(case.saving)
+  case.save_settings = each(none, draw_save_settings(edit rng))
+  var job = Job.new(case.save_settings)
   for shots in case.films { job.add_film("film", shots) }
   done = run(job, case.tuning, case.troubles, case.latency, (_, _) => {})
   expect done.ledger.is_complete() and last_win(done) < 1m
@@ -186,7 +186,7 @@ test "with no troubles nobody is found to lag and no split falls through, howeve
     var case = draw_case(edit rng)
     case.troubles.clear()
     case.latency = 1ms * rng.below(100)
-    if saves { case.saving = draw_saving(edit rng) }
+    if saves { case.save_settings = draw_save_settings(edit rng) }
     printed = audit.check_run(case) else panic("healthy workers finish")
     for words in ["left alone", "backup on", "retry", "refused", "withdrawn"] {
       expect not printed.contains(words)
@@ -194,8 +194,10 @@ test "with no troubles nobody is found to lag and no split falls through, howeve
   }
 }
 
-// These three checksums only change when a rule does.
-test "runs with no troubles print what they did before" {
+// These three catch a change in what the audit leaves open, such as who wins a tie or why a worker
+// is left alone. They were taken from this program's own output, so they don't show that it's
+// right. Only pin them afresh when a rule changes.
+test "a checksum pins the reports of 1,000 runs with no troubles, saves or drains" {
   var rng = random.new(2), printed = ""
   for _ in 0..1000 {
     case = audit.Case { ..draw_case(edit rng), troubles: [] }
@@ -205,7 +207,7 @@ test "runs with no troubles print what they did before" {
   expect crc.crc32(0, printed) == 2_238_175_136
 }
 
-test "troubled runs with no saves print what they did before" {
+test "a checksum pins the reports of 600 runs with troubles, and no saves or drains" {
   var rng = random.new(3), printed = ""
   for _ in 0..300 {
     printed.add(audit.check_run(draw_case(edit rng)) else "unfinished")
@@ -215,7 +217,7 @@ test "troubled runs with no saves print what they did before" {
   expect crc.crc32(0, printed) == 536_518_698
 }
 
-test "runs with saves and no drains print what they did before" {
+test "a checksum pins the reports of 400 runs with troubles and saves, and no drains" {
   var rng = random.new(4), printed = ""
   for _ in 0..400 {
     printed.add(audit.check_run(draw_saving_case(edit rng)) else "unfinished")
@@ -228,7 +230,7 @@ test "runs with saves and no drains print what they did before" {
 // happens, and not by the forecasts that they were made from.
 test "with steady speeds, a backup beats its rivals, and help never makes a job later" (seed: Int) {
   var rng = random.new(seed)
-  var job = Job.new(each(none, draw_saving(edit rng)))
+  var job = Job.new(each(none, draw_save_settings(edit rng)))
   workers = rng.between(2, 5)
   for film in 0..each(workers, rng.between(1, workers - 1)) {
     job.add_film("film {film}", List.filled_by(rng.between(1, 5), _ => {

@@ -15,7 +15,9 @@ pub fn describe(job: Job, troubles: [Trouble], run: Coordinator) -> Text {
   if not run.decisions.is_empty() { sections.push(decision_table(job, run)) }
   if not run.tuning.drains.is_empty() { sections.push(drain_table(run)) }
   sections.push(film_table(job, run))
-  sections.push(totals(job, run) + if job.saving is none { "" } else { save_totals(job, run) })
+  sections.push(
+    totals(job, run) + if job.save_settings is none { "" } else { save_totals(job, run) }
+  )
   sections.join("\n")
 }
 

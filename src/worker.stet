@@ -29,7 +29,7 @@ pub fn Worker.step(edit self, job: Job, now: Duration, edit reports: List<Report
 
   // It never reports more work than its range takes, or than it takes to reach a promised cut.
   claim before Conversion.progress(conversion) { conversion.is_within_limit(job) }
-  claim every report in reports[old reports.size..] { is_measured(report.news) }
+  claim every report in reports[old reports.size..] { has_real_progress(report.news) }
 
   // Neither time nor a confirmation lets it past a cut that it has promised.
   spec keeps_limit = (old @inbox).items().all(order => order is :confirm | :stop)
@@ -62,9 +62,10 @@ pub fn Worker.step(edit self, job: Job, now: Duration, edit reports: List<Report
   }
 }
 
-spec fn is_measured(news: News) -> Bool {
+// Whether any progress in the news is what a conversion gave during this step.
+spec fn has_real_progress(news: News) -> Bool {
   if news.progress() is some(progress) {
-    any Conversion.progress(_) returned measured { measured == progress }
+    any Conversion.progress(_) returned real { real == progress }
   }
 }
 

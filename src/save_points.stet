@@ -2,7 +2,7 @@
 import ./job { TooMuchWork, ten_years }
 
 // How much work on frames there should be between saves, and the work that one save takes.
-pub data Saving { interval: Duration, cost: Duration } where interval > 0s and cost >= 0s
+pub data SaveSettings { interval: Duration, cost: Duration } where interval > 0s and cost >= 0s
 
 // A job's save points. A save comes before the frame that its point names.
 pub type SavePoints {
