@@ -120,7 +120,7 @@ fn parse_shots(words: [Str]) -> List<Shot> {
   var shots = List<Shot>()
   for word in words[1..] {
     frames = Size.of(word.to_int() else fail Problem.bad_shots) else fail Problem.bad_shots
-    if frames == 0 or frame_cost == 0s { fail Problem.bad_shots }
+    if frames == 0 { fail Problem.bad_shots }
     shots.push(Shot { frames, frame_cost })
   }
 
@@ -129,12 +129,11 @@ fn parse_shots(words: [Str]) -> List<Shot> {
 
 // Rounding a cost below 1ms could lose much of a job's work.
 fn parse_frame_cost(word: Str) -> Duration {
-  cost = parse_time(word) else fail Problem.bad_shots
-  if cost >= 1ms { return cost }
-
-  exact = exact_time.parse(word)
-  if exact.rounded_down < 1ms and not exact.is_whole_micros { fail Problem.fractional_cost }
-  exact.rounded_down
+  match exact_time.parse(word) {
+    :time(cost) if 0s < cost <= ten_years => cost
+    :time(_) | :not_a_time => fail Problem.bad_shots
+    :too_fine => fail Problem.fractional_cost
+  }
 }
 
 data When { start: Duration, length: Duration? }

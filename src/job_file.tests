@@ -134,7 +134,7 @@ test "a frame's cost may have several parts, and only their sum has to be whole"
     expect frame_cost(word) fails :fractional_cost
   }
 
-  for word in ["0", "0.0us", "-1.5us", "1.5"] { expect frame_cost(word) fails :bad_shots }
+  for word in ["0", "0.0us", "-1.5us", "1.5", "11y"] { expect frame_cost(word) fails :bad_shots }
 }
 
 test "other times are rounded down" {
