@@ -1,6 +1,6 @@
 // The films to convert. They're laid end to end, so that one number names any frame of the job.
 // *Work* is measured in the time that a healthy worker takes to do it.
-import ./save_points as saves { SavePoints, SaveSettings }
+import ./save_points { SavePoints, SaveSettings }
 
 part proofs/job
 
