@@ -12,6 +12,36 @@ fn with_tool(scene: fn()) {
   scenarios.run(main, autostart: false, files: [("job", two_films)], scene)
 }
 
+// Gives the job on standard input.
+fn run_simulation(job: [u8], options: Str = "") -> CommandResult {
+  run_command("- --simulate {options}", input: job)
+}
+
+fn expect_simulation(job: Str, options: Str, expected: Str) {
+  with_tool(() => {
+    expect run_simulation(job, options) == CommandResult { stdout: expected }
+  })
+}
+
+// With these, a report can be worked out by hand.
+const simple_options: List<(Text, Text)> = [
+  ("--pieces", "1"),
+  ("--setup", "0s"),
+  ("--report-every", "50ms"),
+  ("--troubles", "0"),
+  ("--latency", "0s"),
+]
+
+// Adds each simple option that isn't given, so that a test only names what's special about it.
+fn simplified(options: Str) -> Text {
+  var all: Text = options
+  for (name, value) in simple_options {
+    if not options.words().has(name) { all.add(" {name} {value}") }
+  }
+
+  all
+}
+
 fn refusal(message: Str) -> CommandResult {
   CommandResult { exit_code: 2, stderr: "rescue: {message}\n" }
 }
@@ -40,7 +70,7 @@ test "a run prints who finished each range" with scenarios {
   with_tool(() => {
     expect run_command("job --simulate -w 2 --pieces 2 --latency 0s --troubles 0")
       == CommandResult { stdout: expected }
-    expect run_command("- --simulate", input: two_films) == run_command("job --simulate")
+    expect run_simulation(two_films) == run_command("job --simulate")
   })
 }
 
@@ -71,8 +101,7 @@ test "a run prints its troubles, and what each retry cost" with scenarios {
 
     """
   with_tool(() => {
-    expect run_command("- --simulate -w 3 --latency 0s --give-up-after 1s", input: job).stdout
-      == expected
+    expect run_simulation(job, "-w 3 --give-up-after 1s --latency 0s").stdout == expected
   })
 }
 
@@ -90,8 +119,7 @@ test "a run prints each split and backup, with its prediction and its cost" with
 
     """
   with_tool(() => {
-    printed =
-      run_command("- --simulate -w 2 --pieces 1 --latency 0s --budget 30", input: job).stdout
+    printed = run_simulation(job, "-w 2 --pieces 1 --budget 30 --latency 0s").stdout
     expect printed.contains(expected)
     expect printed.ends_with("Backups wasted 0.083s of a budget of 0.240s.\n")
   })
@@ -105,8 +133,8 @@ test "the rounding of their estimates settles a tie between healthy workers" wit
     a     163-216       3   0.918s    1.302s  planned
     """
   with_tool(() => {
-    options = "--simulate --troubles 0 -w 3 --latency 3ms --setup 0s"
-    expect run_command("- {options}", input: job).stdout.contains(expected)
+    expect run_simulation(job, "-w 3 --setup 0s --troubles 0 --latency 3ms").stdout
+      .contains(expected)
   })
 }
 
@@ -114,8 +142,7 @@ const festival: [u8] = embed "../examples/festival.job"
 
 test "a healthy worker that waits at a cut for a slow answer isn't a laggard" with scenarios {
   with_tool(() => {
-    printed =
-      run_command("- --simulate --troubles 0 --pieces 1 --latency 100ms", input: festival).stdout
+    printed = run_simulation(festival, "--pieces 1 --troubles 0 --latency 100ms").stdout
     expect printed.contains("split at") and printed.contains("Backups wasted 0.000s")
     expect not printed.contains("left alone")
   })
@@ -123,12 +150,14 @@ test "a healthy worker that waits at a cut for a slow answer isn't a laggard" wi
 
 test "the defaults suit the longest job, and one that's nearly all setup" with scenarios {
   with_tool(() => {
-    longest = run_command("- --simulate -w 1 --troubles 9", input: "film a\nshots 1y 5 5")
+    longest = run_simulation("film a\nshots 1y 5 5", "-w 1 --troubles 9")
     expect longest.stdout.contains("Finished 315360000.000s of work")
 
     shots = " 1".repeat(1000)
-    options = "--simulate -w 1 --pieces 1000 --setup 1m --latency 0s --troubles 0"
-    tiny = run_command("- {options}", input: "film a\nshots 1us{shots}")
+    tiny = run_simulation(
+      "film a\nshots 1us{shots}",
+      "-w 1 --pieces 1000 --setup 1m --troubles 0 --latency 0s",
+    )
     expect tiny.stdout.contains("Finished 0.001s of work on 1 worker in 60000.001s")
   })
 }
@@ -182,14 +211,6 @@ test "the help is printed" with scenarios {
   })
 }
 
-fn expect_simulation(job: Str, options: Str, expected: Str) {
-  with_tool(() => {
-    expect run_command("- --simulate {options}", input: job) == CommandResult { stdout: expected }
-  })
-}
-
-const round_times = "--setup 0s --latency 0s --report-every 50ms"
-
 test "a worker that has recovered while it's idle is given a backup" with scenarios {
   job = """
     film a
@@ -219,7 +240,7 @@ test "a worker that has recovered while it's idle is given a backup" with scenar
     Backups wasted 4.256s of a budget of 20.100s.
 
     """
-  expect_simulation(job, "-w 2 --budget 200 {round_times}", expected)
+  expect_simulation(job, simplified("-w 2 --budget 200"), expected)
 }
 
 test "a backup passes over a worker that has slowed down while it's idle" with scenarios {
@@ -242,7 +263,7 @@ test "a backup passes over a worker that has slowed down while it's idle" with s
     Backups wasted 4.256s of a budget of 20.000s.
 
     """
-  expect_simulation(job, "-w 3 --budget 200 {round_times}", expected)
+  expect_simulation(job, simplified("-w 3 --budget 200"), expected)
 }
 
 test "no backup starts if the only idle worker has become too slow to be first" with scenarios {
@@ -265,7 +286,7 @@ test "no backup starts if the only idle worker has become too slow to be first" 
     Backups wasted 0.000s of a budget of 20.000s.
 
     """
-  expect_simulation(job, "-w 2 --budget 200 {round_times}", expected)
+  expect_simulation(job, simplified("-w 2 --budget 200"), expected)
 }
 
 test "an idle worker that's back from a freeze is still taken to be healthy" with scenarios {
@@ -288,7 +309,7 @@ test "an idle worker that's back from a freeze is still taken to be healthy" wit
     Backups wasted 4.256s of a budget of 20.000s.
 
     """
-  expect_simulation(job, "-w 2 --budget 200 {round_times}", expected)
+  expect_simulation(job, simplified("-w 2 --budget 200"), expected)
 }
 
 test "a retry passes over a worker that has slowed down while it's idle" with scenarios {
@@ -312,7 +333,7 @@ test "a retry passes over a worker that has slowed down while it's idle" with sc
     Backups wasted 0.000s of a budget of 0.000s.
 
     """
-  expect_simulation(job, "-w 3 --budget 0 {round_times} --give-up-after 1s", expected)
+  expect_simulation(job, simplified("-w 3 --give-up-after 1s --budget 0"), expected)
 }
 
 test "a trouble with no length is listed as lasting until the next" with scenarios {
@@ -364,7 +385,7 @@ test "troubles that overlap, start together or come after the job have their rea
     Backups wasted 0.000s of a budget of 1.000s.
 
     """
-  expect_simulation(job, "-w 1 --budget 10 {round_times}", expected)
+  expect_simulation(job, simplified("-w 1 --budget 10"), expected)
 }
 
 test "a worker saves at each film's own save points" with scenarios {
@@ -383,8 +404,7 @@ test "a worker saves at each film's own save points" with scenarios {
     Saves cost 1.500s, and kept 0.000s of work.
 
     """
-  options = "--pieces 1 --setup 1s --latency 0s --report-every 50ms -w 1 --troubles 0"
-  expect_simulation(job, "{options} --save-every 3s --save-cost 500ms", expected)
+  expect_simulation(job, simplified("-w 1 --setup 1s --save-every 3s --save-cost 500ms"), expected)
 }
 
 test "a retry only does what wasn't saved" with scenarios {
@@ -411,8 +431,11 @@ test "a retry only does what wasn't saved" with scenarios {
     Saves cost 1.500s, and kept 4.000s of work.
 
     """
-  options = "--pieces 1 {round_times} -w 2 --budget 0 --give-up-after 1s"
-  expect_simulation(job, "{options} --save-every 2s --save-cost 500ms", expected)
+  expect_simulation(
+    job,
+    simplified("-w 2 --give-up-after 1s --budget 0 --save-every 2s --save-cost 500ms"),
+    expected,
+  )
 }
 
 test "a mute worker's late saves are ignored, and its cost is its work since the accepted one"
@@ -441,9 +464,11 @@ test "a mute worker's late saves are ignored, and its cost is its work since the
     Saves cost 0.500s, and kept 2.000s of work.
 
     """
-  options =
-    "--pieces 1 --setup 1s --latency 0s --report-every 50ms -w 2 --budget 0 --give-up-after 1s"
-  expect_simulation(job, "{options} --save-every 2s --save-cost 250ms", expected)
+  expect_simulation(
+    job,
+    simplified("-w 2 --setup 1s --give-up-after 1s --budget 0 --save-every 2s --save-cost 250ms"),
+    expected,
+  )
 }
 
 test "a backup only does what wasn't saved" with scenarios {
@@ -469,8 +494,11 @@ test "a backup only does what wasn't saved" with scenarios {
     Saves cost 0.400s, and kept 6.000s of work.
 
     """
-  options = "--pieces 1 {round_times} -w 2 --no-splits --budget 25"
-  expect_simulation(job, "{options} --save-every 2s --save-cost 100ms", expected)
+  expect_simulation(
+    job,
+    simplified("-w 2 --budget 25 --no-splits --save-every 2s --save-cost 100ms"),
+    expected,
+  )
 }
 
 test "a backup that has overtaken its rival can be split" with scenarios {
@@ -500,8 +528,11 @@ test "a backup that has overtaken its rival can be split" with scenarios {
     Saves cost 0.000s, and kept 2.000s of work.
 
     """
-  options = "--pieces 1 {round_times} -w 3 --budget 50 --give-up-after 1m"
-  expect_simulation(job, "{options} --save-every 2s", expected)
+  expect_simulation(
+    job,
+    simplified("-w 3 --give-up-after 1m --budget 50 --save-every 2s"),
+    expected,
+  )
 }
 
 test "an owner that stays ahead wins with its held saves, and the backup's are dropped"
@@ -527,8 +558,11 @@ test "an owner that stays ahead wins with its held saves, and the backup's are d
     Saves cost 0.300s, and kept 0.000s of work.
 
     """
-  options = "--pieces 1 {round_times} -w 2 --budget 50 --give-up-after 1m"
-  expect_simulation(job, "{options} --save-every 2s --save-cost 100ms", expected)
+  expect_simulation(
+    job,
+    simplified("-w 2 --give-up-after 1m --budget 50 --save-every 2s --save-cost 100ms"),
+    expected,
+  )
 }
 
 test "an overtaken owner's held saves are dropped" with scenarios {
@@ -554,14 +588,17 @@ test "an overtaken owner's held saves are dropped" with scenarios {
     Saves cost 0.300s, and kept 2.000s of work.
 
     """
-  options = "--pieces 1 {round_times} -w 2 --no-splits --budget 50"
-  expect_simulation(job, "{options} --save-every 2s --save-cost 100ms", expected)
+  expect_simulation(
+    job,
+    simplified("-w 2 --budget 50 --no-splits --save-every 2s --save-cost 100ms"),
+    expected,
+  )
 }
 
 test "a save's cost needs --save-every, and both have limits" with scenarios {
   with_tool(() => {
     for cost in ["1s", "0s"] {
-      result = run_command("- --simulate --save-cost {cost}", input: "film a\nshots 1s 2 2")
+      result = run_simulation("film a\nshots 1s 2 2", "--save-cost {cost}")
       expect result.exit_code == 2
         and result.stdout == ""
         and result.stderr.contains("--save-every")
@@ -575,7 +612,7 @@ test "a save's cost needs --save-every, and both have limits" with scenarios {
       expect run_command("job --simulate --save-every {options}").exit_code == 2
     }
 
-    expect run_command("- --simulate --save-every 1s --save-cost 1s", input: "film a\nshots 1y 5 5")
+    expect run_simulation("film a\nshots 1y 5 5", "--save-every 1s --save-cost 1s")
       == refusal("line 1: this film takes the job past ten years of work")
   })
 }
@@ -583,9 +620,9 @@ test "a save's cost needs --save-every, and both have limits" with scenarios {
 test "a second drain for a worker is refused, and so is one for no worker" with scenarios {
   with_tool(() => {
     film = "film a\nshots 1s 2"
-    expect run_command("- --simulate -w 3", input: "{film}\ndrain 2 at 1s\ndrain 2 at 2s\n")
+    expect run_simulation("{film}\ndrain 2 at 1s\ndrain 2 at 2s\n", "-w 3")
       == refusal("line 4: there's already a drain for this worker")
-    expect run_command("- --simulate -w 3", input: "{film}\ndrain 4 at 1s\n")
+    expect run_simulation("{film}\ndrain 4 at 1s\n", "-w 3")
       == refusal("line 3: workers are numbered from 1 up to --workers")
   })
 }
@@ -593,7 +630,7 @@ test "a second drain for a worker is refused, and so is one for no worker" with 
 test "a drain changes who does the work, but not the random troubles or the films" with scenarios {
   with_tool(() => {
     plain = run_command("job --simulate").stdout
-    drained = run_command("- --simulate", input: "{two_films}\ndrain 1 at 0s").stdout
+    drained = run_simulation("{two_films}\ndrain 1 at 0s").stdout
     troubles = plain.cut_text("\n\n").0
     expect troubles.contains("TROUBLE") and drained.starts_with("{troubles}\n\n")
     expect drained != plain and drained.contains(two_films_converted)
@@ -641,7 +678,7 @@ test "a drained worker finishes its range, and the queue goes to the other" with
     Backups wasted 0.000s of a budget of 1.400s.
 
     """
-  expect_simulation(job, "--pieces 1 --troubles 0 {round_times} -w 2", expected)
+  expect_simulation(job, simplified("-w 2"), expected)
 }
 
 test "a drain counts from its very instant, and is listed even if it comes after the job"
@@ -685,7 +722,7 @@ test "a drain counts from its very instant, and is listed even if it comes after
     Backups wasted 0.000s of a budget of 1.650s.
 
     """
-  expect_simulation(job, "--pieces 1 --troubles 0 {round_times} -w 4", expected)
+  expect_simulation(job, simplified("-w 4"), expected)
 }
 
 test "a drained worker that loses a race is free once it's heard to stop" with scenarios {
@@ -712,7 +749,7 @@ test "a drained worker that loses a race is free once it's heard to stop" with s
     Backups wasted 1.750s of a budget of 7.000s.
 
     """
-  expect_simulation(job, "--pieces 1 --troubles 0 {round_times} -w 2 --budget 100", expected)
+  expect_simulation(job, simplified("-w 2 --budget 100"), expected)
 }
 
 test "a backup and the tail wait for a worker that isn't drained" with scenarios {
@@ -750,7 +787,7 @@ test "a backup and the tail wait for a worker that isn't drained" with scenarios
     Backups wasted 1.750s of a budget of 8.000s.
 
     """
-  expect_simulation(job, "--pieces 1 --troubles 0 {round_times} -w 3 --budget 100", expected)
+  expect_simulation(job, simplified("-w 3 --budget 100"), expected)
 }
 
 test "a drained worker that's never heard to end its attempt has no known time to be free"
@@ -793,8 +830,7 @@ test "a drained worker that's never heard to end its attempt has no known time t
     Saves cost 0.000s, and kept 2.000s of work.
 
     """
-  options = "--pieces 1 --troubles 0 {round_times}"
-  expect_simulation(job, "{options} -w 3 --budget 0 --give-up-after 1s --save-every 2s", expected)
+  expect_simulation(job, simplified("-w 3 --give-up-after 1s --budget 0 --save-every 2s"), expected)
 }
 
 test "a split is withdrawn if its helper is drained while the offer is out" with scenarios {
@@ -834,8 +870,7 @@ test "a split is withdrawn if its helper is drained while the offer is out" with
     Backups wasted 0.000s of a budget of 0.000s.
 
     """
-  options = "--pieces 1 --setup 0s --report-every 50ms --troubles 0 --latency 10ms"
-  expect_simulation(job, "{options} -w 3 --budget 0", expected)
+  expect_simulation(job, simplified("-w 3 --budget 0 --latency 10ms"), expected)
 }
 
 test "a slow worker that has had nothing to do isn't given half the film" with scenarios {
@@ -895,7 +930,7 @@ test "a split waits for its helper's first timing" with scenarios {
     Backups wasted 0.000s of a budget of 1.000s.
 
     """
-  expect_simulation(job, "--pieces 1 --troubles 0 {round_times} -w 2", expected)
+  expect_simulation(job, simplified("-w 2"), expected)
 }
 
 test "the first timings choose the helper, and give true predictions" with scenarios {
@@ -922,7 +957,7 @@ test "the first timings choose the helper, and give true predictions" with scena
     Backups wasted 0.000s of a budget of 1.000s.
 
     """
-  expect_simulation(job, "--pieces 1 --troubles 0 {round_times} -w 3", expected)
+  expect_simulation(job, simplified("-w 3"), expected)
 }
 
 test "a backup waits for its helper's first timing, though a save shows the lag sooner"
@@ -948,19 +983,14 @@ test "a backup waits for its helper's first timing, though a save shows the lag 
     Saves cost 0.000s, and kept 0.001s of work.
 
     """
-  expect_simulation(
-    job,
-    "--pieces 1 --troubles 0 {round_times} -w 3 --budget 200 --save-every 1ms",
-    expected,
-  )
+  expect_simulation(job, simplified("-w 3 --budget 200 --save-every 1ms"), expected)
 }
 
 test "a frame's cost below 1ms has to be whole microseconds" with scenarios {
   reason = "a frame's cost below 1ms has to be a whole number of microseconds"
   with_tool(() => {
-    expect run_command("- --simulate", input: "film a\nshots 1.5us 1000000\n")
-      == refusal("line 2: {reason}")
-    expect run_command("- --simulate", input: "film a\nshots 1.0005ms 10\nshots 0.9995ms 10\n")
+    expect run_simulation("film a\nshots 1.5us 1000000\n") == refusal("line 2: {reason}")
+    expect run_simulation("film a\nshots 1.0005ms 10\nshots 0.9995ms 10\n")
       == refusal("line 3: {reason}")
   })
 }
@@ -979,7 +1009,7 @@ test "whole microseconds may be in any unit, and a cost from 1ms up is rounded d
     Backups wasted 0.000s of a budget of 4.267s.
 
     """
-  expect_simulation(job, "--pieces 1 --troubles 0 {round_times} -w 1", expected)
+  expect_simulation(job, simplified("-w 1"), expected)
 }
 
 test "the defaults are as README.md works them out" with scenarios {
@@ -993,9 +1023,9 @@ test "the defaults are as README.md works them out" with scenarios {
   )
   with_tool(() => {
     job = "{films}\nfreeze 1 at 1ms"
-    result = run_command("- --simulate -w 2 {options}", input: job)
+    result = run_simulation(job, "-w 2 {options}")
     expect result.stdout.contains("retry")
-    expect result == run_command("- --simulate -w 2 {options} {defaults}", input: job)
+    expect result == run_simulation(job, "-w 2 {options} {defaults}")
   })
 }
 
@@ -1027,7 +1057,7 @@ test "a job may be in a folder, and have comments, blank lines and CR LF" with s
     """
   with_tool(() => {
     scenarios.write_file("jobs/two.job", job.replace("\n", "\r\n"))
-    expect run_command("jobs/two.job --simulate --troubles 0 {round_times} -w 2 --pieces 2")
+    expect run_command("jobs/two.job --simulate {simplified("-w 2 --pieces 2")}")
       == CommandResult { stdout: expected }
   })
 }
@@ -1089,7 +1119,7 @@ test "a split moves to a later cut if its owner has passed the offered one unhea
     Backups wasted 0.000s of a budget of 0.000s.
 
     """
-  expect_simulation(job, "--pieces 1 --troubles 0 {round_times} -w 2 --budget 0", expected)
+  expect_simulation(job, simplified("-w 2 --budget 0"), expected)
 }
 
 test "a split is refused if its owner has passed its last cut unheard" with scenarios {
@@ -1123,7 +1153,7 @@ test "a split is refused if its owner has passed its last cut unheard" with scen
     Backups wasted 0.000s of a budget of 0.000s.
 
     """
-  expect_simulation(job, "--pieces 1 --troubles 0 {round_times} -w 2 --budget 0", expected)
+  expect_simulation(job, simplified("-w 2 --budget 0"), expected)
 }
 
 test "a backup that freezes gets a backup, and both losers count for their worst case"
@@ -1152,11 +1182,7 @@ test "a backup that freezes gets a backup, and both losers count for their worst
     Backups wasted at most 4.000s of a budget of 4.000s.
 
     """
-  expect_simulation(
-    job,
-    "--pieces 1 --troubles 0 {round_times} -w 3 --budget 200 --give-up-after 1m",
-    expected,
-  )
+  expect_simulation(job, simplified("-w 3 --give-up-after 1m --budget 200"), expected)
 }
 
 test "when every worker is drained, they finish the queue and give no backup" with scenarios {
@@ -1193,7 +1219,7 @@ test "when every worker is drained, they finish the queue and give no backup" wi
     Backups wasted 0.000s of a budget of 9.000s.
 
     """
-  expect_simulation(job, "--pieces 1 --troubles 0 {round_times} -w 2 --budget 100", expected)
+  expect_simulation(job, simplified("-w 2 --budget 100"), expected)
 }
 
 test "a late report after a short mute counts as slowness, even as a first measurement"
@@ -1225,8 +1251,5 @@ test "a late report after a short mute counts as slowness, even as a first measu
 test "a job fails if its last worker goes mute for good, though that one could still work"
     with scenarios {
   job = "film a\nshots 1s 5 5\nfreeze 1 at 1s\nmute 2 at 2s"
-  with_tool(() => {
-    expect run_command("- --simulate --pieces 1 --troubles 0 {round_times} -w 2", input: job)
-      == all_silent
-  })
+  with_tool(() => { expect run_simulation(job, simplified("-w 2")) == all_silent })
 }
