@@ -8,16 +8,16 @@ const two_films = """
   shots 20ms 10 10 10 10
   """
 
-fn with_tool(scene: fn()) {
+pub fn with_tool(scene: fn()) {
   scenarios.run(main, autostart: false, files: [("job", two_films)], scene)
 }
 
 // Gives the job on standard input.
-fn run_simulation(job: [u8], options: Str = "") -> CommandResult {
+pub fn run_simulation(job: [u8], options: Str = "") -> CommandResult {
   run_command("- --simulate {options}", input: job)
 }
 
-fn expect_simulation(job: Str, options: Str, expected: Str) {
+pub fn expect_simulation(job: Str, options: Str, expected: Str) {
   with_tool(() => {
     expect run_simulation(job, options) == CommandResult { stdout: expected }
   })
@@ -40,10 +40,6 @@ fn simplified(options: Str) -> Text {
   }
 
   all
-}
-
-fn refusal(message: Str) -> CommandResult {
-  CommandResult { exit_code: 2, stderr: "rescue: {message}\n" }
 }
 
 // The checksums were worked out by a separate program.
@@ -148,20 +144,6 @@ test "a healthy worker that waits at a cut for a slow answer isn't a laggard" wi
   })
 }
 
-test "the defaults suit the longest job, and one that's nearly all setup" with scenarios {
-  with_tool(() => {
-    longest = run_simulation("film a\nshots 1y 5 5", "-w 1 --troubles 9")
-    expect longest.stdout.contains("Finished 315360000.000s of work")
-
-    shots = " 1".repeat(1000)
-    tiny = run_simulation(
-      "film a\nshots 1us{shots}",
-      "-w 1 --pieces 1000 --setup 1m --troubles 0 --latency 0s",
-    )
-    expect tiny.stdout.contains("Finished 0.001s of work on 1 worker in 60000.001s")
-  })
-}
-
 const all_silent = CommandResult {
   exit_code: 1,
   stderr: "rescue: every worker went silent for good before the job was done\n",
@@ -178,21 +160,6 @@ test "a run on threads gives the same films" with scenarios {
   with_tool(() => {
     result = run_command("job -w 3")
     expect result.exit_code == 0 and result.stdout.contains(two_films_converted)
-  })
-}
-
-test "an option that's out of range is refused" with scenarios {
-  with_tool(() => {
-    option = each("-w 0", "-w 256", "--pieces 0", "--setup=-1s", "--report-every 0s")
-    expect run_command("job {option}").exit_code == 2
-  })
-}
-
-test "a job that can't be read is refused" with scenarios {
-  with_tool(() => {
-    expect run_command("x") == refusal("\"x\": no such file or folder")
-    expect run_command("-", input: "\nfilm a") == refusal("line 2: this film has no shots")
-    expect run_command("-", input: [255]) == refusal("the job isn't UTF-8 text")
   })
 }
 
@@ -595,38 +562,6 @@ test "an overtaken owner's held saves are dropped" with scenarios {
   )
 }
 
-test "a save's cost needs --save-every, and both have limits" with scenarios {
-  with_tool(() => {
-    for cost in ["1s", "0s"] {
-      result = run_simulation("film a\nshots 1s 2 2", "--save-cost {cost}")
-      expect result.exit_code == 2
-        and result.stdout == ""
-        and result.stderr.contains("--save-every")
-    }
-
-    for options in ["1ms --save-cost 0s", "24h --save-cost 1m"] {
-      expect run_command("job --simulate --save-every {options}").exit_code == 0
-    }
-
-    for options in ["999us", "25h", "1s --save-cost 61s", "1s --save-cost=-1s"] {
-      expect run_command("job --simulate --save-every {options}").exit_code == 2
-    }
-
-    expect run_simulation("film a\nshots 1y 5 5", "--save-every 1s --save-cost 1s")
-      == refusal("line 1: this film takes the job past ten years of work")
-  })
-}
-
-test "a second drain for a worker is refused, and so is one for no worker" with scenarios {
-  with_tool(() => {
-    film = "film a\nshots 1s 2"
-    expect run_simulation("{film}\ndrain 2 at 1s\ndrain 2 at 2s\n", "-w 3")
-      == refusal("line 4: there's already a drain for this worker")
-    expect run_simulation("{film}\ndrain 4 at 1s\n", "-w 3")
-      == refusal("line 3: workers are numbered from 1 up to --workers")
-  })
-}
-
 test "a drain changes who does the work, but not the random troubles or the films" with scenarios {
   with_tool(() => {
     plain = run_command("job --simulate").stdout
@@ -986,15 +921,6 @@ test "a backup waits for its helper's first timing, though a save shows the lag 
   expect_simulation(job, simplified("-w 3 --budget 200 --save-every 1ms"), expected)
 }
 
-test "a frame's cost below 1ms has to be whole microseconds" with scenarios {
-  reason = "a frame's cost below 1ms has to be a whole number of microseconds"
-  with_tool(() => {
-    expect run_simulation("film a\nshots 1.5us 1000000\n") == refusal("line 2: {reason}")
-    expect run_simulation("film a\nshots 1.0005ms 10\nshots 0.9995ms 10\n")
-      == refusal("line 3: {reason}")
-  })
-}
-
 test "whole microseconds may be in any unit, and a cost from 1ms up is rounded down"
     with scenarios {
   job = "film a\nshots 0.002ms 500000\nshots 41.6667ms 1000"
@@ -1010,23 +936,6 @@ test "whole microseconds may be in any unit, and a cost from 1ms up is rounded d
 
     """
   expect_simulation(job, simplified("-w 1"), expected)
-}
-
-test "the defaults are as README.md works them out" with scenarios {
-  lopsided = "film a\nshots 1s 1 1 1 1 1 1 1 93"
-  three_films = "film a\nshots 1s 50 50\nfilm b\nshots 1s 5\nfilm c\nshots 1s 5"
-  (films, options, defaults) = each(
-    (lopsided, "--setup 10s --pieces 9", "--report-every 450ms --give-up-after 90s"),
-    (lopsided, "--setup 10s --pieces 1", "--report-every 300ms --give-up-after 60s"),
-    (three_films, "--setup 10s --pieces 1", "--report-every 350ms --give-up-after 70s"),
-    ("film a\nshots 1ms 1", "--setup 10ms", "--report-every 5ms --give-up-after 100ms"),
-  )
-  with_tool(() => {
-    job = "{films}\nfreeze 1 at 1ms"
-    result = run_simulation(job, "-w 2 {options}")
-    expect result.stdout.contains("retry")
-    expect result == run_simulation(job, "-w 2 {options} {defaults}")
-  })
 }
 
 test "a job may be in a folder, and have comments, blank lines and CR LF" with scenarios {
@@ -1060,30 +969,6 @@ test "a job may be in a folder, and have comments, blank lines and CR LF" with s
     expect run_command("jobs/two.job --simulate {simplified("-w 2 --pieces 2")}")
       == CommandResult { stdout: expected }
   })
-}
-
-test "a worker's share counts the setups of pieces that weren't planned" with scenarios {
-  job = "film a\nshots 1s 1 1 1 1 1 1 1 93\nfreeze 1 at 1ms"
-  expected = """
-        AT  WORKER   FOR  TROUBLE
-    0.001s       1  good  freezes
-
-    FILM  FRAMES  WORKER  STARTED  FINISHED  AS
-    a       0-99       2  90.450s  200.450s  retry
-
-         AT  WORKER  FILM  FRAMES        COST  DECISION
-     1.800s       1  a       0-99      0.000s  left alone: it's silent, and a backup would gain too little
-    10.350s       1  a       0-99      0.000s  left alone: it's silent, and a backup is over the budget
-    90.450s       1  a       0-99  <=110.000s  retry: silent for too long
-
-    FILM  FRAMES  CHECKSUM
-    a        100  e0476f840edce1c8
-
-    Finished 100.000s of work on 2 workers in 200.450s, with a tail of 200.450s.
-    Backups wasted 0.000s of a budget of 10.000s.
-
-    """
-  expect_simulation(job, "-w 2 --setup 10s", expected)
 }
 
 test "a split moves to a later cut if its owner has passed the offered one unheard" with scenarios {
