@@ -3,7 +3,7 @@ import random
 import ./audit
 import ./conversion { convert_frames }
 import ./job { Shot }
-import ./samples { even_job }
+import ./samples { even_job, trouble_for }
 import ./save_points { SaveSettings }
 import ./trouble { Ailment }
 
@@ -27,10 +27,7 @@ test "each message takes the latency to arrive" {
 }
 
 test "a run ends unfinished when every worker is silent for good" {
-  troubles = [
-    Trouble { worker: 0, ailment: :frozen, start: 50ms, length: none },
-    Trouble { worker: 1, ailment: :mute, start: 150ms, length: none },
-  ]
+  troubles = [trouble_for(0, :frozen, 50ms), trouble_for(1, :mute, 150ms)]
   done = run(even_job(4), Tuning { workers: 2 }, troubles, 0s, (_, _) => {})
   expect not done.ledger.is_complete() and done.ledger.outputs().size == 1
 }
@@ -69,7 +66,7 @@ fn draw_lurching_case(edit rng: random.Rng) -> audit.Case {
   case.latency = 1ms * rng.between(3, 15)
   while start < 2s {
     length = 1ms * rng.between(20, 80)
-    case.troubles.push(Trouble { worker: 0, ailment: :slow(12), start, length })
+    case.troubles.push(trouble_for(0, :slow(12), start, length))
     start += length + 1ms * rng.between(5, 30)
   }
 
@@ -158,13 +155,7 @@ test "a job ends while every worker keeps going silent and coming back" (seed: I
     while start < 1m {
       start += 1ms * rng.between(20, 100)
       length = 1ms * rng.between(shortest, 100)
-      case.troubles.push(Trouble {
-        worker,
-        ailment: [Ailment.frozen, :mute][rng.below(2)],
-        start,
-        length,
-      })
-
+      case.troubles.push(trouble_for(worker, [Ailment.frozen, :mute][rng.below(2)], start, length))
       start += length
     }
   }
@@ -244,9 +235,8 @@ test "with steady speeds, a backup beats its rivals, and help never makes a job 
   }
 
   slowest = [6, 30][rng.below(2)]
-  var troubles = List.filled_by(workers, worker => {
-    Trouble { worker, ailment: :slow(rng.between(2, slowest)), start: 0s, length: none }
-  })
+  var troubles =
+    List.filled_by(workers, worker => trouble_for(worker, :slow(rng.between(2, slowest)), 0s))
 
   _ = troubles.remove(rng.below(workers))
 

@@ -1,5 +1,6 @@
 import time
 import ./job_file
+import ./samples { Spell }
 import ./simulation
 import ./trouble { Ailment, Health }
 import ./tuning { Tuning }
@@ -33,11 +34,7 @@ test "a backup costs what the loser of its race spent" {
   expect unheard.contains("Backups wasted at most 0.110s of a budget of 0.110s.")
 }
 
-type Second = Int where 0 <= it <= 5
 type OneOfThree = Int where 0 <= it <= 2
-
-// A length of 0 is for good.
-data Mishap { worker: OneOfThree, kind: OneOfThree, start: Second, length: Second }
 
 // A row of the list of troubles, as a reader would take it.
 data Listed { worker: Int, start: Duration, end: Duration, what: Text }
@@ -66,15 +63,10 @@ fn symptoms(health: Health, now: Duration) -> List<Text> {
 }
 
 test "at every moment, the list has just the trouble that each worker really has" (
-  mishaps: List<Mishap>,
+  drawn: List<(OneOfThree, OneOfThree, Spell)>,
 ) {
-  troubles = mishaps.map(mishap => Trouble {
-    worker: mishap.worker,
-    ailment: [Ailment.frozen, :mute, :slow(4)][mishap.kind],
-    start: 1s * mishap.start,
-    length: if mishap.length == 0 { none } else { 1s * mishap.length },
-  })
-
+  ailments = [Ailment.frozen, :mute, :slow(4)]
+  troubles = drawn.map(((worker, kind, spell)) => spell.to_trouble(worker, ailments[kind]))
   rows = trouble_table(troubles).lines()[1..].map(read_row)
   expect rows.map(row => (row.start, row.worker))
     == troubles.sorted_by(each => each.start).map(each => (each.start, Int(each.worker)))

@@ -1,6 +1,6 @@
 import ./conversion { convert_frames }
 import ./job { Shot }
-import ./samples { even_job, every_other_shot }
+import ./samples { even_job, every_other_shot, trouble_for }
 
 fn expect_every_frame_once(done: Coordinator, frame_count: Size) {
   var frame = 0
@@ -19,17 +19,13 @@ test "in whatever order the threads run, every frame is converted once" {
 }
 
 test "the threads end when every worker is silent for good" {
-  troubles =
-    List.filled_by(2, worker => Trouble { worker, ailment: :mute, start: 50ms, length: none })
+  troubles = List.filled_by(2, worker => trouble_for(worker, :mute, 50ms))
   done = simulate(only: [], () => run(even_job(4), Tuning { workers: 2 }, troubles))
   expect not done.ledger.is_complete()
 }
 
 test "the threads don't wait for one endless silence to turn into another" {
-  troubles = [
-    Trouble { worker: 0, ailment: :mute, start: 50ms, length: none },
-    Trouble { worker: 0, ailment: :frozen, start: 1h, length: none },
-  ]
+  troubles = [trouble_for(0, :mute, 50ms), trouble_for(0, :frozen, 1h)]
   started = Clock.monotonic()
   done = run(even_job(4), Tuning { workers: 1 }, troubles)
   expect not done.ledger.is_complete() and Clock.monotonic() - started < 1s
@@ -37,9 +33,9 @@ test "the threads don't wait for one endless silence to turn into another" {
 
 test "in whatever order the threads run, splits, backups and retries give the same frames" {
   troubles = [
-    Trouble { worker: 0, ailment: :slow(8), start: 0s, length: none },
-    Trouble { worker: 1, ailment: :mute, start: 60ms, length: 700ms },
-    Trouble { worker: 2, ailment: :frozen, start: 60ms, length: none },
+    trouble_for(0, :slow(8), 0s),
+    trouble_for(1, :mute, 60ms, 700ms),
+    trouble_for(2, :frozen, 60ms),
   ]
   tuning = Tuning {
     workers: 5,
@@ -55,19 +51,16 @@ test "in whatever order the threads run, splits, backups and retries give the sa
 }
 
 test "on threads, a backup goes to the idle worker that's fastest by then" {
-  troubles = [
-    Trouble { worker: 0, ailment: :slow(100), start: 50ms, length: none },
-    Trouble { worker: 1, ailment: :slow(10), start: 0s, length: none },
-  ]
+  troubles = [trouble_for(0, :slow(100), 50ms), trouble_for(1, :slow(10), 0s)]
   done = run(even_job(1), Tuning { workers: 3, budget: 110ms }, troubles)
   expect done.attempts[done.ledger.outputs()[0].attempt].worker == 2
 }
 
 test "in whatever order the threads run, saves are kept and no frame is accepted twice" {
   troubles = [
-    Trouble { worker: 0, ailment: :slow(8), start: 300ms, length: none },
-    Trouble { worker: 1, ailment: :mute, start: 300ms, length: 900ms },
-    Trouble { worker: 2, ailment: :frozen, start: 300ms, length: none },
+    trouble_for(0, :slow(8), 300ms),
+    trouble_for(1, :mute, 300ms, 900ms),
+    trouble_for(2, :frozen, 300ms),
   ]
   tuning = Tuning {
     workers: 5,
@@ -89,7 +82,7 @@ test "in whatever order the threads run, saves are kept and no frame is accepted
 }
 
 test "on threads, a retry starts from the last save" {
-  troubles = [Trouble { worker: 0, ailment: :frozen, start: 600ms, length: none }]
+  troubles = [trouble_for(0, :frozen, 600ms)]
   tuning = Tuning { workers: 2, pieces_per_worker: 1, allows_splits: false }
   done = run(even_job(16, every_other_shot), tuning, troubles)
   frozen =
@@ -99,7 +92,7 @@ test "on threads, a retry starts from the last save" {
 
 test "in whatever order the threads run, a drained worker only takes over from one that's gone for good" {
   length: Duration? = each(none, 600ms)
-  troubles = [Trouble { worker: 0, ailment: :frozen, start: 50ms, length }]
+  troubles = [trouble_for(0, :frozen, 50ms, length)]
   tuning = Tuning {
     workers: 2,
     report_every: 40ms,
@@ -117,10 +110,7 @@ test "in whatever order the threads run, a slow worker isn't given help before i
   job.add_film("a", [49, 51].map(frames => Shot { frames, frame_cost: 10ms }))
 
   // Its brief silence leaves the only piece to worker 0.
-  troubles = [
-    Trouble { worker: 1, ailment: :mute, start: 0s, length: none },
-    Trouble { worker: 1, ailment: :slow(8), start: 200ms, length: none },
-  ]
+  troubles = [trouble_for(1, :mute, 0s), trouble_for(1, :slow(8), 200ms)]
   tuning = Tuning { workers: 2, pieces_per_worker: 1, report_every: 150ms, budget: 1h }
   done = simulate(only: [], () => run(job, tuning, troubles))
   expect_every_frame_once(done, 100)

@@ -2,7 +2,7 @@ import ./conversion { convert_frames }
 import ./job { Span }
 import ./ledger { Output }
 import ./messages { Progress }
-import ./samples { even_job, every_other_shot }
+import ./samples { Spell, even_job, every_other_shot, trouble_for }
 import ./trouble { Trouble }
 
 const one_worker = Tuning { workers: 1, setup: 10ms, report_every: 50ms }
@@ -85,14 +85,14 @@ test "a worker waits at a promised cut until the split is confirmed or withdrawn
 }
 
 test "a slow worker keeps reporting" {
-  var worker = busy_worker([Trouble { worker: 0, ailment: :slow(10), start: 400ms, length: none }])
+  var worker = busy_worker([trouble_for(0, :slow(10), 400ms)])
   expect worker.news_at(460ms) == [:working(Progress { frame: 49, effort: 406ms })]
   expect worker.news_at(500ms) == [finished_at(50), :idle(Timing {})]
 }
 
 test "a silent worker says nothing until it's back, and only a mute one has worked meanwhile" {
-  var mute = busy_worker([Trouble { worker: 0, ailment: :mute, start: 20ms, length: 1s }])
-  var frozen = busy_worker([Trouble { worker: 0, ailment: :frozen, start: 20ms, length: 1s }])
+  var mute = busy_worker([trouble_for(0, :mute, 20ms, 1s)])
+  var frozen = busy_worker([trouble_for(0, :frozen, 20ms, 1s)])
   expect mute.news_at(1s) == [] and frozen.news_at(1s) == []
   expect mute.next_step(even_job(10)) == 1020ms
   expect mute.news_at(1020ms) == [finished_at(50), :idle(Timing {})]
@@ -100,10 +100,7 @@ test "a silent worker says nothing until it's back, and only a mute one has work
 }
 
 test "an idle worker reports what it could have done since its last report" {
-  troubles = [
-    Trouble { worker: 0, ailment: :frozen, start: 0s, length: 20ms },
-    Trouble { worker: 0, ailment: :slow(10), start: 60ms, length: none },
-  ]
+  troubles = [trouble_for(0, :frozen, 0s, 20ms), trouble_for(0, :slow(10), 60ms)]
   var worker = Worker.new(0, one_worker, Health.of(troubles, 0))
   expect worker.news_at(20ms) == [:idle(Timing {})]
   expect worker.news_at(50ms) == [:idle(Timing { work: 30ms, elapsed: 30ms })]
@@ -132,18 +129,18 @@ test "a worker saves before its next frame, and sends the save as soon as it's d
 }
 
 test "a trouble slows or freezes a save" {
-  var slow = busy_worker([Trouble { worker: 0, ailment: :slow(2), start: 130ms, length: none }])
+  var slow = busy_worker([trouble_for(0, :slow(2), 130ms)])
   _ = slow.news_at(130ms, saving_job)
   expect slow.news_at(149ms, saving_job) == []
   expect slow.news_at(150ms, saving_job)[0] is :saved(_, _)
 
-  var frozen = busy_worker([Trouble { worker: 0, ailment: :frozen, start: 130ms, length: 1s }])
+  var frozen = busy_worker([trouble_for(0, :frozen, 130ms, 1s)])
   expect frozen.news_at(1130ms, saving_job) == [:working(Progress { frame: 20, effort: 130ms })]
   expect frozen.next_step(saving_job) == 1140ms
 }
 
 test "a mute worker's saves come in order when it's back, and then the rest of its output" {
-  var worker = busy_worker([Trouble { worker: 0, ailment: :mute, start: 20ms, length: 1s }])
+  var worker = busy_worker([trouble_for(0, :mute, 20ms, 1s)])
   expect worker.news_at(500ms, saving_job) == []
 
   done = Progress { frame: 50, effort: 470ms }
@@ -188,17 +185,11 @@ test "a checksum doesn't depend on the cuts, and shows a missed frame" (a: u8, b
   expect convert_frames(0, cut) +% convert_frames(cut + 1, end) != convert_frames(0, end)
 }
 
-type Second = Int where 0 <= it <= 5
-data Silence { is_frozen: Bool, start: Second, length: Second }  // A length of 0 is for good.
-
 test "a silent worker's next step is when it can next be heard, if it ever can" (
-  silences: List<Silence>,
+  silences: List<(Bool, Spell)>,
 ) {
-  troubles = silences.map(silence => Trouble {
-    worker: 0,
-    ailment: if silence.is_frozen { :frozen } else { :mute },
-    start: 1s * silence.start,
-    length: if silence.length == 0 { none } else { 1s * silence.length },
+  troubles = silences.map(((is_frozen, spell)) => {
+    spell.to_trouble(0, if is_frozen { :frozen } else { :mute })
   })
 
   health = Health.of(troubles, 0)
