@@ -20,6 +20,12 @@ pub data Case {
   save_settings: SaveSettings? = none,
 }
 
+pub fn Case.job(self) -> Job {
+  var job = Job.new(@save_settings)
+  for index, shots in @films { job.add_film("film{index}", shots) }
+  job
+}
+
 // An attempt, as its messages show it.
 data Seen {
   span: Span,
@@ -43,12 +49,9 @@ type Audit {
 
 // Returns the report that the run prints, if it finishes.
 pub fn check_run(case: Case) -> Text? {
-  var job = Job.new(case.save_settings)
+  job = case.job()
   var audit = Audit { setup: case.tuning.setup, save_cost: case.save_settings?.cost else 0s }
-  for index, shots in case.films {
-    job.add_film("film{index}", shots)
-    audit.add_film(shots, case.save_settings)
-  }
+  for shots in case.films { audit.add_film(shots, case.save_settings) }
 
   var replay = Replay {
     tuning: case.tuning,

@@ -119,9 +119,7 @@ test "with drains and no troubles, every attempt wins" (seed: Int) {
   var rng = random.new(seed)
   for _ in 0..20 {
     case = draw_draining_case(edit rng)
-    var job = Job.new(case.save_settings)
-    for shots in case.films { job.add_film("film", shots) }
-    done = run(job, case.tuning, [], case.latency, (_, _) => {})
+    done = run(case.job(), case.tuning, [], case.latency, (_, _) => {})
     expect done.ledger.is_complete() and done.attempts.all(attempt => attempt.fate is :won(_))
   }
 }
@@ -161,9 +159,7 @@ test "a job ends while every worker keeps going silent and coming back" (seed: I
   }
 
   case.save_settings = each(none, draw_save_settings(edit rng))
-  var job = Job.new(case.save_settings)
-  for shots in case.films { job.add_film("film", shots) }
-  done = run(job, case.tuning, case.troubles, case.latency, (_, _) => {})
+  done = run(case.job(), case.tuning, case.troubles, case.latency, (_, _) => {})
   expect done.ledger.is_complete() and last_win(done) < 1m
   _ = audit.check_run(case)
 }

@@ -2,11 +2,12 @@ import ./conversion { convert_frames }
 import ./job { Shot }
 import ./samples { even_job, every_other_shot, trouble_for }
 
-fn expect_every_frame_once(done: Coordinator, frame_count: Size) {
+fn expect_every_frame_once(done: Coordinator, frame_count: Size, has_saves: Bool = false) {
   var frame = 0
   for output in done.ledger.outputs() {
     expect output.span.start == frame and output.checksum == convert_frames(frame, output.span.end)
-    expect done.attempts[output.attempt].fate is :won(_)
+    is_save = has_saves and done.ledger.saves.has(output)
+    expect is_save or done.attempts[output.attempt].fate is :won(_)
     frame = output.span.end
   }
 
@@ -72,13 +73,8 @@ test "in whatever order the threads run, saves are kept and no frame is accepted
 
   job = even_job(30, every_other_shot)
   done = simulate(only: [], () => run(job, tuning, troubles))
-  var frame = 0
-  for output in done.ledger.outputs() {
-    expect output.span.start == frame and output.checksum == convert_frames(frame, output.span.end)
-    frame = output.span.end
-  }
-
-  expect frame == 300 and done.budget.committed <= 500ms
+  expect_every_frame_once(done, 300, has_saves: true)
+  expect done.budget.committed <= 500ms
 }
 
 test "on threads, a retry starts from the last save" {
