@@ -3,13 +3,8 @@
 # processor time of one in which they can, rounded up to a second. The worst takes about 6 times.
 set -e
 
-awk 'BEGIN {
-  for (film = 0; film < 250; film++) {
-    printf "film f%d\nshots 60ms", film
-    for (shot = 0; shot < 1000; shot++) printf " %d", 24 + (film * 31 + shot * 17) % 150
-    print ""
-  }
-}' > calm
+awk -v films=250 -v shots=1000 -v min_cost=60 -v max_cost=60 -v max_frames=173 \
+  -f "$(dirname "$0")/big_job.awk" > calm
 
 # troubled FIRST LAST LINE prints the job, with this line for each of those workers.
 troubled() {

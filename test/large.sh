@@ -5,13 +5,8 @@
 # gives the same films too.
 set -e
 
-awk 'BEGIN {
-  for (film = 0; film < 2000; film++) {
-    printf "film f%d\nshots %dms", film, 20 + film % 60
-    for (shot = 0; shot < 500; shot++) printf " %d", 24 + (film * 31 + shot * 17) % 550
-    print ""
-  }
-}' > job
+awk -v films=2000 -v shots=500 -v min_cost=20 -v max_cost=79 -v max_frames=573 \
+  -f "$(dirname "$0")/big_job.awk" > job
 
 "$PROGRAM" job --simulate --workers 255 > rescued
 "$PROGRAM" job --simulate --workers 255 --no-splits --budget 0 > alone

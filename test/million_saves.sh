@@ -4,13 +4,8 @@
 set -e
 ulimit -t 60
 
-awk 'BEGIN {
-  for (film = 0; film < 250; film++) {
-    printf "film f%d\nshots 60ms", film
-    for (shot = 0; shot < 4000; shot++) printf " %d", 24 + (film * 31 + shot * 17) % 150
-    print ""
-  }
-}' > job
+awk -v films=250 -v shots=4000 -v min_cost=60 -v max_cost=60 -v max_frames=173 \
+  -f "$(dirname "$0")/big_job.awk" > job
 { cat job; echo 'slow 255 by 1000 at 0s'; } > slow
 
 # check CHECKSUM JOB [OPTIONS]
