@@ -71,7 +71,6 @@
   is free to help, and once for each reason that it got no backup.
 - A drain that comes after the job's end still has its row. The run waits neither for a drain, nor
   for a silent worker's FREE to be known.
-- Workers are numbered from 1, and each film's frames from 0. A printed range includes both ends.
 
 ### Limits
 - So that times fit in their numbers, a job has at most ten years of work, counting one save at each

@@ -1,33 +1,96 @@
 # rescue
 
-A conversion job is only as fast as its slowest piece. `rescue` converts made-up films on threads
-that sometimes slow down or go silent. From their progress reports it estimates when each range will
-finish, and when a worker has nothing to do, it splits a lagging range, races a backup against it,
-or leaves it alone. Then it prints who finished each range, and what each decision cost.
+When several workers share the job of converting some films, it isn't done until the slowest of them
+is. `rescue` lets you try out ways of helping a worker that lags. It converts made-up films on
+workers that sometimes slow down or go silent, and estimates from their reports when each will
+finish. When one has nothing to do, it can take over part of a laggard's work, or race it for all of
+that work. At the end, `rescue` prints who finished which frames, and what each decision cost.
+
+## A first run
+
+The file examples/small.job has two films. `intro` is one shot of 40 frames, and `harbor` is two
+shots of 20. A frame takes a healthy worker 10ms, but worker 2 takes ten times as long.
+
+    film intro
+      shots 10ms 40
+    film harbor
+      shots 10ms 20 20
+    slow 2 by 10 at 0s
+
+Build the program, and simulate that job on two workers:
 
     stet build
+    tmp/main examples/small.job --simulate -w 2 --pieces 1 --budget 30
+
+It prints this report:
+
+        AT  WORKER   FOR  TROUBLE
+    0.000s       2  good  slows down 10 times
+
+    FILM    FRAMES  WORKER  STARTED  FINISHED  AS
+    intro     0-39       1   0.000s    0.410s  planned
+    harbor    0-19       1   0.621s    0.831s  backup
+    harbor   20-39       1   0.410s    0.621s  split
+
+        AT  WORKER  FILM    FRAMES    COST  DECISION
+    0.410s       2  harbor    0-39  0.010s  split at 20 with worker 1, to finish at 2.100s and not 4.100s
+    0.621s       2  harbor    0-19  0.083s  backup on worker 1, to finish at 0.831s and not 2.100s: it won
+
+    FILM    FRAMES  CHECKSUM
+    intro       40  5233abae44cbac94
+    harbor      40  904d89577f785579
+
+    Finished 0.800s of work on 2 workers in 0.831s, with a tail of 0.421s.
+    Backups wasted 0.083s of a budget of 0.240s.
+
+Each worker was given a film. When worker 1 had finished `intro`, it took the second half of `harbor`
+from worker 2, which is a *split*. Then it raced worker 2 for the first half and won, which is a
+*backup*. So the job took 0.831s, and not 4.100s.
+
+### The words that are used here
+
+- *Work* is measured in the time that a healthy worker takes to do it.
+- A *range* is a run of one film's frames. It can only start at a *cut*, which is where a shot starts.
+- The *coordinator* hands out the work and makes the decisions. It begins by dividing the job into
+  ranges called *pieces*, about `--pieces` for each worker, and these wait in a queue.
+- An *attempt* is one worker's try at one range, and that worker is the range's *owner*.
+- Every attempt begins with a *setup*, which is `--setup` of work (10ms by default).
+- A *retry* is a new attempt in place of one whose worker has been silent for too long.
+- *Waste* is the work of the attempts that lose races. The *budget* is the most waste that's allowed,
+  and `--budget` gives it as a percentage of the work of the job's frames.
+
+### Reading the report
+
+1. The first table lists the *troubles*, which are what goes wrong for the workers. FOR is how long
+   each really lasts: its own length, or the time until that worker's next trouble, whichever is
+   shorter. If there's neither, it lasts for "good".
+2. The second table says who finished each range, and when. AS says why that attempt was started:
+   as a `planned` piece, a `split`, a `backup` or a `retry`. Workers are numbered from 1 and each
+   film's frames from 0, and a range includes both of its ends.
+3. The third table lists the decisions. WORKER is the one that lagged, and FRAMES is its range at the
+   time. Here the split cost one more setup, and the backup cost the 0.083s of work that worker 2 had
+   done when it lost. A cost with `<=` is the worst case for a worker who was never heard from again.
+4. The fourth table has each film's checksum, which is the same however the film was divided.
+5. The last lines are the totals. The *tail* runs from when a worker that could be given work first
+   had nothing to do, until the job's end.
+
+A table with no rows is left out.
+
+## Running a job
+
+Without `--simulate`, each worker is a real thread, so the run takes real time and its report can
+vary. These commands run a larger example, with the default 8 workers and some random troubles:
+
     tmp/main examples/festival.job               # on threads, in about 3 seconds
     tmp/main examples/festival.job --simulate    # on a simulated clock: quick, and repeatable
     tmp/main examples/festival.job --simulate --no-splits --budget 0    # no splits or backups
     tmp/main examples/festival.job --simulate --save-every 100ms        # workers save as they go
-    tmp/main --help
 
-The second run's output includes these lines. The third takes 7.509s, with a tail of 4.841s.
+The second run finishes in 3.469s of simulated time, with a tail of 0.802s. The third takes 7.509s,
+with a tail of 4.841s. `tmp/main --help` lists all the options.
 
-        AT  WORKER  FILM            FRAMES    COST  DECISION
-    2.175s       7  night-train  1176-1265  0.143s  retry: silent for too long
-    2.667s       6  dunes            0-467  0.010s  split at 84 with worker 5, to finish at 3.061s and not 7.508s
-    2.691s       1  night-train  1266-1361  0.570s  backup on worker 2, to finish at 3.469s and not 6.941s: it won
-
-    Finished 15.870s of work on 8 workers in 3.469s, with a tail of 0.802s.
-    Backups wasted 0.656s of a budget of 1.587s.
-
-The report begins with the troubles. FOR is how long each really lasts: its own length, or the time
-until that worker's next trouble, whichever is shorter. It's "good" if there's neither.
-
-The tail runs from when an undrained worker first had nothing to do. A cost with `<=` is that of a
-worker who was never heard from again. The exit code is 1 if every worker goes silent for good
-before the job is done, 2 for a bad job or option, and 3 if the output can't be written.
+The exit code is 1 if every worker goes silent for good before the job is done, 2 for a bad job or
+option, and 3 if the output can't be written.
 
 ## A job file
 
@@ -43,7 +106,7 @@ before the job is done, 2 for a bad job or option, and 3 if the output can't be 
 
 A film may be cut between any two shots, and nowhere else. If the file names no troubles, some are
 drawn from `--seed`. The work is synthetic: a worker hashes each frame, and is paced to take the
-frame's cost. So a film's checksum is the same however it was divided.
+frame's cost.
 
 A frame's cost below 1ms has to be a whole number of microseconds, in whatever unit it's written. So
 `0.002ms` is fine, and `1.5us` makes a bad job. Costs from 1ms up, such as `41.6667ms`, and all other
@@ -96,7 +159,7 @@ A retry needs no prediction, and isn't charged to the budget. The attempt that w
 wins, even if its output arrives long before the retry's, since racing it would be a backup that
 nobody predicted or paid for. A longer `--give-up-after` waits for such output.
 
-On the example, over seeds 0 to 299, splits and backups take the mean finish from 4.25s to 2.97s,
+On festival.job, over seeds 0 to 299, splits and backups take the mean finish from 4.25s to 2.97s,
 and the worst from 7.51s to 4.19s. With no troubles it's 2.09s.
 
 ## Saving
@@ -153,7 +216,7 @@ anywhere in the job file. A worker can have only one.
   It doesn't change the plan, a worker's share or the budget.
 
 The report gets a table of the drains, just before the checksums. With `drain 3 at 1s` and
-`drain 7 at 1s` added to the example, a simulated run prints:
+`drain 7 at 1s` added to festival.job, a simulated run prints:
 
     WORKER  DRAINED    FREE
          3   1.000s  1.244s

@@ -71,6 +71,23 @@ test "a run prints who finished each range" with scenarios {
   })
 }
 
+const readme: [u8] = embed "../README.md"
+const small_job: [u8] = embed "../examples/small.job"
+
+fn indented(text: Str) -> Text {
+  text.lines().map(line => if line.is_empty() { "\n" } else { "    {line}\n" }).join("")
+}
+
+test "README.md's first example runs as shown" with scenarios {
+  options = "-w 2 --pieces 1 --budget 30"
+  expect readme.contains(indented(small_job.utf8_lossy()))
+  expect readme.contains(indented("tmp/main examples/small.job --simulate {options}"))
+  with_tool(() => {
+    result = run_simulation(small_job, options)
+    expect result.exit_code == 0 and readme.contains(indented(result.stdout))
+  })
+}
+
 test "a run on threads gives the same films" with scenarios {
   with_tool(() => {
     result = run_command("job -w 3")
