@@ -160,7 +160,8 @@ wins, even if its output arrives long before the retry's, since racing it would 
 nobody predicted or paid for. A longer `--give-up-after` waits for such output.
 
 On festival.job, over seeds 0 to 299, splits and backups take the mean finish from 4.25s to 2.97s,
-and the worst from 7.51s to 4.19s. With no troubles it's 2.09s.
+and the worst from 7.51s to 4.19s. With no troubles it's 2.09s. To rerun those, use
+`examples/mean_finish.sh examples/festival.job`, with any other options after it.
 
 ## Saving
 
@@ -187,19 +188,26 @@ Start at about 50 times `--save-cost`, so that saves add about 2% to a run with 
 to a quarter of a planned piece or less if you can, since a piece with no save point inside it gains
 nothing. If saves are free, save often, though there's little more to gain below a tenth of a piece.
 
-This is the mean finish over seeds 0 to 299, for one film of 1,400 shots and 24 hours of work. On
-the default 8 workers, a piece is 45 minutes. With no saves it's 15,057s. Each row's best is in bold.
+The table below has the mean finish over seeds 0 to 299, for one film of 1,440 shots that each take a
+minute. On the default 8 workers, a piece is 45 minutes. These are simulated times, so they don't
+depend on the machine. To make the job, and rerun the figure for no saves (15,013s) and for one cell:
 
-| `--save-cost` | every cut | 2m | 5m | 10m | 20m | 1h |
+    awk 'BEGIN { print "film day"; for (n = 0; n < 1440; n++) print "shots 1s 60" }' > tmp/day.job
+    examples/mean_finish.sh tmp/day.job
+    examples/mean_finish.sh tmp/day.job --save-every 5m --save-cost 1s
+
+Each column is for a `--save-every`, and each row's best is in bold.
+
+| `--save-cost` | 1m (every cut) | 2m | 5m | 10m | 20m | 1h |
 |-|-:|-:|-:|-:|-:|-:|
-| 0s | **13,959s** | 13,977s | 14,008s | 14,069s | 14,230s | 14,768s |
-| 1s | 14,202s | 14,070s | **14,051s** | 14,092s | 14,238s | 14,799s |
-| 10s | 16,374s | 14,937s | 14,449s | **14,303s** | 14,343s | 14,809s |
-| 1m | 27,079s | 19,431s | 16,606s | 15,474s | 14,951s | **14,925s** |
+| 0s | **13,929s** | 13,938s | 13,972s | 14,025s | 14,178s | 14,711s |
+| 1s | 14,182s | 14,066s | **14,023s** | 14,046s | 14,188s | 14,727s |
+| 10s | 16,421s | 15,211s | 14,441s | **14,266s** | 14,291s | 14,729s |
+| 1m | 27,408s | 21,065s | 16,702s | 15,404s | **14,861s** | 14,868s |
 
 Saving too seldom only loses the gain, but saving too often can be far worse than not saving. With
 1s saves every 5m, the backups' mean waste falls from 3.2% of the work to 1.8%, and the worst finish
-from 21,783s to 18,398s. On the example, 2ms saves every 100ms take the mean finish from 2.97s to
+from 21,756s to 18,354s. On festival.job, 2ms saves every 100ms take the mean finish from 2.97s to
 2.84s, while 20ms saves gain next to nothing at any interval.
 
 ## Draining a worker
