@@ -240,13 +240,17 @@ waits for it, however long that takes.
 
 ## How long a simulation takes
 
+These timings depend on the machine and on what else it's doing, so take them as rough guides and
+not as limits. The `--no-splits` run in test/million_saves.sh took 10s on one machine, and 21s on
+another.
+
 Simulating 2,000 films with 300 million frames on 255 workers takes under a second and 50 MB. With a
 save at each of their million cuts, it takes about 3s and 130 MB. But a simulation still sends every
 report and save, and hashes every frame, so enough of any of them takes minutes. On 255 workers:
 
 | What | Takes about | What helps |
 |-|-|-|
-| A million saves | 3s, or up to 15s while some worker is idle and can't help | A longer `--save-every`, or fewer workers |
+| A million saves | 3s, or several times that while some worker is idle and can't help | A longer `--save-every`, or fewer workers |
 | 100 million reports | 3s from idle workers, or 40s from busy ones | A longer `--report-every`, or fewer idle workers |
 | 10 billion frames | 5s | Fewer frames that cost more |
 

@@ -1,6 +1,7 @@
 #!/bin/sh
-# Simulates a million saves beside idle workers that can't help. Each run takes 5s to 10s, and is
-# killed after a minute of processor time. The checksums pin the reports.
+# Simulates a million saves beside idle workers that can't help. Each run takes about 5s to 20s,
+# depending on the machine, and is killed after a minute of processor time. The checksums pin the
+# reports.
 set -e
 ulimit -t 60
 
