@@ -218,8 +218,8 @@ anywhere in the job file. A worker can have only one.
 - From that time on, the instant itself included, the worker doesn't count as free. Queued pieces,
   retries, splits and backups go to the others, and its idleness neither starts the tail nor causes
   a "left alone" row. A split is withdrawn if its helper is drained by the time of the promise.
-- It goes on reporting, and goes on with any attempt that it has. That range can be split, raced or
-  retried like any other.
+- It goes on reporting, and goes on with any attempt that it has, even one that was sent just before
+  the drain. That range can be split, raced or retried like any other.
 - A drain isn't a trouble. It neither ends one nor is ended by one, and random ones are still drawn.
   It doesn't change the plan, a worker's share or the budget.
 
@@ -265,82 +265,82 @@ remedies changes the run, and so its report.
   of 1,024 is enough for 255 workers.
 - Pieces of under about 1ms make healthy workers look slow. Ask for fewer `--pieces`, or simulate.
 
-## How sure it is
+## What is proved, and what is only tested
 
-**Proved** of the coordinator, whatever reports it's given:
-- Once the job is complete, the accepted outputs have every frame exactly once.
-- Only two things are accepted: a winner's output, for exactly the rest of its range, and a save from
-  a range's only running attempt, for that range's first frames. Each is what the attempt's own
-  worker sent, and is never replaced. No accepted frame is in any running attempt's range.
-- Once an attempt has lost or been abandoned, it never wins, and no more of its saves are accepted,
-  held or not.
-- Every range starts at an allowed cut. After planning, a range is only split at the cut that its
-  own worker has just promised.
-- A backup only starts if it's predicted to finish its whole range, saves included, before every
-  attempt that it races. That the predictions are good is only tested.
-- The work wasted by the losers of races never adds up to more than the budget, and the coordinator's
-  final total is exactly that sum. A loser counts for what it reported spending since its last
-  accepted save, or for all that it reported if it has none. Until it reports its end, it counts for
-  a setup and all the frames and saves that it had left. An abandoned attempt's work isn't counted,
-  even if it was a backup.
-- From the instant of its drain, a worker is sent no split or backup. It's only sent a queued piece
-  or a retry if every worker is drained or silent for good. Knowing which ones are silent for good is
-  only tested. Work that was sent just before the drain is still done.
-- No split or backup goes to a worker until it has sent a timing or progress that covers some time.
-  Leaving out those that span a silence or a wait at a promised cut is only tested.
-- An attempt only loses or is abandoned when a running rival's save or output arrives, or the
-  coordinator finds that its worker has been silent for too long. Measuring that silence is only
-  tested, and so is the rule that a drain never stops an attempt or throws its work away.
+In short, the compiler proves rules about what mustn't happen, such as a frame being accepted twice
+or waste going over the budget. It's only tested that the job ends, that help comes when it should,
+and that the report is right. `stet prove --thorough` checks the proofs, and
+`stet test --thorough --scripts` runs the tests.
 
-These go by the coordinator's own record of the time. That it's kept up to date is only tested.
+### Proved
 
-**Proved** of a worker, whatever orders it's given:
+The coordinator and the worker are proved separately, and for calls that don't panic. It's only
+tested that each message arrives unchanged and in order, so that both agree on a worker's range.
+
+**The coordinator** keeps these rules whatever reports it's given. They go by its own record of the
+time, and it's only tested that this record is kept up to date.
+
+| About | This is proved | This is only tested |
+|-|-|-|
+| Frames | Once the job is complete, the accepted outputs have every frame exactly once. No accepted frame is in any running attempt's range. | A worker has really converted the frames that its output names. |
+| Output | Only two things are accepted: a winner's output, for exactly the rest of its range, and a save from a range's only running attempt, for that range's first frames. Each is what the attempt's own worker sent, and is never replaced. | The save points are in the right places. Saves are made, are accepted and overtake when they should. |
+| Losers | Once an attempt has lost or been given up, it never wins, and no more of its saves are accepted, held or not. | |
+| Splits | Every range starts at an allowed cut. After planning, a range is only split at the cut that its own worker has just promised. | Splits happen when they should. No range crosses from one film into the next. |
+| Backups | A backup only starts if it's predicted to finish all of its range, saves included, before every attempt that it races. | Backups happen when they should. The estimates and predictions are good. |
+| Waste | The work wasted by the losers of races never adds up to more than the budget, and the coordinator's final total is exactly that sum. | A worker doesn't understate its work. |
+| Measuring | No split or backup goes to a worker until it has sent a timing or progress that covers some time. | Those that span a silence or a wait at a promised cut are left out. |
+| Drains | From the instant of its drain, a worker is sent no split or backup. It's only sent a queued piece or a retry if every worker is drained or silent for good. | The coordinator knows which workers are silent for good. Each drain's FREE is right. |
+| Stopping | An attempt only loses or is given up when a running rival's save or output arrives, or the coordinator finds that its worker has been silent for too long. | That silence is measured correctly. A drain never stops an attempt or throws its work away. |
+
+In the sum of waste, a loser counts for what it reported spending since its last accepted save, or
+for all that it reported if it has none. Until it reports its end, it counts for a setup and all the
+frames and saves that it had left. An attempt that's given up for a retry isn't counted, even if it
+was a backup.
+
+**A worker** keeps these rules whatever orders it's given:
 - A cut that it promises is an allowed one, and is beyond its progress.
 - It doesn't pass that cut, unless the split is withdrawn or it's given another offer or range.
 - It never reports more work than its setup, its frames and its saves take, up to the end of its
   range or to a cut that it has promised.
 
-The coordinator and the worker are proved separately, and for calls that don't panic. That each
-message arrives unchanged and in order, so that both agree on a worker's range, is only tested.
+**In the list of troubles,** each is over, by its listed length, when any later trouble of its worker
+starts. It's only tested that the lengths are otherwise right, and that the workers behave as listed.
 
-**Proved** of the list of troubles: by its listed length, each is over when any later trouble of its
-worker starts. That the lengths are otherwise right, and that the workers behave as listed, are only
-tested.
+### Checked as it runs
 
-**Checked as it runs.** The proofs rely on these checks, and the program panics if one fails:
+The proofs rely on these checks, and the program panics if one fails:
 - Each promised cut is an allowed one, and is beyond the progress that's reported with it.
 - A winner's output is for exactly its attempt and its range.
 - A save is for its own attempt, follows on from the one before, and ends at an allowed cut.
 - A worker only ends an attempt when it has finished or been stopped.
 - A loser never reports more work than was reserved for it.
 
-**Only tested:** that splits and backups happen when they should; where the save points are; that
-saves are made, accepted and overtake when they should; the estimates; that a worker doesn't
-understate its work, and has really converted the frames that its output names; that no range
-crosses from one film into the next; that the job ends while one worker answers, even a drained or
-unmeasured one; which workers are silent for good; each drain's FREE; the threads; and reading the
-job and the options, and printing the report.
-- Generated runs with deaths and slow, crossing messages, with saves and drains and without, are
-  audited from their messages, and from when each worker goes silent for good
-  (src/audit.tests). A separate model of the saves and the estimates judges
-  each backup, and checks that none is missed while a worker is free, and that backups and queued
-  pieces go to the fastest free worker (src/replay.tests). The printed ranges, decisions, costs and
-  totals have to match the messages, and the backups' costs have to add up to the waste
-  (src/report_audit.tests). The reasons for leaving a worker alone don't show in the messages, so
-  they're only tested on examples.
-- Generated lists of troubles are read back as printed, and have to name just what's wrong with each
-  worker in each second (src/summary.tests).
-- Other generated runs are judged by what happens, with fast and slow messages
-  (src/simulation.tests). With steady speeds, a backup beats its rivals and help doesn't make a job
-  later, even if some workers start on little or nothing. With no troubles nobody is found to lag, and
-  every attempt wins, whoever is drained. A job ends even while every worker keeps going silent.
-  Checksums pin what 2,000 runs with no drains print, of which 1,600 have no saves.
-- After any troubles and then twenty report periods at one speed, an idle worker's estimate is within
-  1% of full speed of the truth, on threads and in a simulation (src/coordinator.tests). A simulated
-  worker whose speed has never changed is judged at that speed from its first measurement.
-- The scripts in test/ run the built program on real threads, and simulated at the size above. They
-  check the report's cuts, winners, predictions and waste against the job file (test/rules.awk). In
-  two runs, an attempt that's out of the race delivers its output first. Others limit the processor
-  time of simulations with saves, beside idle workers that can't help.
-- A failed search for a split is remembered until something changes. On generated changes, that has
+### Only tested
+
+Nothing else above is proved. In particular, it's only tested that the job ends while one worker
+answers, even a drained or unmeasured one. The same goes for the threads, for reading the job and the
+options, and for printing the report. These are the main tests:
+
+- **Examples** run the whole command, and most compare its whole report (src/main.tests and
+  src/end_to_end/). The reasons for leaving a worker alone are only tested on examples.
+- **Audits** check generated runs from their messages, and from when each worker goes silent for good
+  (src/audit.tests). The runs have slow, crossing messages, and some have saves and drains.
+  - A separate model judges each backup. It checks that none is missed while a worker is free, and
+    that backups and queued pieces go to the fastest free worker (src/replay.tests).
+  - The printed ranges, decisions, costs and totals have to match the messages, and the backups'
+    costs have to add up to the waste (src/report_audit.tests).
+- **Outcomes** of other generated runs are judged too (src/simulation.tests).
+  - With steady speeds, a backup beats its rivals and help doesn't make a job later.
+  - With no troubles, nobody is found to lag, and every attempt wins, whoever is drained.
+  - A job ends even while every worker keeps going silent.
+  - Checksums pin what 2,000 runs with no drains print.
+- **Estimates** are compared with true speeds (src/coordinator.tests). After twenty report periods at
+  one speed, an idle worker's is out by at most 1% of full speed. A simulated worker with one speed
+  from the start, and no mute, is judged at that speed from its first measurement.
+- **Lists of troubles** are generated and read back as printed. They have to name just what's wrong
+  with each worker in each second (src/summary.tests).
+- **A failed search for a split** is remembered until something changes. On generated changes, it has
   to give the answer that a new search would (src/policy.tests).
+- **Scripts** in test/ run the built program on real threads, and simulate 2,000 films. They check the
+  report's cuts, winners, predictions and waste against the job file (test/rules.awk). Others limit
+  the processor time of simulations with saves.
