@@ -152,7 +152,8 @@ its idleness still starts the tail.
 **Help can still hurt if speeds change.** A split that gains a second can move most of a film to a
 worker that then slows down, and that range may be too large for a backup.
 
-The budget is a hard limit, so a range that's larger than the budget gets no backup, however little
+The budget is a hard limit, so a backup reserves its worst case, which is a setup and all of its range
+as it now stands. A range that's larger than the budget therefore gets no backup, however little
 would really be wasted. Short jobs often need a larger `--budget`.
 
 A retry needs no prediction, and isn't charged to the budget. The attempt that was given up never
